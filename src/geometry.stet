@@ -1,0 +1,82 @@
+// Points and lines on the tank's floor. Coordinates are whole numbers, so that rounding can never
+// open a gap where two lines meet.
+
+pub const units_per_cm = 1000
+
+// This leaves room for the largest tank and the border around it.
+pub type Coordinate = Int where -100_000_000 <= it <= 100_000_000
+
+pub data Point { x: Coordinate, y: Coordinate }
+pub data Segment { from: Point, to: Point }
+
+pub fn to_cm(length: Int) -> F64 { F64(length) / units_per_cm }
+
+// Rounds a position that was worked out from other points.
+pub fn nearest_point(x: F64, y: F64) -> Point {
+  Point {
+    x: x.round().to_int() else panic("a position is finite"),
+    y: y.round().to_int() else panic("a position is finite"),
+  }
+}
+
+pub fn Point.distance_to(self, other: Point) -> F64 { F64(other.x - @x).hypot(F64(other.y - @y)) }
+
+pub fn Segment.length(self) -> F64 { @from.distance_to(@to) }
+
+pub fn Segment.middle(self) -> Point {
+  Point { x: (@from.x + @to.x) / 2, y: (@from.y + @to.y) / 2 }
+}
+
+// Returns the point that's this fraction of the way along.
+pub fn Segment.at(self, fraction: F64) -> Point {
+  nearest_point(
+    F64(@from.x) + fraction * F64(@to.x - @from.x),
+    F64(@from.y) + fraction * F64(@to.y - @from.y),
+  )
+}
+
+// Returns how far along the segment the point's perpendicular foot is.
+pub fn Segment.distance_along(self, point: Point) -> F64 {
+  F64((@to.x - @from.x) * (point.x - @from.x) + (@to.y - @from.y) * (point.y - @from.y)) / @length()
+}
+
+// Returns how far the point is from the endless line through the segment.
+pub fn Segment.distance_across(self, point: Point) -> F64 { F64(@side(point).abs()) / @length() }
+
+// This is positive for a point on the left, negative for one on the right, and 0 for one in line.
+fn Segment.side(self, point: Point) -> Int {
+  (@to.x - @from.x) * (point.y - @from.y) - (@to.y - @from.y) * (point.x - @from.x)
+}
+
+fn Segment.has_to_one_side(self, other: Segment) -> Bool {
+  first = @side(other.from)
+  second = @side(other.to)
+  (first > 0 and second > 0) or (first < 0 and second < 0)
+}
+
+// Returns true if the upright boxes around the two segments are less than `distance` apart.
+pub fn Segment.is_box_within(self, other: Segment, distance: Coordinate) -> Bool {
+  min(@from.x, @to.x) - max(other.from.x, other.to.x) < distance
+    and min(other.from.x, other.to.x) - max(@from.x, @to.x) < distance
+    and min(@from.y, @to.y) - max(other.from.y, other.to.y) < distance
+    and min(other.from.y, other.to.y) - max(@from.y, @to.y) < distance
+}
+
+// Returns true if the segments share a point, even if it's only the end of one.
+pub fn Segment.touches(self, other: Segment) -> Bool {
+  @is_box_within(other, 1) and not @has_to_one_side(other) and not other.has_to_one_side(self)
+}
+
+// A point is inside a polygon if a ray from it to the right crosses an odd number of sides.
+pub fn is_inside(point: Point, corners: [Point]) -> Bool {
+  var inside = false
+  for index, corner in corners {
+    next = corners[if index + 1 < corners.size { index + 1 } else { 0 }]
+    (low, high) = if corner.y < next.y { (corner, next) } else { (next, corner) }
+    if low.y <= point.y < high.y and Segment { from: low, to: high }.side(point) > 0 {
+      inside = not inside
+    }
+  }
+
+  inside
+}
