@@ -1,0 +1,40 @@
+fn segment(x1: Int, y1: Int, x2: Int, y2: Int) -> Segment {
+  Segment { from: Point { x: x1, y: y1 }, to: Point { x: x2, y: y2 } }
+}
+
+fn upright() -> Barrier { Barrier { wall: segment(1000, 0, 1000, 9000) } }
+
+fn across(y: Int) -> Segment { segment(950, y, 1050, y) }
+
+test "a barrier blocks paths across it, and not those beside it" {
+  expect upright().blocks(across(4000))
+  expect upright().blocks(segment(900, 4000, 1000, 4000))
+  expect not upright().blocks(segment(999, 4000, 999, 4100))
+  expect not upright().blocks(across(9050))
+}
+
+test "a joint with a hairline gap is sealed" {
+  expect upright().blocks(across(9049))
+  expect upright().blocks(across(-49))
+}
+
+test "a slit opens just its own width" {
+  var barrier = upright()
+  expect barrier.cut_slit(Point { x: 1000, y: 4000 }, 1000)
+  expect [3499, 3500, 4499, 4500].map(y => barrier.blocks(across(y))) == [true, false, false, true]
+}
+
+test "a slit has to be on its barrier" {
+  var barrier = upright()
+  expect not barrier.cut_slit(Point { x: 1200, y: 4000 }, 1000)
+  expect not barrier.cut_slit(Point { x: 1000, y: 400 }, 1000)
+  expect not barrier.cut_slit(Point { x: 1000, y: 8600 }, 1000)
+  expect barrier == upright()
+}
+
+test "slits may overlap, and come in any order" {
+  var barrier = upright()
+  for y in [7000, 2000, 2500] { expect barrier.cut_slit(Point { x: 1000, y }, 1000) }
+  expect barrier.pieces().map(piece => (piece.from.y, piece.to.y))
+    == [(0, 1500), (3000, 6500), (7500, 9000)]
+}
