@@ -1,0 +1,61 @@
+// What the teacher has put in the tank. The origin is the tank's bottom left corner.
+import ./barrier { Barrier }
+import ./geometry { Point, Segment, is_inside }
+
+// A positive amount, in thousandths of a centimeter, a second, a hertz or a centimeter a second.
+// The upper limit keeps the geometry's products exact.
+pub type Amount = Int where 1 <= it <= 10_000_000
+
+pub data Tank { width: Amount, height: Amount }
+
+// At strength 1, a paddle's waves have height 1, and so do a dripper's at one wavelength from it.
+// `phase` is how far it runs ahead of the motor, in radians.
+pub data Drive { strength: F64 = 1.0, phase: F64 = 0.0 }
+
+pub data Dripper { at: Point, drive: Drive = Drive {} }
+pub data Paddle { bar: Segment, drive: Drive = Drive {} }
+pub data Shallow { corners: List<Point>, speed: Amount }
+
+pub data Layout {
+  title: Text = "Ripple tank",
+  tank: Tank,
+  frequency: Amount = 10_000,
+  speed: Amount = 20_000,  // This is the speed of waves in open water.
+  drippers: List<Dripper> = [],
+  paddles: List<Paddle> = [],
+  barriers: List<Barrier> = [],
+  shallows: List<Shallow> = [],
+  line: Segment? = none,  // Calm spots are looked for along this line.
+  snapshot_times: List<Amount> = [],
+}
+
+pub fn Tank.has(self, point: Point) -> Bool { 0 <= point.x <= @width and 0 <= point.y <= @height }
+
+// Where patches overlap, the slowest wins. Beyond the tank's edge, the water is as it is just
+// inside.
+pub fn Layout.speed_at(self, point: Point) -> Amount {
+  inside = Point {
+    x: max(min(point.x, @tank.width - 1), 1),
+    y: max(min(point.y, @tank.height - 1), 1),
+  }
+
+  var speed = @speed
+  for shallow in @shallows {
+    if shallow.speed < speed and is_inside(inside, shallow.corners) { speed = shallow.speed }
+  }
+
+  speed
+}
+
+pub fn Layout.slowest_speed(self) -> Amount {
+  var slowest = @speed
+  for shallow in @shallows { slowest = min(slowest, shallow.speed) }
+  slowest
+}
+
+pub fn Layout.wavelength(self, speed: Amount) -> F64 { F64(speed) * 1000 / F64(@frequency) }
+
+// Returns how many drip periods a wave of this speed takes to go from corner to corner.
+pub fn Layout.periods_to_cross(self, speed: Amount) -> F64 {
+  F64(@tank.width).hypot(F64(@tank.height)) / @wavelength(speed)
+}
