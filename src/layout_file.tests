@@ -1,0 +1,80 @@
+import math { pi }
+import ./geometry { Point }
+
+fn point(x: Int, y: Int) -> Point { Point { x: x * 1000, y: y * 1000 } }
+
+fn mistake_in(line: Str) -> Text {
+  _ = parse("tank 30 by 20\ndripper 5,5\n{line}") catch e { return "{e.line else 0}: {e.message}" }
+  "no mistake"
+}
+
+test "every kind of line is read, and settings may come last" {
+  layout = parse("""
+    title Two  slits
+    dripper 5,6 phase 180 strength 2
+    paddle 1,0 1,20
+    barrier 10,0 10,15 12,20
+    slit 10,8 width 1
+    shallow 20,0 30,0 30,20 speed 22
+    line 25,0 25,20
+    snapshot 0.5 1.25
+    tank 30 by 20
+    frequency 12.5
+    speed 25
+    """)
+
+  expect layout == Layout {
+    title: "Two slits",
+    tank: Tank { width: 30_000, height: 20_000 },
+    frequency: 12_500,
+    speed: 25_000,
+    drippers: [Dripper { at: point(5, 6), drive: Drive { strength: 2, phase: pi } }],
+    paddles: [Paddle { bar: Segment { from: point(1, 0), to: point(1, 20) } }],
+    barriers: [
+      Barrier {
+        wall: Segment { from: point(10, 0), to: point(10, 15) },
+        slits: layout.barriers[0].slits,
+      },
+      Barrier { wall: Segment { from: point(10, 15), to: point(12, 20) } },
+    ],
+    shallows: [Shallow { corners: [point(20, 0), point(30, 0), point(30, 20)], speed: 22_000 }],
+    line: Segment { from: point(25, 0), to: point(25, 20) },
+    snapshot_times: [500, 1250],
+  }
+
+  expect layout.barriers[0].slits.map(slit => (slit.start, slit.end)) == [(7500.0, 8500.0)]
+}
+
+test "a layout needs a tank and something to make waves" {
+  expect parse("") fails missing("the tank's size, as in \"tank 60 by 40\"")
+  expect parse("tank 3 by 2") fails missing("a dripper or a paddle to make waves")
+}
+
+test "a mistake is explained, with its line" {
+  expect mistake_in("wall 1,1 2,2").starts_with("3: \"wall\" isn't one of: title, tank, ")
+  expect mistake_in("tank 3 by 2") == "3: there can only be one \"tank\" line"
+  expect mistake_in("line 1,1 2,2 3,3") == "3: expected nothing more, but found \"3,3\""
+  expect mistake_in("dripper 1,1 phase 9 phase 9")
+    == "3: expected nothing more, but found \"phase\""
+  expect mistake_in("snapshot")
+    == "3: expected a time in seconds from 0.001 to 10000 at the end of the line"
+  expect mistake_in("shallow 1,1 2,2 1,2 speed 20")
+    == "3: a shallow has to be slower than the open water's 20 cm/s"
+  expect mistake_in("barrier 9,0 9,20\nslit 10,5 width 1")
+    == "4: the whole slit has to be on a straight stretch of a barrier above this line"
+}
+
+const vocabulary: List<Text> = [
+  "1,1", "1,9", "30,20", "0,0", "2", "0", "-1", "1e99", "by", "width", "speed", "phase", ",", "é",
+]
+
+test "any jumble of words is read or refused" (lines: List<(Keyword, List<u8>)>) {
+  var text = ""
+  for (keyword, picks) in lines {
+    text.add(
+      "{keyword.name} {picks.map(pick => vocabulary[Int(pick) % vocabulary.size]).join(" ")}\n"
+    )
+  }
+
+  _ = mistake_in(text)
+}
