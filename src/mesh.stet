@@ -1,0 +1,115 @@
+// A layout as the wave equation sees it: how strongly each cell is coupled to its neighbors.
+import ./barrier { Barrier, is_blocked, post_reach }
+import ./geometry { Point, Segment }
+import ./grid { Grid, Share }
+import ./layout { Amount, Layout, Tank }
+import ./time_step { TimeStep }
+
+// A value for each cell of the grid, as `field[row][column]`.
+pub type Field = List<List<F32>>
+
+// This is further from the tank than any border reaches.
+const beyond_border = 20_000_000
+
+// A link's coupling is the square of its Courant number, or 0 if a barrier blocks it.
+pub type Mesh {
+  pub readonly grid: Grid,
+  pub readonly time_step: TimeStep,
+  pub readonly fastest: Amount,
+  pub readonly barriers: List<Barrier>,
+  pub readonly east: Field,
+  pub readonly north: Field,
+}
+
+pub fn build(layout: Layout, grid: Grid) -> Mesh {
+  barriers = layout.barriers + edge_extensions(layout)
+  east = link_speeds(layout, grid, barriers, :east)
+  north = link_speeds(layout, grid, barriers, :north)
+  fastest = max(fastest_of(east), fastest_of(north))
+  step = time_step.choose(fastest, layout.frequency, grid.cell)
+  Mesh {
+    grid,
+    time_step: step,
+    fastest,
+    barriers,
+    east: couplings(east, step),
+    north: couplings(north, step),
+  }
+}
+
+// A barrier that reaches the tank's edge carries on straight out through the border. Otherwise
+// waves would slip round its end there.
+fn edge_extensions(layout: Layout) -> List<Barrier> {
+  var extensions = List<Barrier>()
+  for barrier in layout.barriers {
+    for end in [barrier.wall.from, barrier.wall.to] {
+      for outside in ways_out(end, layout.tank) {
+        extensions.push(Barrier { wall: Segment { from: end, to: outside } })
+      }
+    }
+  }
+
+  extensions
+}
+
+// Returns a point far beyond each edge that a post at `end` touches.
+fn ways_out(end: Point, tank: Tank) -> List<Point> {
+  var outside = List<Point>()
+  if end.x <= post_reach { outside.push(Point { ..end, x: -beyond_border }) }
+  if end.y <= post_reach { outside.push(Point { ..end, y: -beyond_border }) }
+  if end.x >= tank.width - post_reach {
+    outside.push(Point { ..end, x: tank.width + beyond_border })
+  }
+
+  if end.y >= tank.height - post_reach {
+    outside.push(Point { ..end, y: tank.height + beyond_border })
+  }
+
+  outside
+}
+
+type Direction = east | north
+
+// Returns the speed of waves on each link, or none where it's blocked.
+fn link_speeds(
+  layout: Layout,
+  grid: Grid,
+  barriers: [Barrier],
+  direction: Direction,
+) -> List<List<Amount?>> {
+  List.filled_by(grid.rows, row => List.filled_by(grid.columns, column => {
+    link = match direction {
+      :east => grid.east_link(column, row)
+      :north => grid.north_link(column, row)
+    }
+
+    if is_blocked(link, barriers) { none } else { some(layout.speed_at(link.middle())) }
+  }))
+}
+
+fn fastest_of(speeds: [List<Amount?>]) -> Amount {
+  var fastest: Amount = 1
+  for row in speeds {
+    for link in row {
+      if link is some(speed) { fastest = max(fastest, speed) }
+    }
+  }
+
+  fastest
+}
+
+fn couplings(speeds: [List<Amount?>], step: TimeStep) -> Field {
+  speeds.map(row => row.map(speed => coupling(speed, step)))
+}
+
+fn coupling(link: Amount?, step: TimeStep) -> F32 {
+  speed = link else return 0
+  courant = step.courant_number(speed)
+  F32(courant * courant)
+}
+
+// Shares a point among the nearest cells on its own side of every barrier. There are none if the
+// point is on a barrier.
+pub fn Mesh.shares(self, point: Point) -> List<Share> {
+  @grid.shares(point, path => is_blocked(path, @barriers))
+}
