@@ -1,0 +1,108 @@
+// The motor that works the drippers and paddles, and the cells that they push on.
+import math { pi, tau }
+import ./geometry { Point, Segment, to_cm }
+import ./grid { Cell, Share }
+import ./layout { Drive, Layout, Tank }
+import ./mesh { Mesh }
+
+// The motor's stroke grows smoothly for this many periods. A sudden start would send out waves of
+// other lengths, which are slow to die away.
+pub const warm_up_periods = 6
+
+// A paddle is a row of points, this many to a cell.
+const points_per_cell = 4
+
+// A swing that's `sine * sin(angle) + cosine * cos(angle)` as the motor turns.
+pub data Swing { sine: F64 = 0.0, cosine: F64 = 0.0 }
+
+// The height of water that has been added to a cell goes up and down by `swing`.
+pub data Push { cell: Cell, swing: Swing }
+
+// A dripper or a paddle that's on a barrier, and so has no water to move.
+pub type Stranded = dripper(Point) | paddle(Point)
+
+Stranded is Shown {
+  fn text(self) -> Text {
+    match self {
+      :dripper(at) => "the dripper at {to_cm(at.x)},{to_cm(at.y)} is on a barrier"
+      :paddle(from) => "the paddle from {to_cm(from.x)},{to_cm(from.y)} lies along a barrier"
+    }
+  }
+}
+
+// Returns where the motor is after this many steps.
+pub fn position(steps: Int, steps_per_period: Int) -> Swing {
+  warmth = min(F64(steps) / F64(warm_up_periods * steps_per_period), 1.0)
+  stroke = (1 - (pi * warmth).cos()) / 2
+  angle = tau * F64(steps % steps_per_period) / F64(steps_per_period)
+  Swing { sine: stroke * angle.sin(), cosine: stroke * angle.cos() }
+}
+
+// Returns the height that this push adds as the motor moves on. Working from positions, and not
+// from speeds, means that all that's added is taken back, so an enclosure never fills up.
+pub fn Push.rise(self, from: Swing, to: Swing) -> F32 {
+  F32(@swing.sine * (to.sine - from.sine) + @swing.cosine * (to.cosine - from.cosine))
+}
+
+// Waves of height 1 take a volume of λ²/π from a dripper, or λ/π for each length of a paddle.
+pub fn pushes(layout: Layout, mesh: Mesh) -> List<Push> {
+  cell = F64(mesh.grid.cell)
+  var swings = Map<Cell, Swing>()
+  for dripper in layout.drippers {
+    shares = mesh.shares(dripper.at)
+    if shares.is_empty() { fail Stranded.dripper(dripper.at) }
+    wavelength = layout.wavelength(layout.speed_at(dripper.at)) / cell
+    spread(edit swings, shares, wavelength * wavelength / pi, dripper.drive)
+  }
+
+  for paddle in layout.paddles {
+    bar = through_border(paddle.bar, layout.tank, mesh)
+    length = bar.length() / cell
+    count = (length * points_per_cell).ceil().to_int() else panic("a length is finite")
+    var is_stranded = true
+    for index in 0..count {
+      point = bar.at((F64(index) + 0.5) / F64(count))
+      shares = mesh.shares(point)
+      if not shares.is_empty() { is_stranded = false }
+      wavelength = layout.wavelength(layout.speed_at(point)) / cell
+      spread(edit swings, shares, wavelength / pi * length / F64(count), paddle.drive)
+    }
+
+    if is_stranded { fail Stranded.paddle(paddle.bar.from) }
+  }
+
+  swings.map((pushed, swing) => Push { cell: pushed, swing })
+}
+
+fn spread(edit swings: Map<Cell, Swing>, shares: [Share], volume: F64, drive: Drive) {
+  for share in shares {
+    edit swing = swings.get_or_insert(share.cell, Swing {})
+    height = share.weight * volume * drive.strength
+    swing.sine += height * drive.phase.cos()
+    swing.cosine += height * drive.phase.sin()
+  }
+}
+
+// A paddle that meets the tank's edge squarely carries on through the border, so that its waves
+// stay straight and don't curl round its ends.
+fn through_border(bar: Segment, tank: Tank, mesh: Mesh) -> Segment {
+  low = mesh.grid.center(1, 1)
+  high = mesh.grid.center(mesh.grid.columns - 2, mesh.grid.rows - 2)
+  ends = [bar.from, bar.to].map(end => {
+    if bar.from.x == bar.to.x {
+      Point {
+        ..end,
+        y: if end.y == 0 { low.y } else if end.y == tank.height { high.y } else { end.y },
+      }
+    } else if bar.from.y == bar.to.y {
+      Point {
+        ..end,
+        x: if end.x == 0 { low.x } else if end.x == tank.width { high.x } else { end.x },
+      }
+    } else {
+      end
+    }
+  })
+
+  Segment { from: ends[0], to: ends[1] }
+}
