@@ -86,8 +86,8 @@ fn spread(edit swings: Map<Cell, Swing>, shares: [Share], volume: F64, drive: Dr
 // A paddle that meets the tank's edge squarely carries on through the border, so that its waves
 // stay straight and don't curl round its ends.
 fn through_border(bar: Segment, tank: Tank, mesh: Mesh) -> Segment {
-  low = mesh.grid.center(1, 1)
-  high = mesh.grid.center(mesh.grid.columns - 2, mesh.grid.rows - 2)
+  low = mesh.grid.center(0, 0)
+  high = mesh.grid.center(mesh.grid.columns - 1, mesh.grid.rows - 1)
   ends = [bar.from, bar.to].map(end => {
     if bar.from.x == bar.to.x {
       Point {

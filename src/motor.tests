@@ -20,8 +20,8 @@ test "drippers in opposite phase at one place cancel" {
 }
 
 test "only a paddle that meets the edge squarely goes on through the border" {
-  expect pushes_for("paddle 2,0 2,10").map(push => push.cell.row).min() == 1
-  expect pushes_for("paddle 10,2 0,2").map(push => push.cell.column).max() == 78
+  expect pushes_for("paddle 2,0 2,10").map(push => push.cell.row).min() == 0
+  expect pushes_for("paddle 10,2 0,2").map(push => push.cell.column).max() == 79
   expect pushes_for("paddle 2,1 2,9").map(push => push.cell.row).min() == 23
   expect pushes_for("paddle 2,0 3,10").map(push => push.cell.row).min() == 19
 }

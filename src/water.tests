@@ -1,0 +1,117 @@
+import math { tau }
+import ./geometry { Point }
+import ./layout_file
+
+// Unless a layout says otherwise, its waves are 2 cm long and its cells are 1 mm wide.
+fn water_after(periods: Int, text: Str, detail: grid.Detail = 20) -> Water {
+  layout = layout_file.parse(text)
+  links = mesh.build(layout, grid.fit(layout, detail))
+  var water = at_rest(links, motor.pushes(layout, links))
+  for _ in 0..periods * links.time_step.steps_per_period() { water.step() }
+  water
+}
+
+fn Water.height_at(self, x: F64, y: F64) -> F64 {
+  var height = 0.0
+  for share in @mesh.shares(geometry.nearest_point(x * 1000, y * 1000)) {
+    height += share.weight * F64(@heights[share.cell.row][share.cell.column])
+  }
+
+  height
+}
+
+// Two moments a quarter of a period apart give a steady wave's height and phase.
+type Steady { now: Water, later: Water }
+
+fn steady(periods: Int, text: Str) -> Steady {
+  now = water_after(periods, text)
+  var later = copy now
+  for _ in 0..now.mesh.time_step.steps_per_quarter { later.step() }
+  Steady { now, later }
+}
+
+fn Steady.amplitude(self, x: F64, y: F64) -> F64 {
+  @now.height_at(x, y).hypot(@later.height_at(x, y))
+}
+
+// Returns how far the wave here is behind the motor, from 0 to 1 period.
+fn Steady.lag(self, x: F64, y: F64) -> F64 {
+  (@later.height_at(x, y).atan2(@now.height_at(x, y)) / tau).floor_mod(1)
+}
+
+test "a paddle's waves are straight, of height 1 and the right length, with no echo" {
+  waves = steady(18, "tank 12 by 5\npaddle 1,0 1,5")
+
+  // These are the centers of cells, since a height that's read between two is a little low.
+  for step in 0..100 {
+    x = 2.05 + F64(step) / 10
+    for y in [0.0, 2.5, 5.0] {
+      expect waves.amplitude(x, y).is_near(waves.amplitude(2.05, 2.5), 0.002)
+    }
+  }
+
+  expect waves.amplitude(2.05, 2.5).is_near(1, 0.025)
+  expect waves.lag(2.5, 1).is_near(0.75, 0.01)
+  expect waves.lag(10.5, 4).is_near(0.75, 0.03)
+}
+
+test "a dripper's rings fall off as the root of the distance, right into the corners" {
+  waves = steady(20, "tank 12 by 10\ndripper 3,3")
+  for x in 0..=12 {
+    for y in 0..=10 {
+      distance = F64(x - 3).hypot(F64(y - 3))
+      if distance >= 2 {
+        expect (waves.amplitude(F64(x), F64(y)) * (distance / 2).sqrt()).is_near(1, 0.04)
+      }
+    }
+  }
+}
+
+test "rings that graze the edge of a long tank make no echo" {
+  waves = steady(45, "tank 60 by 4\ndripper 1,0.55")
+  for x in 3..60 {
+    expect (waves.amplitude(F64(x) + 0.05, 0.55) * ((F64(x) - 0.95) / 2).sqrt()).is_near(1, 0.02)
+  }
+}
+
+test "a dripper's phase puts its waves ahead, and its strength scales them" {
+  plain = steady(10, "tank 5 by 5\ndripper 1,1")
+  driven = steady(10, "tank 5 by 5\ndripper 1,1 phase 90 strength 3")
+  expect (plain.lag(4, 4) - driven.lag(4, 4)).floor_mod(1).is_near(0.25, 0.002)
+  expect (driven.amplitude(4, 4) / plain.amplitude(4, 4)).is_near(3, 0.01)
+}
+
+test "at half the speed, waves are half as long and a third of each is reflected" {
+  waves = steady(20, "tank 8 by 2.5\npaddle 0,0 0,2.5\nshallow 4,0 8,0 8,2.5 4,2.5 speed 10")
+  expect (waves.lag(5.25, 1) - waves.lag(5, 1)).floor_mod(1).is_near(0.25, 0.01)
+  expect waves.amplitude(6, 1).is_near(4.0 / 3, 0.03)
+  expect waves.amplitude(3, 1).is_near(4.0 / 3, 0.03)
+  expect waves.amplitude(2.5, 1).is_near(2.0 / 3, 0.03)
+}
+
+test "a barrier reflects the whole wave, and the water behind it never stirs" {
+  waves = steady(16, "tank 8 by 5\npaddle 0,0 0,5\nbarrier 5,0 5,5")
+  expect waves.amplitude(4, 2).is_near(2, 0.05)
+  expect waves.amplitude(4.5, 2) < 0.05
+  behind = waves.now.mesh.shares(Point { x: 5001, y: 2500 })[0].cell.column
+  expect waves.now.heights.all(row => row[behind..].all(height => height == 0))
+}
+
+test "the inside of a slanting box never stirs" {
+  water = water_after(15, "tank 8 by 8\ndripper 1,1\npaddle 7,0 8,3\nbarrier 4,1 7,4 4,7 1,4 4,1")
+  for (x, y) in [(4.0, 4.0), (4.0, 1.2), (2.51, 2.51), (6.8, 4.0)] {
+    expect water.height_at(x, y) == 0
+  }
+
+  expect water.height_at(2.4, 2.4) != 0
+}
+
+test "a long run with slow water and walls in the border stays bounded" {
+  water = water_after(
+    400,
+    "tank 5 by 5\ndripper 1,1\nshallow 2,0 5,0 5,3 speed 10\nbarrier 0,2 3,5\nbarrier 4,3 5,4",
+    detail: 8,
+  )
+
+  expect water.heights.all(row => row.all(height => height.abs() < 20))
+}
