@@ -1,0 +1,111 @@
+// A long exposure: the average energy of each cell, over a whole number of drip periods.
+import ./grid { Grid, border }
+import ./mesh { Field }
+import ./water { Water }
+
+// Water with waves below this share of the tank's highest counts as still.
+pub const still_share = 0.001
+
+// The water is looked at each quarter period. For a steady wave, the squares of four such heights
+// have exactly the mean of the whole period's.
+pub type Exposure {
+  pub readonly first_step: Int,
+  pub readonly periods: Int,
+  sums: List<List<F64>>,
+
+  // These are the heights at each quarter of the first period, and the furthest that each cell has
+  // strayed from them at the same quarter of any later period.
+  first_period: List<Field>,
+  strayed: Field,
+}
+
+// Runs the water on for this many periods, and calls `after_step` each step.
+pub fn expose(edit water: Water, periods: Int, after_step: fn(Water)) -> Exposure {
+  require periods >= 1
+
+  grid = water.mesh.grid
+  var exposure = Exposure {
+    first_step: water.steps,
+    periods,
+    sums: List.filled(grid.rows, List.filled(grid.columns, 0.0)),
+    first_period: [],
+    strayed: List.filled(grid.rows, List.filled(grid.columns, F32(0))),
+  }
+
+  for look in 0..4 * periods {
+    for _ in 0..water.mesh.time_step.steps_per_quarter {
+      water.step()
+      after_step(water)
+    }
+
+    exposure.add(water.heights, look % 4)
+  }
+
+  exposure
+}
+
+fn Exposure.add(edit self, heights: Field, quarter: Size) {
+  if quarter == @first_period.size { @first_period.push(heights) }
+  for row in 0..heights.size {
+    add_row(edit @sums[row], edit @strayed[row], heights[row], @first_period[quarter][row])
+  }
+}
+
+simd fn add_row(edit sums: [F64], edit strayed: [F32], heights: [F32], first: [F32]) {
+  require sums.size == heights.size, strayed.size == heights.size, first.size == heights.size
+
+  for i in 0..heights.size {
+    sums[i] += F64(heights[i]) * F64(heights[i])
+    strayed[i] = max(strayed[i], (heights[i] - first[i]).abs())
+  }
+}
+
+// A steady wave of height 1 has energy 1, which is twice its mean square.
+pub fn Exposure.energy(self, column: Size, row: Size) -> F64 {
+  2 * @sums[row][column] / (4 * F64(@periods))
+}
+
+// Returns the highest energy in the tank.
+pub fn Exposure.peak_energy(self, grid: Grid) -> F64 {
+  var peak = 0.0
+  for row in border..grid.rows - border {
+    for column in border..grid.columns - border { peak = max(peak, @energy(column, row)) }
+  }
+
+  peak
+}
+
+// Returns how far the water was from repeating itself each period, as a share of its waves' height,
+// in the worst square of `patch` cells a side. Each patch is judged by its own waves, so that
+// bright ones elsewhere can't hide a faint one that's still on its way.
+pub fn Exposure.drift(self, grid: Grid, patch: Size) -> F64 {
+  require patch >= 1
+
+  still_height = still_share * @peak_energy(grid).sqrt()
+  var worst = 0.0
+  for bottom in border..grid.rows - border by patch {
+    for left in border..grid.columns - border by patch {
+      var energy = 0.0, strayed = 0.0
+
+      // A patch at the tank's far edge overlaps the one before, since a sliver might be all calm.
+      for row in patch_at(bottom, patch, grid.rows) {
+        for column in patch_at(left, patch, grid.columns) {
+          energy = max(energy, @energy(column, row))
+          strayed = max(strayed, F64(@strayed[row][column]))
+        }
+      }
+
+      if strayed != 0 {
+        worst = max(worst, strayed / max(energy.sqrt(), still_height))
+      }
+    }
+  }
+
+  worst
+}
+
+fn patch_at(start: Size, patch: Size, cells: Size) -> List<Size> {
+  end = min(start + patch, cells - border)
+  first = max(end - patch, border)
+  List.filled_by(end - first, i => first + i)
+}

@@ -1,0 +1,48 @@
+import ./layout_file
+import ./motor
+
+// The cells are 1 mm wide, so a wavelength is 20 of them.
+fn water_after(periods: Int, text: Str) -> Water {
+  layout = layout_file.parse(text)
+  links = mesh.build(layout, grid.fit(layout, 20))
+  var ripples = water.at_rest(links, motor.pushes(layout, links))
+  for _ in 0..periods * 32 { ripples.step() }
+  ripples
+}
+
+const channel = "tank 8 by 4\npaddle 0,0 0,4"
+
+test "an exposure runs for whole periods, and equals the average over every step" {
+  var ripples = water_after(20, "{channel}\nbarrier 5,1 6,3")
+  periods = each(1, 3)
+  var steps = 0, squares = 0.0
+  exposure = expose(edit ripples, periods, now => {
+    steps += 1
+    squares += F64(now.heights[37][53]).powi(2)
+  })
+
+  expect (exposure.first_step, exposure.periods, steps) == (640, periods, 32 * periods)
+  expect exposure.energy(53, 37).is_near(2 * squares / F64(steps), 0.002)
+}
+
+test "a steady wave of height 1 has energy 1 everywhere, and no drift" {
+  var ripples = water_after(20, channel)
+  exposure = expose(edit ripples, 4, _ => {})
+  for column in 22..100 { expect exposure.energy(column, 30).is_near(1, 0.005) }
+  expect exposure.drift(ripples.mesh.grid, 20) < 0.001
+}
+
+test "a faint wave that's still spreading shows as drift, beside a bright one that's steady" {
+  var ripples = water_after(
+    16,
+    "tank 40 by 4\nbarrier 3,0 3,4\npaddle 1,0 1,4 strength 50\npaddle 4,0 4,4 strength 0.1",
+  )
+
+  expect expose(edit ripples, 4, _ => {}).drift(ripples.mesh.grid, 20) > 0.5
+}
+
+test "water that nothing stirs has no drift" {
+  var ripples = water_after(0, "tank 4 by 4\ndripper 1,1")
+  ripples = water.at_rest(ripples.mesh, [])
+  expect expose(edit ripples, 2, _ => {}).drift(ripples.mesh.grid, 20) == 0
+}
