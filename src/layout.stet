@@ -6,6 +6,8 @@ import ./geometry { Point, Segment, is_inside }
 // The upper limit keeps the geometry's products exact.
 pub type Amount = Int where 1 <= it <= 10_000_000
 
+pub fn from_thousandths(amount: Amount) -> F64 { F64(amount) / 1000 }
+
 pub data Tank { width: Amount, height: Amount }
 
 // At strength 1, a paddle's waves have height 1, and so do a dripper's at one wavelength from it.

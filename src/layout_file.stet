@@ -1,7 +1,7 @@
 // Reads a layout file. README.md describes its lines.
 import ./barrier { Barrier }
-import ./geometry { Segment, to_cm }
-import ./layout { Drive, Dripper, Layout, Paddle, Shallow, Tank }
+import ./geometry { Segment }
+import ./layout { Drive, Dripper, Layout, Paddle, Shallow, Tank, from_thousandths }
 import ./statement { Mistake, Statement, split }
 
 // The lines are read in order of `round`, so that each can be checked against what it depends on.
@@ -131,7 +131,7 @@ fn read_shallow(edit words: Statement, layout: Layout) -> Shallow {
   speed = words.amount("a speed in cm/s")
   if speed >= layout.speed {
     fail words.mistake(
-      "a shallow has to be slower than the open water's {to_cm(layout.speed)} cm/s"
+      "a shallow has to be slower than the open water's {from_thousandths(layout.speed)} cm/s"
     )
   }
 

@@ -1,0 +1,130 @@
+// Runs the tank, one exposure after another, until its pattern settles or the time is up.
+import ./exposure { Exposure, expose }
+
+import ./layout { Amount, Layout, from_thousandths }
+import ./mesh { Field, Mesh }
+import ./water { Water }
+import ./motor
+
+// The water is steady if it repeats itself each period to within this share of its waves' height.
+pub const tolerance = 0.02
+
+// The limit keeps a count of steps within an Int.
+pub type Periods = Int where 1 <= it <= 100_000_000
+
+// `snapshot_steps` are in order.
+pub data Schedule { max_periods: Periods, snapshot_steps: List<Int> }
+
+pub data Snapshot { step: Int, heights: Field }
+
+pub type Outcome {
+  pub readonly mesh: Mesh,
+  pub readonly exposure: Exposure,  // This is the last one, which ends the run.
+  pub readonly drift: F64,
+  pub readonly steady_since: Int?,  // From this step on, every exposure was steady.
+  pub readonly early_snapshots: List<Snapshot>,
+  pub readonly last_snapshot: Snapshot,
+}
+
+pub type SnapshotTooLate { milliseconds: Amount }
+
+SnapshotTooLate is Shown {
+  fn text(self) -> Text {
+    "--max-periods ends the run before the snapshot at {from_thousandths(@milliseconds)} s"
+  }
+}
+
+// With no limit given, there's time for the slowest wave to cross the tank ten times, and at least
+// 300 periods. With no snapshots asked for, two are taken as the first waves cross the tank.
+pub fn schedule(layout: Layout, mesh: Mesh, max_periods: Periods?) -> Schedule {
+  period = mesh.time_step.steps_per_period()
+  var steps = layout.snapshot_times.map(time => mesh.time_step.step_at(time))
+  var limit =
+    max_periods else max(whole_periods(10 * layout.periods_to_cross(layout.slowest_speed())), 300)
+  for index, step in steps {
+    if step <= limit * period { continue }
+    if max_periods is not none {
+      fail SnapshotTooLate { milliseconds: layout.snapshot_times[index] }
+    }
+
+    limit = step.ceil_div(period)
+  }
+
+  if steps.is_empty() {
+    crossing = layout.periods_to_cross(mesh.fastest)
+    steps = [0.3, 0.6].map(
+      share => whole_periods(share * crossing + F64(motor.warm_up_periods) / 2) * period
+    )
+    steps.retain(step => step <= limit * period)
+  }
+
+  steps.sort()
+  steps.dedup()
+  Schedule { max_periods: limit, snapshot_steps: steps }
+}
+
+fn whole_periods(periods: F64) -> Periods {
+  periods.ceil().to_int() else panic("a tank that fits on a grid is crossed in a finite time")
+}
+
+// An exposure has to be this long to show that the water is steady. It grows with the run, so that
+// waves which build up for ever, as in a resonant box, always grow by a large share during it.
+fn telling_length(periods_run: Int) -> Int { max(8, periods_run / 4) }
+
+// The last exposure is stretched to the limit, so that none is left that's too short to tell.
+fn next_length(periods_run: Int, max_periods: Periods) -> Int {
+  require 0 <= periods_run < max_periods
+
+  length = telling_length(periods_run)
+  left = max_periods - periods_run
+  if left < length + telling_length(periods_run + length) { left } else { length }
+}
+
+fn is_steady(periods_run: Int, length: Int, drift: F64) -> Bool {
+  length >= telling_length(periods_run) and drift <= tolerance
+}
+
+// Drift is judged in patches one wavelength wide.
+fn patch_size(layout: Layout, mesh: Mesh) -> Size {
+  (layout.wavelength(mesh.fastest) / F64(mesh.grid.cell)).ceil().to_int()
+    else panic("a wavelength is finite")
+}
+
+pub fn run(layout: Layout, take water: Water, plan: Schedule) -> Outcome {
+  patch = patch_size(layout, water.mesh)
+  var periods_run = 0, steady_since: Int? = none, snapshots = List<Snapshot>()
+  loop {
+    length = next_length(periods_run, plan.max_periods)
+    taken = expose(edit water, length, now => {
+      if plan.snapshot_steps.get(snapshots.size) == now.steps {
+        snapshots.push(Snapshot { step: now.steps, heights: now.heights })
+      }
+    })
+
+    drift = taken.drift(water.mesh.grid, patch)
+    steady_since = if is_steady(periods_run, length, drift) {
+      steady_since else taken.first_step
+    } else {
+      none
+    }
+
+    periods_run += length
+    is_done = steady_since is not none and snapshots.size == plan.snapshot_steps.size
+    if is_done or periods_run == plan.max_periods {
+      return Outcome {
+        mesh: water.mesh,
+        exposure: taken,
+        drift,
+        steady_since,
+        early_snapshots: snapshots,
+        last_snapshot: Snapshot { step: water.steps, heights: water.heights },
+      }
+    }
+  }
+}
+
+pub fn Outcome.is_settled(self) -> Bool { @steady_since is not none }
+
+pub fn Outcome.was_settled_at(self, step: Int) -> Bool {
+  @steady_since is some(since) and step >= since
+}

@@ -1,0 +1,52 @@
+import ./grid { border }
+import ./helpers { outcome_of }
+
+// Unless a layout says otherwise, a period is 0.1 s and 32 steps.
+const pond = "tank 6 by 6\ndripper 3,3"
+
+test "open water settles soon, and then a longer run changes nothing" {
+  soon = outcome_of(pond)
+  expect soon.is_settled() and soon.last_snapshot.step <= 32 * 32
+  late = outcome_of("{pond}\nsnapshot 15")
+  expect late.steady_since == soon.steady_since and late.last_snapshot.step >= 150 * 32
+  for cell in border..border + 60 {
+    expect (soon.exposure.energy(cell, cell) / late.exposure.energy(cell, cell)).is_near(1, 0.01)
+  }
+}
+
+test "a run that's cut short hasn't settled, and still averages whole periods" {
+  limit = each(1, 2, 7, 8, 15, 16)
+  outcome = outcome_of(pond, limit)
+
+  // This pond is steady after 8 periods, and it takes 8 more to show that.
+  expect outcome.is_settled() == (limit == 16)
+  expect outcome.last_snapshot.step == limit * 32
+  expect outcome.exposure.first_step + outcome.exposure.periods * 32 == limit * 32
+}
+
+test "a pattern isn't settled until its waves have reached the far end" {
+  channel = "tank 100 by 4\npaddle 0,0 0,4"
+  expect not outcome_of(channel, 50).is_settled()
+  outcome = outcome_of(channel)
+  expect outcome.is_settled()
+  expect outcome.exposure.energy(border + 999, border).is_near(1, 0.02)
+}
+
+test "waves shut in a resonant box never settle, however long the run" {
+  box = "tank 4 by 4\nbarrier 1,1 3,1 3,3 1,3 1,1\npaddle 2,1 2,3"
+  expect not outcome_of(box, each(100, 1000)).is_settled()
+}
+
+test "snapshots are taken when they're asked for, in order and once each" {
+  outcome = outcome_of("{pond}\nsnapshot 5 0.35\nsnapshot 0.35")
+  expect outcome.early_snapshots.map(snapshot => snapshot.step) == [112, 1600]
+  expect outcome.early_snapshots.map(snapshot => outcome.was_settled_at(snapshot.step))
+    == [false, true]
+  expect outcome_of(pond).early_snapshots.map(snapshot => snapshot.step) == [5 * 32, 6 * 32]
+}
+
+test "a late snapshot lengthens the run, unless a limit was given" {
+  expect outcome_of("tank 4 by 4\ndripper 1,1\nsnapshot 31").early_snapshots.size == 1
+  expect outcome_of("{pond}\nsnapshot 1", 10).early_snapshots.size == 1
+  expect outcome_of("{pond}\nsnapshot 1.001", 10) fails SnapshotTooLate { milliseconds: 1001 }
+}
