@@ -1,0 +1,82 @@
+import ./helpers { outcome_of }
+import ./layout_file
+
+// The waves are 2 cm long.
+fn survey_of(text: Str) -> Survey {
+  survey(layout_file.parse(text).line else panic("the layout has a line"), outcome_of(text))
+}
+
+fn Point.cm_from(self, x: F64, y: F64) -> F64 { (F64(@x) / 1000 - x).hypot(F64(@y) / 1000 - y) }
+
+test "a dip needs a crest four times as high on each side" {
+  expect dips([4, 1, 4], 0) == [1]
+  expect dips([4, 1, 3.9], 0) == []
+  expect dips([0, 9, 0], 0) == []
+  expect dips([], 0) == []
+  expect dips([0, 0, 0], 0) == []
+  expect dips([4, 1, 4], 4) == []
+}
+
+test "a flat or bumpy floor is one dip" {
+  expect dips([9, 0, 0, 0, 9], 0) == [1]
+  expect dips([9, 2, 3, 1, 2, 1, 9, 2, 9], 0) == [3, 7]
+}
+
+// Walks the readings once, remembering the lowest since the last crest.
+fn dips_in_one_pass(energies: [u8]) -> List<Size> {
+  var found = List<Size>(), crest = 0, lowest: Size? = none
+  for index, reading in energies {
+    energy = Int(reading)
+    if lowest is some(at) {
+      low = Int(energies[at])
+      if energy < low {
+        lowest = index
+      } else if energy > low and energy >= 4 * low {
+        found.push(at)
+        (crest, lowest) = (energy, none)
+      }
+    } else if energy < crest and 4 * energy <= crest {
+      lowest = index
+    } else {
+      crest = max(crest, energy)
+    }
+  }
+
+  found
+}
+
+test "dips match a walk along the line" (energies: List<u8>) {
+  expect dips(energies.map(energy => F64(energy)), 0) == dips_in_one_pass(energies)
+}
+
+test "two drippers cancel where their paths differ by an odd number of half wavelengths" {
+  found = survey_of("tank 16 by 30\ndripper 1,12\ndripper 1,18\nline 13,0 13,30")
+  expect found.spots.size == 4
+  for index, difference in [-3.0, -1.0, 1.0, 3.0] {
+    at = found.spots[index].at
+    expect (at.cm_from(1, 12) - at.cm_from(1, 18)).is_near(difference, 0.02)
+  }
+}
+
+test "drippers in opposite phase are calm on the line between them" {
+  found = survey_of("tank 12 by 12\ndripper 1,4.5\ndripper 1,7.5 phase 180\nline 8,1 11,11")
+  expect found.spots.map(spot => spot.at.y).has(6000)
+}
+
+test "a standing wave is calm every half wavelength, and the shadow behind its wall isn't listed" {
+  found = survey_of("tank 9 by 4\npaddle 0,0 0,4\nbarrier 6,0 6,4\nline 2.03,2 9,2")
+  expect found.stretches.size == 2
+  expect found.spots.size == 4
+  for index, spot in found.spots { expect spot.at.cm_from(2.5 + F64(index), 2) < 0.02 }
+}
+
+test "one dripper makes no calm spots" {
+  found = survey_of("tank 12 by 12\ndripper 2,6\nline 0,0 12,12")
+  expect found.has_waves and found.spots.is_empty()
+}
+
+test "a line behind a barrier, or on one, has no waves" {
+  found =
+    survey_of("tank 6 by 4\ndripper 1,2\nbarrier 3,0 3,4\nline {each("3.001,1 6,4", "3,0 3,4")}")
+  expect not found.has_waves and found.spots.is_empty() and found.peak_energy == 0
+}
