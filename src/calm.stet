@@ -94,5 +94,6 @@ fn bottom_of(before: Reading, lowest: Reading, after: Reading, line: Segment) ->
   (fall, rise) = (before.energy - lowest.energy, after.energy - lowest.energy)
   shift = (fall - rise) / (2 * (fall + rise))
   distance = lowest.distance + shift * (after.distance - lowest.distance)
-  Reading { distance, at: line.at(distance / line.length()), energy: lowest.energy }
+  at = line.at(distance / line.length())
+  Reading { distance: line.from.distance_to(at), at, energy: lowest.energy }
 }

@@ -24,6 +24,13 @@ pub data Share { cell: Cell, weight: F64 }
 
 pub type TooFine {}
 
+TooFine is Shown {
+  fn text(self) -> Text {
+    "the grid would need over {max_cells.with_commas()} cells, or cells under 0.002 cm: "
+      + "try longer waves, wider slits, a smaller tank or less --detail"
+  }
+}
+
 // Chooses cells small enough to show the shortest wave, the narrowest slit and the tank itself.
 pub fn fit(layout: Layout, detail: Detail) -> Grid {
   tank = layout.tank

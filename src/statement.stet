@@ -1,4 +1,5 @@
 // One line of a layout file, such as `dripper 10,20 phase 180`, which is read a word at a time.
+import printf
 import ./geometry { Point, units_per_cm }
 import ./layout { Amount, Tank }
 
@@ -12,7 +13,7 @@ pub fn split(text: Str) -> List<Statement> {
   var statements = List<Statement>()
   for index, line in text.trim_prefix("\u{feff}").lines() {
     var words = List<Text>()
-    for word in line.cut('#').0.words() { words.push(word) }
+    for word in line.cut('#').0.words() { words.push(printf.replace_control_chars(word)) }
     if words.is_empty() { continue }
     keyword = words.remove(0)
     statements.push(Statement { line: index + 1, keyword, words })

@@ -1,0 +1,101 @@
+// Puts an experiment's results in words and figures.
+import ./calm { Survey }
+import ./experiment { Outcome, tolerance }
+import ./geometry { Point, to_cm, units_per_cm }
+import ./layout { Layout, from_thousandths }
+import ./grid
+
+// Everything that shows a pattern carries this label.
+pub fn label(is_settled: Bool) -> Str {
+  if is_settled { "Settled" } else { "NOT SETTLED" }
+}
+
+pub fn number(value: F64, places: Int) -> Text { value.round_to(places).without_exponent() }
+
+pub fn position(point: Point) -> Text { "{to_cm(point.x)},{to_cm(point.y)}" }
+
+fn periods(count: Int) -> Text { count.with_noun("drip period", "drip periods") }
+
+pub fn seconds_at(step: Int, outcome: Outcome) -> Text {
+  "{number(outcome.mesh.time_step.seconds(step), 4)} s"
+}
+
+pub fn waves(layout: Layout) -> Text {
+  wavelength = number(layout.wavelength(layout.speed) / units_per_cm, 3)
+  "{from_thousandths(layout.frequency)} Hz, {wavelength} cm long in open water"
+}
+
+pub fn averaged_time(outcome: Outcome) -> Text {
+  from = seconds_at(outcome.exposure.first_step, outcome)
+  "{periods(outcome.exposure.periods)}, from {from} to {seconds_at(outcome.last_snapshot.step, outcome)}"
+}
+
+fn verdict(outcome: Outcome) -> Text {
+  drift = "{((1000 * outcome.drift).ceil() / 10).to_fixed(1)}%"
+  if outcome.is_settled() { return "each period repeated the pattern to within {drift}" }
+  run = periods(outcome.last_snapshot.step / outcome.mesh.time_step.steps_per_period())
+  if outcome.drift <= tolerance { return "a run of {run} is too short to tell" }
+  "after {run}, parts of the pattern still changed by {drift}"
+}
+
+pub fn summary(layout: Layout, outcome: Outcome, survey: Survey?) -> Text {
+  mesh = outcome.mesh
+  (columns, rows) = (mesh.grid.columns - 2 * grid.border, mesh.grid.rows - 2 * grid.border)
+  facts = """
+    {layout.title}
+    {label(outcome.is_settled())}: {verdict(outcome)}
+
+    Waves      {waves(layout)}
+    Grid       {columns} by {rows} cells of {to_cm(mesh.grid.cell)} cm
+    Time step  1/{mesh.time_step.steps_per_period()} of a period, for the fastest water's {from_thousandths(mesh.fastest)} cm/s
+    Average    {averaged_time(outcome)}
+
+    """
+
+  if survey is some(found) { "{facts}\n{spot_list(found)}" } else { facts }
+}
+
+pub fn spot_count(survey: Survey) -> Text {
+  line = "the line from {position(survey.line.from)} to {position(survey.line.to)}"
+  if not survey.has_waves { return "The water is still all along {line}" }
+  if survey.spots.is_empty() { return "No calm spots along {line}" }
+  "{survey.spots.size.with_noun("calm spot", "calm spots")} along {line}"
+}
+
+fn spot_list(survey: Survey) -> Text {
+  var text = "{spot_count(survey)}\n"
+  if survey.spots.is_empty() { return text }
+  text.add("  spot  along (cm)    x (cm)    y (cm)  energy (% of the line's highest)\n")
+  for cells in spot_rows(survey) {
+    for column, width in [6, 12, 10, 10, 8] { text.add(cells[column].pad_start(width)) }
+    text.add("\n")
+  }
+
+  text
+}
+
+fn spot_rows(survey: Survey) -> List<List<Text>> {
+  var rows = List<List<Text>>()
+  for index, spot in survey.spots {
+    rows.push([
+      "{index + 1}",
+      (spot.distance / units_per_cm).to_fixed(2),
+      to_cm(spot.at.x).to_fixed(2),
+      to_cm(spot.at.y).to_fixed(2),
+      (100 * spot.energy / survey.peak_energy).to_fixed(1),
+    ])
+  }
+
+  rows
+}
+
+pub fn spots_csv(outcome: Outcome, survey: Survey?) -> Text {
+  var text = "spot,along_cm,x_cm,y_cm,energy_percent,pattern\n"
+  if survey is some(found) {
+    for cells in spot_rows(found) {
+      text.add("{cells.join(",")},{label(outcome.is_settled())}\n")
+    }
+  }
+
+  text
+}
