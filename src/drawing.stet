@@ -35,15 +35,18 @@ pub fn View.path(self, segments: [Segment]) -> Text {
   segments.map(segment => "M{@points([segment.from, segment.to])}").join(" ")
 }
 
+pub fn picture_url(png: [u8]) -> Url {
+  Url.picture("data:image/png;base64,{codec.base64(png)}") else panic("it's a PNG in base64")
+}
+
 // The cells overhang the tank by a little, which the inner <svg> crops.
 pub fn View.water(self, png: [u8], grid: Grid) -> Html {
   width = F64((grid.columns - 2 * border) * grid.cell) * @zoom
   height = F64((grid.rows - 2 * border) * grid.cell) * @zoom
-  source = Url.picture("data:image/png;base64,{codec.base64(png)}")
   """
     <svg x="{px(@x(0))}" y="{px(top)}" width="{px(@width())}" height="{px(@height())}">
     <image x="{px((@width() - width) / 2)}" y="{px((@height() - height) / 2)}" width="{px(width)}"
-      height="{px(height)}" preserveAspectRatio="none" href="{source}"/>
+      height="{px(height)}" preserveAspectRatio="none" href="{picture_url(png)}"/>
     </svg>
 
     """

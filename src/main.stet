@@ -12,8 +12,10 @@ import ./layout { Layout }
 import ./layout_file
 import ./mesh
 import ./motor { Stranded }
+import ./pictures
 import ./report
 import ./statement { Mistake }
+import ./tones
 import ./water
 
 // Steps water waves through a ripple tank, and saves snapshots, a map of their average energy and
@@ -45,11 +47,18 @@ fn results_of(take setup: Setup) -> Results {
   outcome = experiment.run(layout, still_water, schedule)
   survey = layout.line.map(line => calm.survey(line, outcome))
   summary = report.summary(layout, outcome, survey)
-  files: List<File> = [
-    File { name: "calm-spots.csv", contents: report.spots_csv(outcome, survey) },
-    File { name: "report.txt", contents: summary },
-  ]
+  scale = tones.scale_for(outcome)
+  var files = List<File>()
+  for index, shot in outcome.early_snapshots {
+    contents = pictures.snapshot(layout, outcome, shot, scale)
+    files.push(File { name: "snapshot-{index + 1}.svg", contents })
+  }
 
+  last = pictures.snapshot(layout, outcome, outcome.last_snapshot, scale)
+  files.push(File { name: "snapshot-last.svg", contents: last })
+  files.push(File { name: "energy.svg", contents: pictures.energy_map(layout, outcome, scale) })
+  files.push(File { name: "calm-spots.csv", contents: report.spots_csv(outcome, survey) })
+  files.push(File { name: "report.txt", contents: summary })
   Results { summary, files }
 }
 

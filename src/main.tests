@@ -3,6 +3,11 @@ import server/scenarios { CommandResult, read_file, run_command, write_file }
 
 const drippers = "title Two drippers\ntank 8 by 10\ndripper 1,3\ndripper 1,7\nline 7,0 7,10\n"
 
+const names: List<Text> = [
+  "snapshot-1.svg", "snapshot-2.svg", "snapshot-last.svg", "energy.svg", "calm-spots.csv",
+  "report.txt",
+]
+
 fn with_layout(text: Str, scene: fn()) {
   scenarios.run(main, autostart: false, files: [("in", text)], scene)
 }
@@ -32,7 +37,7 @@ test "the report is printed and saved, and so are the calm spots" with scenarios
       """
 
     expect run_command("in --out out")
-      == CommandResult { stdout: "{report}\nSaved calm-spots.csv, report.txt\n" }
+      == CommandResult { stdout: "{report}\nSaved {names.join(", ")}\n" }
     expect saved("report.txt") == report
     expect saved("calm-spots.csv") == """
       spot,along_cm,x_cm,y_cm,energy_percent,pattern
@@ -47,12 +52,31 @@ test "a pattern that hasn't settled is labeled in every file" with scenarios {
   with_layout(drippers, () => {
     result = run_command("in --out out --max-periods 12")
     expect result.exit_code == 0 and result.stdout.contains("NOT SETTLED: after 12 drip periods")
-    for name in ["report.txt", "calm-spots.csv"] {
+    for name in names {
       expect saved(name).contains("NOT SETTLED") and not saved(name).contains("Settled")
     }
 
     expect run_command("in --out out --max-periods 1").stdout
       .contains("NOT SETTLED: a run of 1 drip period is too short to tell")
+  })
+}
+
+test "in a run that settles, only the snapshots from before then are labeled" with scenarios {
+  with_layout(drippers, () => {
+    expect run_command("in --out out").exit_code == 0
+    expect names.filter(name => saved(name).contains("NOT SETTLED"))
+      == ["snapshot-1.svg", "snapshot-2.svg"]
+    expect names[2..].all(name => saved(name).contains("Settled"))
+    expect saved("energy.svg").contains("Long exposure of 8 drip periods, from 1.6 s to 2.4 s")
+  })
+}
+
+test "a title can't break a picture" with scenarios {
+  with_layout("title <b> & \u{1b}\u{ffff}\ntank 4 by 4\ndripper 1,1", () => {
+    expect run_command("in --out out").exit_code == 0
+    picture = saved("energy.svg")
+    expect picture.contains("<title>&lt;b&gt; &amp; ")
+    expect not picture.contains("\u{1b}") and not picture.contains("\u{ffff}")
   })
 }
 

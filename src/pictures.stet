@@ -1,0 +1,95 @@
+// The finished pictures, each with its title, its label and a key to its colors.
+import markup
+import ./drawing { View, left, mark_below, max_width, px, view_of }
+import ./experiment { Outcome, Snapshot }
+import ./layout { Layout }
+import ./png { Color }
+import ./report { number }
+import ./tones { Scale }
+
+const key_width = 420.0
+
+// The key takes this much room below the tank.
+const key_room = 104.0
+
+pub fn snapshot(layout: Layout, outcome: Outcome, shot: Snapshot, scale: Scale) -> Text {
+  view = view_of(layout.tank)
+  water = tones.snapshot_png(shot.heights, outcome.mesh.grid, scale)
+  labels = [-1.0, -0.5, 0.0, 0.5, 1.0].map(level => two_figures(scale.height_at(level)))
+  page(
+    layout,
+    "Snapshot at {report.seconds_at(shot.step, outcome)}",
+    outcome.was_settled_at(shot.step),
+    view.bottom() + key_room,
+    tank(view, water, layout, outcome)
+      + key(view, "Height of the water", tones.water_colors, labels),
+  )
+}
+
+pub fn energy_map(layout: Layout, outcome: Outcome, scale: Scale) -> Text {
+  view = view_of(layout.tank)
+  water = tones.energy_png(outcome, scale)
+  labels = [0.0, 0.25, 0.5, 0.75, 1.0].map(level => two_figures(scale.height_at(level).powi(2)))
+  parts = tank(view, water, layout, outcome)
+    + key(view, "Average wave energy", tones.energy_colors, labels)
+  page(
+    layout,
+    "Long exposure of {report.averaged_time(outcome)}",
+    outcome.is_settled(),
+    view.bottom() + key_room,
+    parts,
+  )
+}
+
+fn tank(view: View, water: [u8], layout: Layout, outcome: Outcome) -> List<Html> {
+  var parts: List<Html> = [view.water(water, outcome.mesh.grid)]
+  parts.append(view.apparatus(layout))
+  parts.append(view.rulers())
+  parts
+}
+
+// The labels are spread evenly along a bar of all the colors.
+fn key(view: View, title: Str, colors: [Color], labels: [Text]) -> List<Html> {
+  (x, y) = (left + (max_width - key_width) / 2, view.bottom() + 50)
+  bar = drawing.picture_url(png.encode([List.filled_by(256, tone => u8(tone))], colors))
+  var parts: List<Html> = [
+    """
+      <text x="{px(x - 14)}" y="{px(y + 12)}" text-anchor="end">{title}</text>
+      <image x="{px(x)}" y="{px(y)}" width="{px(key_width)}" height="14" preserveAspectRatio="none"
+        href="{bar}"/>
+
+      """,
+  ]
+
+  for index, label in labels {
+    parts.push(mark_below(x + key_width * F64(index) / F64(labels.size - 1), y + 14, label))
+  }
+
+  parts
+}
+
+fn two_figures(value: F64) -> Text {
+  if value == 0 { return "0" }
+  number(value, (1 - value.abs().log10().floor()).to_int_clamped(0, 15))
+}
+
+// Every picture goes through here, so none is without its label.
+fn page(layout: Layout, caption: Str, is_settled: Bool, height: F64, parts: [Html]) -> Text {
+  (width, right) = (px(2 * left + max_width), left + max_width)
+  color = if is_settled { "#166534" } else { "#b91c1c" }
+  svg: Html = """
+    <svg xmlns="http://www.w3.org/2000/svg" width="{width}" height="{px(height)}"
+      viewBox="0 0 {width} {px(height)}" font-family="sans-serif" font-size="13" fill="#222">
+    <title>{layout.title}</title>
+    <rect width="100%" height="100%" fill="#fff"/>
+    <text x="{px(left)}" y="44" font-size="24" font-weight="bold">{layout.title}</text>
+    <text x="{px(left)}" y="72" font-size="14">{caption}. Waves of {report.waves(layout)}.</text>
+    <rect x="{px(right - 130)}" y="22" width="130" height="28" rx="5" fill="{color}"/>
+    <text x="{px(right - 65)}" y="41" text-anchor="middle" font-size="14" font-weight="bold"
+      fill="#fff">{report.label(is_settled)}</text>
+    {parts}</svg>
+
+    """
+
+  svg.xml()
+}
