@@ -56,7 +56,11 @@ fn results_of(take setup: Setup) -> Results {
 
   last = pictures.snapshot(layout, outcome, outcome.last_snapshot, scale)
   files.push(File { name: "snapshot-last.svg", contents: last })
-  files.push(File { name: "energy.svg", contents: pictures.energy_map(layout, outcome, scale) })
+  files.push(File {
+    name: "energy.svg",
+    contents: pictures.energy_map(layout, outcome, survey, scale),
+  })
+
   files.push(File { name: "calm-spots.csv", contents: report.spots_csv(outcome, survey) })
   files.push(File { name: "report.txt", contents: summary })
   Results { summary, files }

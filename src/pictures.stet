@@ -1,8 +1,10 @@
 // The finished pictures, each with its title, its label and a key to its colors.
 import markup
+import ./calm { Survey }
 import ./drawing { View, left, mark_below, max_width, px, view_of }
 import ./experiment { Outcome, Snapshot }
 import ./layout { Layout }
+import ./line_graph
 import ./png { Color }
 import ./report { number }
 import ./tones { Scale }
@@ -26,17 +28,23 @@ pub fn snapshot(layout: Layout, outcome: Outcome, shot: Snapshot, scale: Scale) 
   )
 }
 
-pub fn energy_map(layout: Layout, outcome: Outcome, scale: Scale) -> Text {
+pub fn energy_map(layout: Layout, outcome: Outcome, survey: Survey?, scale: Scale) -> Text {
   view = view_of(layout.tank)
-  water = tones.energy_png(outcome, scale)
   labels = [0.0, 0.25, 0.5, 0.75, 1.0].map(level => two_figures(scale.height_at(level).powi(2)))
-  parts = tank(view, water, layout, outcome)
-    + key(view, "Average wave energy", tones.energy_colors, labels)
+  var parts = tank(view, tones.energy_png(outcome, scale), layout, outcome)
+  parts.append(key(view, "Average wave energy", tones.energy_colors, labels))
+  var height = view.bottom() + key_room
+  if survey is some(found) {
+    parts.append(line_graph.on_map(found, view))
+    parts.append(line_graph.below(found, height))
+    height += line_graph.room
+  }
+
   page(
     layout,
     "Long exposure of {report.averaged_time(outcome)}",
     outcome.is_settled(),
-    view.bottom() + key_room,
+    height,
     parts,
   )
 }
