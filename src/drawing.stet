@@ -55,13 +55,7 @@ pub fn View.water(self, png: [u8], grid: Grid) -> Html {
 // Each thing has a dark outline, so that it shows on both crests and troughs.
 pub fn View.apparatus(self, layout: Layout) -> List<Html> {
   var parts = List<Html>()
-  for shallow in layout.shallows {
-    parts.push("""
-      <polygon points="{@points(shallow.corners)}" fill="#fff" fill-opacity="0.08" stroke="#fff"
-        stroke-width="1.5" stroke-dasharray="2 4"/>
-
-      """)
-  }
+  for shallow in layout.shallows { parts.push(dashed("M{@points(shallow.corners)}Z", "#fff")) }
 
   parts.push(outlined(@path(layout.paddles.map(paddle => paddle.bar)), "#4ade80"))
   parts.push(outlined(@path(layout.barriers.flat_map(barrier => barrier.pieces())), "#f4f1e8"))
@@ -80,6 +74,14 @@ fn outlined(path: Str, color: Str) -> Html {
   """
     <path d="{path}" fill="none" stroke="#111" stroke-width="7"/>
     <path d="{path}" fill="none" stroke="{color}" stroke-width="4"/>
+
+    """
+}
+
+pub fn dashed(path: Str, color: Str) -> Html {
+  """
+    <path d="{path}" fill="none" stroke="#111" stroke-opacity="0.6" stroke-width="2.5"/>
+    <path d="{path}" fill="none" stroke="{color}" stroke-width="1.5" stroke-dasharray="7 5"/>
 
     """
 }

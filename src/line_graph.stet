@@ -14,14 +14,7 @@ const plot_height = 150.0
 const label_gap = 20.0
 
 pub fn on_map(survey: Survey, view: View) -> List<Html> {
-  path = view.path([survey.line])
-  var parts: List<Html> = [
-    """
-      <path d="{path}" stroke="#5eead4" stroke-width="1.5" stroke-dasharray="7 5"/>
-
-      """,
-  ]
-
+  parts: List<Html> = [drawing.dashed(view.path([survey.line]), "#5eead4")]
   places = survey.spots.map(spot => (view.x(spot.at.x), view.y(spot.at.y)))
   parts + spot_marks(places)
 }

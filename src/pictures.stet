@@ -85,12 +85,15 @@ fn two_figures(value: F64) -> Text {
 fn page(layout: Layout, caption: Str, is_settled: Bool, height: F64, parts: [Html]) -> Text {
   (width, right) = (px(2 * left + max_width), left + max_width)
   color = if is_settled { "#166534" } else { "#b91c1c" }
+
+  // A long title is set smaller, to keep it clear of the label.
+  title_size = min(24.0, 1300 / F64(layout.title.char_count() + 1))
   svg: Html = """
     <svg xmlns="http://www.w3.org/2000/svg" width="{width}" height="{px(height)}"
       viewBox="0 0 {width} {px(height)}" font-family="sans-serif" font-size="13" fill="#222">
     <title>{layout.title}</title>
     <rect width="100%" height="100%" fill="#fff"/>
-    <text x="{px(left)}" y="44" font-size="24" font-weight="bold">{layout.title}</text>
+    <text x="{px(left)}" y="44" font-size="{px(title_size)}" font-weight="bold">{layout.title}</text>
     <text x="{px(left)}" y="72" font-size="14">{caption}. Waves of {report.waves(layout)}.</text>
     <rect x="{px(right - 130)}" y="22" width="130" height="28" rx="5" fill="{color}"/>
     <text x="{px(right - 65)}" y="41" text-anchor="middle" font-size="14" font-weight="bold"
