@@ -4,8 +4,12 @@ import ./experiment { Outcome }
 import ./exposure { still_share }
 import ./geometry { Point, Segment }
 
-// At a calm spot, the energy is at most a quarter of that on both sides, so waves are half as high.
-const contrast = 4.0
+// A calm spot is a dip to half the energy of the crests on both sides, or less. Asking for more
+// would miss the first calm lines of a single slit, whose outer crests are faint.
+const contrast = 2.0
+
+// Its energy is also no more than this share of the line's highest, which leaves out mere ripples.
+const calm_share = 0.25
 
 // `distance` is from the start of the line.
 pub data Reading { distance: F64, at: Point, energy: F64 }
@@ -32,6 +36,7 @@ pub fn survey(line: Segment, outcome: Outcome) -> Survey {
     }
   }
 
+  spots.retain(spot => spot.energy <= calm_share * peak_energy)
   Survey { line, stretches, spots, peak_energy, has_waves: peak_energy > still_energy }
 }
 

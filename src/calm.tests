@@ -8,9 +8,9 @@ fn survey_of(text: Str) -> Survey {
 
 fn Point.cm_from(self, x: F64, y: F64) -> F64 { (F64(@x) / 1000 - x).hypot(F64(@y) / 1000 - y) }
 
-test "a dip needs a crest four times as high on each side" {
-  expect dips([4, 1, 4], 0) == [1]
-  expect dips([4, 1, 3.9], 0) == []
+test "a dip needs a crest twice as high on each side" {
+  expect dips([2, 1, 2], 0) == [1]
+  expect dips([4, 1, 1.9], 0) == []
   expect dips([0, 9, 0], 0) == []
   expect dips([], 0) == []
   expect dips([0, 0, 0], 0) == []
@@ -19,7 +19,7 @@ test "a dip needs a crest four times as high on each side" {
 
 test "a flat or bumpy floor is one dip" {
   expect dips([9, 0, 0, 0, 9], 0) == [1]
-  expect dips([9, 2, 3, 1, 2, 1, 9, 2, 9], 0) == [3, 7]
+  expect dips([9, 2, 3, 1, 1.5, 1, 9, 2, 9], 0) == [3, 7]
 }
 
 // Walks the readings once, remembering the lowest since the last crest.
@@ -31,11 +31,11 @@ fn dips_in_one_pass(energies: [u8]) -> List<Size> {
       low = Int(energies[at])
       if energy < low {
         lowest = index
-      } else if energy > low and energy >= 4 * low {
+      } else if energy > low and energy >= 2 * low {
         found.push(at)
         (crest, lowest) = (energy, none)
       }
-    } else if energy < crest and 4 * energy <= crest {
+    } else if energy < crest and 2 * energy <= crest {
       lowest = index
     } else {
       crest = max(crest, energy)
@@ -68,6 +68,22 @@ test "a standing wave is calm every half wavelength, and the shadow behind its w
   expect found.stretches.size == 2
   expect found.spots.size == 4
   for index, spot in found.spots { expect spot.at.cm_from(2.5 + F64(index), 2) < 0.02 }
+}
+
+test "a single slit's first calm lines are where the sine of the angle is wavelength over width" {
+  found = survey_of(
+    "tank 40 by 36\npaddle 0,0 0,36\nbarrier 2,0 2,36\nslit 2,18 width 6\nline 38,0 38,36"
+  )
+  expect found.spots.size == 2
+  for spot in found.spots {
+    expect (F64((spot.at.y - 18_000).abs()) / 1000 / spot.at.cm_from(2, 18)).is_near(2.0 / 6, 0.015)
+  }
+}
+
+test "the ripple from a weak echo isn't calm" {
+  found = survey_of("tank 9 by 4\npaddle 0,0 0,4\nshallow 6,0 9,0 9,4 6,4 speed 12\nline 1,2 5.9,2")
+  expect dips(found.stretches[0].map(reading => reading.energy), 0).size >= 4
+  expect found.spots.is_empty()
 }
 
 test "one dripper makes no calm spots" {
