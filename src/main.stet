@@ -90,6 +90,10 @@ fn run(options: Options) {
     fail Stop { exit_code: 1, message }
   }
 
+  if report.long_run_warning(setup.still_water.mesh, setup.schedule.max_periods) is some(warning) {
+    io.print_error("ripple: {warning}")
+  }
+
   // The folder is made first, so that a wrong name doesn't waste a long run.
   {
     io.make_folders(options.out.path())

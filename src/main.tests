@@ -121,3 +121,10 @@ test "the layout is never overwritten" with scenarios {
     expect saved("report.txt") == drippers
   })
 }
+
+test "a run that could be long says so first" with scenarios {
+  with_layout(drippers, () => {
+    expect run_command("in --out out --max-periods 100000").stderr
+      == "ripple: this may take a while: up to 3,200,000 steps of 16,800 cells\n"
+  })
+}

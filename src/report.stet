@@ -1,8 +1,9 @@
 // Puts an experiment's results in words and figures.
 import ./calm { Survey }
-import ./experiment { Outcome, tolerance }
+import ./experiment { Outcome, Periods, tolerance }
 import ./geometry { Point, to_cm, units_per_cm }
 import ./layout { Layout, from_thousandths }
+import ./mesh { Mesh }
 import ./grid
 
 // Everything that shows a pattern carries this label.
@@ -28,6 +29,17 @@ pub fn waves(layout: Layout) -> Text {
 pub fn averaged_time(outcome: Outcome) -> Text {
   from = seconds_at(outcome.exposure.first_step, outcome)
   "{periods(outcome.exposure.periods)}, from {from} to {seconds_at(outcome.last_snapshot.step, outcome)}"
+}
+
+// A run that may need more than this many updates of a cell can take a minute or more.
+const long_run_updates = 5e10
+
+// A slip of the decimal point can turn seconds into hours, so a long run says so before it starts.
+pub fn long_run_warning(mesh: Mesh, max_periods: Periods) -> Text? {
+  cells = mesh.grid.columns * mesh.grid.rows
+  steps = max_periods * mesh.time_step.steps_per_period()
+  if F64(cells) * F64(steps) < long_run_updates { return none }
+  "this may take a while: up to {steps.with_commas()} steps of {cells.with_commas()} cells"
 }
 
 fn verdict(outcome: Outcome) -> Text {
