@@ -80,3 +80,48 @@ pub fn is_inside(point: Point, corners: [Point]) -> Bool {
 
   inside
 }
+
+// No crossing is missed: if the point that's `along / whole` of the way along one segment is also
+// `other_along / whole` of the way along the other, they touch.
+pub proof fn meeting_is_touching(
+  one: Segment,
+  other: Segment,
+  along: Int,
+  other_along: Int,
+  whole: Int,
+) {
+  require whole > 0, 0 <= along <= whole, 0 <= other_along <= whole
+  require (whole - along) * one.from.x + along * one.to.x
+    == (whole - other_along) * other.from.x + other_along * other.to.x
+  require (whole - along) * one.from.y + along * one.to.y
+    == (whole - other_along) * other.from.y + other_along * other.to.y
+
+  claim one.touches(other)
+
+  overlap(one.from.x, one.to.x, other.from.x, other.to.x, along, other_along, whole)
+  overlap(one.from.y, one.to.y, other.from.y, other.to.y, along, other_along, whole)
+
+  // The shared point is in line with both, so each one's ends balance about the other.
+  prove (whole - other_along) * one.side(other.from) + other_along * one.side(other.to) == 0
+  prove (whole - along) * other.side(one.from) + along * other.side(one.to) == 0
+  straddles(one.side(other.from), one.side(other.to), whole - other_along, other_along)
+  straddles(other.side(one.from), other.side(one.to), whole - along, along)
+}
+
+proof fn overlap(a: Int, b: Int, c: Int, d: Int, along: Int, other_along: Int, whole: Int) {
+  require whole > 0, 0 <= along <= whole, 0 <= other_along <= whole
+  require (whole - along) * a + along * b == (whole - other_along) * c + other_along * d
+
+  claim min(a, b) <= max(c, d) and min(c, d) <= max(a, b)
+
+  spec shared = (whole - along) * a + along * b
+  prove whole * min(a, b) <= shared <= whole * max(a, b)
+  prove whole * min(c, d) <= shared <= whole * max(c, d)
+}
+
+proof fn straddles(first: Int, second: Int, first_weight: Int, second_weight: Int) {
+  require first_weight >= 0, second_weight >= 0, first_weight + second_weight > 0
+  require first_weight * first + second_weight * second == 0
+
+  claim not (first > 0 and second > 0) and not (first < 0 and second < 0)
+}

@@ -20,8 +20,25 @@ pub type Mesh {
   pub readonly east: Field,
   pub readonly north: Field,
 }
+  // Every link keeps the Courant condition.
+  claim is_stable(@east) and is_stable(@north)
+
+spec fn is_stable(field: Field) -> Bool {
+  every row in field {
+    every coupling in row { 0 <= coupling < 0.5 }
+  }
+}
 
 pub fn build(layout: Layout, grid: Grid) -> Mesh {
+  // No link that touches an unbroken barrier is coupled.
+  claim every row in 0..grid.rows {
+    every column in 0..grid.columns {
+      (not is_walled(grid.east_link(column, row), layout.barriers) or result.east[row][column] == 0)
+        and (not is_walled(grid.north_link(column, row), layout.barriers)
+          or result.north[row][column] == 0)
+    }
+  }
+
   barriers = layout.barriers + edge_extensions(layout)
   east = link_speeds(layout, grid, barriers, :east)
   north = link_speeds(layout, grid, barriers, :north)
@@ -35,6 +52,10 @@ pub fn build(layout: Layout, grid: Grid) -> Mesh {
     east: couplings(east, step),
     north: couplings(north, step),
   }
+}
+
+spec fn is_walled(link: Segment, barriers: [Barrier]) -> Bool {
+  any barrier in barriers { barrier.slits.is_empty() and barrier.wall.touches(link) }
 }
 
 // A barrier that reaches the tank's edge carries on straight out through the border. Otherwise
@@ -88,6 +109,12 @@ fn link_speeds(
 }
 
 fn fastest_of(speeds: [List<Amount?>]) -> Amount {
+  claim every row in speeds {
+    every link in row {
+      if link is some(speed) { speed <= result }
+    }
+  }
+
   var fastest: Amount = 1
   for row in speeds {
     for link in row {
@@ -103,6 +130,12 @@ fn couplings(speeds: [List<Amount?>], step: TimeStep) -> Field {
 }
 
 fn coupling(link: Amount?, step: TimeStep) -> F32 {
+  claim if link is some(speed) {
+    if step.suits(speed) { 0 <= result < 0.5 }
+  } else {
+    result == 0
+  }
+
   speed = link else return 0
   courant = step.courant_number(speed)
   F32(courant * courant)
