@@ -23,7 +23,7 @@ pub type Mesh {
   // Every link keeps the Courant condition.
   claim is_stable(@east) and is_stable(@north)
 
-spec fn is_stable(field: Field) -> Bool {
+pub spec fn is_stable(field: Field) -> Bool {
   every row in field {
     every coupling in row { 0 <= coupling < 0.5 }
   }

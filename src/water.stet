@@ -4,8 +4,8 @@
 // The border is a perfectly matched layer. It damps only the motion across it, so a wave enters it
 // at any angle without an echo, and a wave that runs along it is left alone.
 import ./grid { border }
-import ./mesh { Field, Mesh }
-import ./motor { Push }
+import ./mesh { Field, Mesh, is_stable }
+import ./motor { Push, Swing }
 
 // The rate of damping at the border's far side, for each cell that the fastest wave crosses. It
 // grows as the cube of the depth. Far less would stop a wave that goes straight in, but one that
@@ -14,7 +14,8 @@ const peak_damping = 6.0
 
 // What the border leaves of a motion after one step, at each cell's center and on the link that
 // follows it. Inside the tank, it's 1.
-type Fading { centers: List<F32>, links: List<F32> }
+type Fading { centers: List<Fade>, links: List<Fade> }
+type Fade = F32 where 0 <= it <= 1
 
 pub type Water {
   pub readonly mesh: Mesh,
@@ -32,6 +33,11 @@ pub type Water {
 }
 
 pub fn at_rest(take mesh: Mesh, take pushes: List<Push>) -> Water {
+  claim result.steps == 0
+  claim every row in 1..result.mesh.grid.rows {
+    every column in 1..result.mesh.grid.columns { result.is_still(column, row) }
+  }
+
   zeros = List.filled(mesh.grid.rows, List.filled(mesh.grid.columns, F32(0)))
   courant = mesh.time_step.courant_number(mesh.fastest)
   Water {
@@ -55,53 +61,138 @@ fn fading(cells: Size, courant: F64) -> Fading {
   }
 }
 
-fn fade_at(position: F64, cells: Size, courant: F64) -> F32 {
+fn fade_at(position: F64, cells: Size, courant: F64) -> Fade {
   depth = max(max(border - position, position - F64(cells - border)), 0.0) / border
   F32((-peak_damping * courant * depth.powi(3)).exp())
 }
 
 // Nothing flows to the outermost cells, so they act as a smooth wall behind the border.
 pub fn Water.step(edit self) {
-  rows = @mesh.grid.rows
-  for row in 1..rows - 1 {
-    flow_east(edit @east_flows[row], @heights[row], @mesh.east[row], @by_column.links)
+  claim @steps == old @steps + 1 and identical(@mesh, old @mesh)
+
+  // Waves only arrive along links that are coupled.
+  claim every row: Size, column: Size {
+    if (old self).is_still(column, row) and (old self).is_sheltered(column, row) {
+      @is_still(column, row)
+    }
   }
 
-  for row in 1..rows - 2 {
-    flow_north(
-      edit @north_flows[row],
-      @heights[row],
-      @heights[row + 1],
-      @mesh.north[row],
-      @by_row.links[row],
-    )
-  }
-
-  for row in 1..rows - 1 {
-    gather_east(edit @heights[row], edit @east_losses[row], @east_flows[row], @by_column.centers)
-    gather_north(
-      edit @heights[row],
-      edit @north_losses[row],
-      @north_flows[row - 1],
-      @north_flows[row],
-      @by_row.centers[row],
-    )
-  }
-
+  flow_east(edit @east_flows, @heights, @mesh.east, @by_column.links)
+  flow_north(edit @north_flows, @heights, @mesh.north, @by_row.links)
+  gather_east(edit @heights, edit @east_losses, @east_flows, @by_column.centers)
+  gather_north(edit @heights, edit @north_losses, @north_flows, @by_row.centers)
   period = @mesh.time_step.steps_per_period()
-  (from, to) = (motor.position(@steps, period), motor.position(@steps + 1, period))
-  for push in @pushes {
-    @heights[push.cell.row][push.cell.column] += push.rise(from, to)
-  }
-
+  drip(edit @heights, @pushes, motor.position(@steps, period), motor.position(@steps + 1, period))
   @steps += 1
 }
 
-fn next_flow(flow: F32, drop: F32, coupling: F32, fade: F32) -> F32 {
+// The cell is flat, and nothing is flowing through any of its sides.
+pub spec fn Water.is_still(self, column: Int, row: Int) -> Bool {
+  is_zero(@heights, column, row)
+    and is_zero(@east_losses, column, row)
+    and is_zero(@north_losses, column, row)
+    and is_zero(@east_flows, column, row)
+    and is_zero(@east_flows, column - 1, row)
+    and is_zero(@north_flows, column, row)
+    and is_zero(@north_flows, column, row - 1)
+}
+
+// Nothing pushes on the cell, and each of its neighbors is either flat or uncoupled from it.
+pub spec fn Water.is_sheltered(self, column: Int, row: Int) -> Bool {
+  not is_pushed(@pushes, column, row)
+    and (is_zero(@mesh.east, column, row) or is_zero(@heights, column + 1, row))
+    and (is_zero(@mesh.east, column - 1, row) or is_zero(@heights, column - 1, row))
+    and (is_zero(@mesh.north, column, row) or is_zero(@heights, column, row + 1))
+    and (is_zero(@mesh.north, column, row - 1) or is_zero(@heights, column, row - 1))
+}
+
+spec fn is_zero(field: Field, column: Int, row: Int) -> Bool {
+  0 <= row < field.size and 0 <= column < field[row].size and field[row][column] == 0
+}
+
+spec fn is_pushed(pushes: [Push], column: Int, row: Int) -> Bool {
+  any push in pushes { push.cell.column == column and push.cell.row == row }
+}
+
+fn drip(edit heights: Field, pushes: [Push], from: Swing, to: Swing) {
+  claim every row: Size, column: Size {
+    if is_zero(old heights, column, row) and not is_pushed(pushes, column, row) {
+      is_zero(heights, column, row)
+    }
+  }
+
+  for push in pushes {
+    heights[push.cell.row][push.cell.column] += push.rise(from, to)
+  }
+}
+
+fn flow_east(edit flows: Field, heights: Field, couplings: Field, fades: [Fade]) {
+  proved require is_stable(couplings)
+
+  claim every row: Size, column: Size {
+    if is_zero(old flows, column, row)
+        and (is_zero(couplings, column, row)
+          or (is_zero(heights, column, row) and is_zero(heights, column + 1, row))) {
+      is_zero(flows, column, row)
+    }
+  }
+
+  for row in 1..flows.size - 1 {
+    flow_row_east(edit flows[row], heights[row], couplings[row], fades)
+  }
+}
+
+fn flow_north(edit flows: Field, heights: Field, couplings: Field, fades: [Fade]) {
+  proved require is_stable(couplings)
+
+  claim every row: Size, column: Size {
+    if is_zero(old flows, column, row)
+        and (is_zero(couplings, column, row)
+          or (is_zero(heights, column, row) and is_zero(heights, column, row + 1))) {
+      is_zero(flows, column, row)
+    }
+  }
+
+  for row in 1..flows.size - 2 {
+    flow_row_north(edit flows[row], heights[row], heights[row + 1], couplings[row], fades[row])
+  }
+}
+
+fn gather_east(edit heights: Field, edit losses: Field, flows: Field, fades: [Fade]) {
+  claim every row: Size, column: Size {
+    if is_zero(old heights, column, row)
+        and is_zero(old losses, column, row)
+        and is_zero(flows, column - 1, row)
+        and is_zero(flows, column, row) {
+      is_zero(heights, column, row) and is_zero(losses, column, row)
+    }
+  }
+
+  for row in 1..heights.size - 1 {
+    gather_row_east(edit heights[row], edit losses[row], flows[row], fades)
+  }
+}
+
+fn gather_north(edit heights: Field, edit losses: Field, flows: Field, fades: [Fade]) {
+  claim every row: Size, column: Size {
+    if is_zero(old heights, column, row)
+        and is_zero(old losses, column, row)
+        and is_zero(flows, column, row - 1)
+        and is_zero(flows, column, row) {
+      is_zero(heights, column, row) and is_zero(losses, column, row)
+    }
+  }
+
+  for row in 1..heights.size - 1 {
+    gather_row_north(edit heights[row], edit losses[row], flows[row - 1], flows[row], fades[row])
+  }
+}
+
+fn next_flow(flow: F32, drop: F32, coupling: F32, fade: Fade) -> F32 {
   if coupling == 0 { 0 } else { fade * (flow + coupling * drop) }
 }
 
-simd fn flow_east(edit flows: [F32], heights: [F32], couplings: [F32], fades: [F32]) {
+simd fn flow_row_east(edit flows: [F32], heights: [F32], couplings: [F32], fades: [Fade]) {
   require heights.size == flows.size, couplings.size == flows.size, fades.size == flows.size
 
   for i in 1..flows.size - 2 {
@@ -109,7 +200,13 @@ simd fn flow_east(edit flows: [F32], heights: [F32], couplings: [F32], fades: [F
   }
 }
 
-simd fn flow_north(edit flows: [F32], heights: [F32], above: [F32], couplings: [F32], fade: F32) {
+simd fn flow_row_north(
+  edit flows: [F32],
+  heights: [F32],
+  above: [F32],
+  couplings: [F32],
+  fade: Fade,
+) {
   require heights.size == flows.size, above.size == flows.size, couplings.size == flows.size
 
   for i in 1..flows.size - 1 {
@@ -117,7 +214,7 @@ simd fn flow_north(edit flows: [F32], heights: [F32], above: [F32], couplings: [
   }
 }
 
-simd fn gather_east(edit heights: [F32], edit losses: [F32], flows: [F32], fades: [F32]) {
+simd fn gather_row_east(edit heights: [F32], edit losses: [F32], flows: [F32], fades: [Fade]) {
   require losses.size == heights.size, flows.size == heights.size, fades.size == heights.size
 
   for i in 1..heights.size - 1 {
@@ -128,12 +225,12 @@ simd fn gather_east(edit heights: [F32], edit losses: [F32], flows: [F32], fades
   }
 }
 
-simd fn gather_north(
+simd fn gather_row_north(
   edit heights: [F32],
   edit losses: [F32],
   below: [F32],
   flows: [F32],
-  fade: F32,
+  fade: Fade,
 ) {
   require losses.size == heights.size, below.size == heights.size, flows.size == heights.size
 
