@@ -25,6 +25,15 @@ pub type Outcome {
   pub readonly early_snapshots: List<Snapshot>,
   pub readonly last_snapshot: Snapshot,
 }
+  // The exposure is a whole number of drip periods.
+  claim @exposure.periods >= 1
+  claim @last_snapshot.step - @exposure.first_step
+    == @exposure.periods * @mesh.time_step.steps_per_period()
+
+  // It's only called settled if it drifted by at most 2% over at least 8 periods.
+  claim if @steady_since is some(since) {
+    @drift <= 0.02 and @exposure.periods >= 8 and since <= @exposure.first_step
+  }
 
 pub type SnapshotTooLate { milliseconds: Amount }
 
@@ -75,6 +84,14 @@ fn telling_length(periods_run: Int) -> Int { max(8, periods_run / 4) }
 fn next_length(periods_run: Int, max_periods: Periods) -> Int {
   require 0 <= periods_run < max_periods
 
+  claim 1 <= result <= max_periods - periods_run
+
+  // Only a limit that's too low leaves an exposure that's too short to tell.
+  claim max_periods - periods_run < telling_length(periods_run)
+    or result >= telling_length(periods_run)
+  claim periods_run + result == max_periods
+    or max_periods - (periods_run + result) >= telling_length(periods_run + result)
+
   length = telling_length(periods_run)
   left = max_periods - periods_run
   if left < length + telling_length(periods_run + length) { left } else { length }
@@ -91,9 +108,18 @@ fn patch_size(layout: Layout, mesh: Mesh) -> Size {
 }
 
 pub fn run(layout: Layout, take water: Water, plan: Schedule) -> Outcome {
+  // A run never passes its limit, and only gives up when it gets there.
+  spec limit = old water.steps + plan.max_periods * (old water).mesh.time_step.steps_per_period()
+  claim result.last_snapshot.step <= limit
+  claim result.is_settled() or result.last_snapshot.step == limit
+
   patch = patch_size(layout, water.mesh)
   var periods_run = 0, steady_since: Int? = none, snapshots = List<Snapshot>()
   loop {
+    invariant identical(water.mesh, old water.mesh) and periods_run < plan.max_periods
+    invariant water.steps == old water.steps + periods_run * water.mesh.time_step.steps_per_period()
+    invariant if steady_since is some(since) { since <= water.steps }
+
     length = next_length(periods_run, plan.max_periods)
     taken = expose(edit water, length, now => {
       if plan.snapshot_steps.get(snapshots.size) == now.steps {

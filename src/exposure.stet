@@ -23,7 +23,12 @@ pub type Exposure {
 pub fn expose(edit water: Water, periods: Int, after_step: fn(Water)) -> Exposure {
   require periods >= 1
 
+  claim result.first_step == old water.steps and result.periods == periods
+  claim water.steps == old water.steps + periods * water.mesh.time_step.steps_per_period()
+  claim identical(water.mesh, old water.mesh)
+
   grid = water.mesh.grid
+  quarter = water.mesh.time_step.steps_per_quarter
   var exposure = Exposure {
     first_step: water.steps,
     periods,
@@ -33,7 +38,13 @@ pub fn expose(edit water: Water, periods: Int, after_step: fn(Water)) -> Exposur
   }
 
   for look in 0..4 * periods {
-    for _ in 0..water.mesh.time_step.steps_per_quarter {
+    invariant identical(water.mesh, old water.mesh)
+      and water.steps == old water.steps + look * quarter
+
+    for step in 0..quarter {
+      invariant identical(water.mesh, old water.mesh)
+        and water.steps == old water.steps + look * quarter + step
+
       water.step()
       after_step(water)
     }
