@@ -71,6 +71,9 @@ fn read_along(line: Segment, outcome: Outcome) -> List<List<Reading>> {
 // Returns where the energy is lowest between two crests, each of which is `contrast` times as high
 // and above `still_energy`. Of equally low readings, the first is the dip.
 fn dips(energies: [F64], still_energy: F64) -> List<Size> {
+  // Nothing between a dip and its two crests is lower than it is.
+  claim every index in result { has_crests(energies, index) }
+
   var found = List<Size>()
   for index, low in energies {
     left = energies[..index].find_last_where(
@@ -88,6 +91,18 @@ fn dips(energies: [F64], still_energy: F64) -> List<Size> {
   }
 
   found
+}
+
+spec fn has_crests(energies: [F64], index: Int) -> Bool {
+  0 < index < energies.size - 1
+    and (any crest in 0..index {
+      energies[crest] >= 2 * energies[index]
+        and every i in crest + 1..index { not energies[i] < energies[index] }
+    })
+    and (any crest in index + 1..energies.size {
+      energies[crest] >= 2 * energies[index]
+        and every i in index + 1..crest { not energies[i] < energies[index] }
+    })
 }
 
 fn is_crest(energy: F64, low: F64, still_energy: F64) -> Bool {
