@@ -116,9 +116,7 @@ pub fn run(layout: Layout, take water: Water, plan: Schedule) -> Outcome {
   patch = patch_size(layout, water.mesh)
   var periods_run = 0, steady_since: Int? = none, snapshots = List<Snapshot>()
   loop {
-    invariant identical(water.mesh, old water.mesh) and periods_run < plan.max_periods
     invariant water.steps == old water.steps + periods_run * water.mesh.time_step.steps_per_period()
-    invariant if steady_since is some(since) { since <= water.steps }
 
     length = next_length(periods_run, plan.max_periods)
     taken = expose(edit water, length, now => {

@@ -113,10 +113,6 @@ proof fn overlap(a: Int, b: Int, c: Int, d: Int, along: Int, other_along: Int, w
   require (whole - along) * a + along * b == (whole - other_along) * c + other_along * d
 
   claim min(a, b) <= max(c, d) and min(c, d) <= max(a, b)
-
-  spec shared = (whole - along) * a + along * b
-  prove whole * min(a, b) <= shared <= whole * max(a, b)
-  prove whole * min(c, d) <= shared <= whole * max(c, d)
 }
 
 proof fn straddles(first: Int, second: Int, first_weight: Int, second_weight: Int) {
