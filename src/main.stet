@@ -34,10 +34,10 @@ data File { name: Text, contents: Text }
 data Results { summary: Text, files: List<File> }
 data Setup { layout: Layout, still_water: water.Water, schedule: experiment.Schedule }
 
-fn set_up(text: Str, options: Options) -> Setup {
+fn set_up(text: Str, detail: Detail, max_periods: Periods?) -> Setup {
   layout = layout_file.parse(text)
-  links = mesh.build(layout, grid.fit(layout, options.detail))
-  schedule = experiment.schedule(layout, links, options.max_periods)
+  links = mesh.build(layout, grid.fit(layout, detail))
+  schedule = experiment.schedule(layout, links, max_periods)
   pushes = motor.pushes(layout, links)
   Setup { layout, still_water: water.at_rest(links, pushes), schedule }
 }
@@ -78,7 +78,7 @@ fn save(files: [File], folder: Path, layout_path: Path) {
 
 fn run(options: Options) {
   text = io.read_text(options.layout.path()) catch e { fail Stop { exit_code: 2, message: "{e}" } }
-  setup = set_up(text, options) catch e {
+  setup = set_up(text, options.detail, options.max_periods) catch e {
     message: Text = match e {
       Mistake { line: some(line), message } => "line {line}: {message}"
       Mistake { line: none, message } => message

@@ -128,3 +128,57 @@ test "a run that could be long says so first" with scenarios {
       == "ripple: this may take a while: up to 3,200,000 steps of 16,800 cells\n"
   })
 }
+
+// These are in half centimeters, so that things often line up with each other and with the edges.
+type Place = Int where 0 <= it <= 8
+data Spot { x: Place, y: Place }
+
+type Thing =
+  | dripper(Spot)
+  | paddle(Spot, Spot)
+  | barrier(Spot, Spot)
+  | slit(Spot, Spot)
+  | shallow(Spot, Spot, Spot)
+
+fn Spot.written(self) -> Text { "{F64(@x) / 2},{F64(@y) / 2}" }
+
+fn Thing.written(self) -> Text {
+  match self {
+    :dripper(at) => "dripper {at.written()}"
+    :paddle(from, to) => "paddle {from.written()} {to.written()}"
+    :barrier(from, to) => "barrier {from.written()} {to.written()}"
+    :slit(from, to) => {
+      middle = "{F64(from.x + to.x) / 4},{F64(from.y + to.y) / 4}"
+      "barrier {from.written()} {to.written()}\nslit {middle} width 0.4"
+    }
+    :shallow(a, b, c) => "shallow {a.written()} {b.written()} {c.written()} speed 9"
+  }
+}
+
+test "whatever is on one side of a barrier stays bounded, and never stirs the other side" (
+  things: [Thing; 4],
+  top: Place,
+) {
+  set_time_limit(120s)
+
+  // The things are all left of x = 4, and the barrier leans between x = 4.5 and x = 5.5.
+  var text = "tank 6 by 4\ndripper 0.2,0.3\nbarrier 5,0 {4.5 + F64(top) / 8},4\nline 0,4 6,0\n"
+  for thing in things {
+    // A thing that the command refuses, such as a barrier over a dripper, is left out.
+    longer = "{text}{thing.written()}\n"
+    _ = set_up(longer, 8, 30) catch _ { continue }
+    text = longer
+  }
+
+  setup = set_up(text, 8, 30)
+  outcome = experiment.run(setup.layout, setup.still_water, setup.schedule)
+  expect outcome.exposure.peak_energy(outcome.mesh.grid) < 1e6
+  for row, heights in outcome.last_snapshot.heights {
+    for column, height in heights {
+      if outcome.mesh.grid.center(column, row).x > 5500 { expect height == 0 }
+    }
+  }
+
+  expect results_of(setup).files
+    .all(file => not file.contents.contains("NaN\"") and not file.contents.contains(",NaN"))
+}
