@@ -7,6 +7,8 @@
 - **May drippers have different periods?** No. One motor drives every dripper and paddle, as in a
   school's tank, so that "a whole number of drip periods" has one meaning. Each may have its own
   phase and strength.
+- **Should the water have friction?** The spec names none, so there's none. A real tank would settle
+  where this one, with waves trapped between barriers, is labeled NOT SETTLED.
 
 ## Rules that must always hold
 1. No wave passes through an unbroken barrier, or slips round one that reaches the tank's edge.
@@ -15,3 +17,35 @@
 4. A pattern that hasn't settled says so, on everything that shows it.
 5. Waves that reach the tank's edge don't come back.
 6. A calm spot is reported where the waves really cancel, and nowhere else.
+
+## Other rules
+- The water has settled when, all through an exposure, it repeats itself each period to within 2% of
+  the highest waves nearby (in the same square, one wavelength wide). Waves under a thousandth of the
+  tank's highest count as still, and are only held to 2% of that thousandth.
+- Exposures follow one another, and each lasts 8 periods or a quarter of the run so far, whichever is
+  more. The last is stretched to the limit, and the map shows the last. A snapshot from before the
+  water was seen to be steady is labeled NOT SETTLED.
+- With no `--max-periods`, the limit is 300 periods, or ten crossings of the tank's diagonal by its
+  slowest wave if that's more. A run goes on until its last snapshot, and one that's after a given
+  `--max-periods` is refused.
+- A calm spot is a dip to half the energy of the crests on both sides, or less, and to a quarter of
+  the line's highest, or less. The line's ends and the shadow behind a barrier are never listed.
+- The motor takes 6 periods to reach its full stroke. At strength 1, a paddle's waves have height 1
+  and energy 1, and so do a dripper's at one wavelength from it.
+- Waves pass through drippers and paddles, and a paddle sends waves both ways. A dripper on a barrier,
+  or a paddle that lies wholly along one, is refused.
+- Barriers reflect fully and have no thickness, but each end is a post 1 mm wide, which seals a joint
+  whose coordinates were rounded.
+- Barriers and shallows that reach the tank's edge carry on straight out beyond it. So does a paddle
+  that meets the edge squarely.
+- Cells are small enough for 4 to span each slit and 40 to span the tank. Barriers and slits act to
+  the nearest cell. A gap that's just left between two barriers doesn't make the cells smaller, so
+  one that's narrower than a cell may act as closed.
+- A shallow has to be slower than open water. Where shallows overlap, the slowest wins.
+- Sizes, speeds, frequencies and times are rounded to thousandths, and go from 0.001 to 10,000. A grid
+  of over 16 million cells, or with cells under 0.002 cm, is refused. A run that may take a minute or
+  more says so on standard error before it starts.
+- Colors follow a partly logarithmic scale, which is the same for all of a run's pictures. The highest
+  half percent of waves are off its top.
+- A run replaces the files that it writes, and removes none. So an earlier run's extra snapshots stay
+  in the folder.
