@@ -24,7 +24,7 @@ data Options {
   layout: cli.File,       // the file that says what's in the tank
   out: cli.File,          // the folder to save the results in
   max_periods: Periods?,  // stop after this many drip periods, settled or not
-  detail: Detail = 20,    // cells across the shortest wavelength, from 8 to 200
+  detail: Detail = 20,    // cells across the shortest wavelength
 }
 
 Options is cli.Cli { layout as "LAYOUT", out as "-o --out FOLDER" }
