@@ -47,9 +47,8 @@ wrong option or a layout that can't be read, and 3 if the results can't be saved
 - **Barriers.** Two neighboring cells are never coupled if the line between their centers meets a
   barrier that has no slits. A still cell stays exactly still unless a dripper or a paddle pushes on
   it, or it's coupled to a neighbor that isn't flat.
-- **The time step.** Every pair of cells keeps the Courant condition for stability, and the step is
-  the longest whole fraction of a quarter period in which the fastest wave goes at most two thirds
-  of a cell.
+- **The time step.** It's short enough for the Courant condition, which keeps the calculation
+  stable, to hold between every two neighboring cells.
 - **Averages.** An exposure lasts a whole number of drip periods, and at least one.
 - **Settling.** A run only counts as settled if its measured drift was at most 2% over at least 8
   periods. It never passes its limit, and only gives up when it gets there.
@@ -61,7 +60,9 @@ wrong option or a layout that can't be read, and 3 if the results can't be saved
   slits is closed everywhere else, and that a dripper only pushes on its own side of a barrier.
 - The physics, against theory: wavelength, the height of rings, reflection from a wall and from a
   shallow, the lack of echoes from the edges, and the calm spots of two drippers, one slit and a
-  standing wave. So is that a long run stays bounded.
+  standing wave.
+- That the time step is no shorter than the fastest water needs, that the motor repeats exactly once
+  a period, and that a long run stays bounded, absorbing border and all.
 - Working out the average and the drift, and putting the label on each file.
 - Reading a layout, and drawing the pictures.
 

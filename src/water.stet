@@ -33,7 +33,7 @@ pub type Water {
 }
 
 pub fn at_rest(take mesh: Mesh, take pushes: List<Push>) -> Water {
-  claim result.steps == 0
+  claim result.steps == 0 and identical(result.mesh, old mesh)
   claim every row in 1..result.mesh.grid.rows {
     every column in 1..result.mesh.grid.columns { result.is_still(column, row) }
   }
