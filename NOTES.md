@@ -33,7 +33,8 @@
 - The motor takes 6 periods to reach its full stroke. At strength 1, a paddle's waves have height 1
   and energy 1, and so do a dripper's at one wavelength from it.
 - Waves pass through drippers and paddles, and a paddle sends waves both ways. A dripper on a barrier,
-  or a paddle that lies wholly along one, is refused.
+  or a paddle that lies wholly along one, is refused. Where a slanting paddle is within about
+  0.001 cm of a barrier, that part of it is on the barrier and pushes nothing.
 - Barriers reflect fully and have no thickness, but each end is a post 1 mm wide, which seals a joint
   whose coordinates were rounded.
 - Barriers and shallows that reach the tank's edge carry on straight out beyond it. So does a paddle

@@ -29,10 +29,23 @@ pub fn Segment.middle(self) -> Point {
 
 // Returns the point that's this fraction of the way along.
 pub fn Segment.at(self, fraction: F64) -> Point {
-  nearest_point(
-    F64(@from.x) + fraction * F64(@to.x - @from.x),
-    F64(@from.y) + fraction * F64(@to.y - @from.y),
-  )
+  (x, y) = @unrounded_at(fraction)
+  nearest_point(x, y)
+}
+
+// Returns the diagonals of the box whose corners `at` rounds to. Any line that comes between the
+// true point and the rounded one meets a diagonal.
+pub fn Segment.rounding_at(self, fraction: F64) -> [Segment; 2] {
+  (x, y) = @unrounded_at(fraction)
+  (low, high) = (nearest_point(x.floor(), y.floor()), nearest_point(x.ceil(), y.ceil()))
+  [
+    Segment { from: low, to: high },
+    Segment { from: Point { x: low.x, y: high.y }, to: Point { x: high.x, y: low.y } },
+  ]
+}
+
+fn Segment.unrounded_at(self, fraction: F64) -> (F64, F64) {
+  (F64(@from.x) + fraction * F64(@to.x - @from.x), F64(@from.y) + fraction * F64(@to.y - @from.y))
 }
 
 // Returns how far along the segment the point's perpendicular foot is.

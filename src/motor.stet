@@ -1,5 +1,6 @@
 // The motor that works the drippers and paddles, and the cells that they push on.
 import math { pi, tau }
+import ./barrier { is_blocked }
 import ./geometry { Point, Segment, to_cm }
 import ./grid { Cell, Share }
 import ./layout { Drive, Layout, Tank }
@@ -61,7 +62,11 @@ pub fn pushes(layout: Layout, mesh: Mesh) -> List<Push> {
     count = (length * points_per_cell).ceil().to_int() else panic("a length is finite")
     var is_stranded = true
     for index in 0..count {
-      point = bar.at((F64(index) + 0.5) / F64(count))
+      fraction = (F64(index) + 0.5) / F64(count)
+
+      // A point that's this close to a barrier is on it. Rounding could put it on the wrong side.
+      if bar.rounding_at(fraction).any(path => is_blocked(path, mesh.barriers)) { continue }
+      point = bar.at(fraction)
       shares = mesh.shares(point)
       if not shares.is_empty() { is_stranded = false }
       wavelength = layout.wavelength(layout.speed_at(point)) / cell

@@ -1,3 +1,5 @@
+import ./barrier { Barrier }
+import ./layout { Paddle }
 import ./layout_file
 
 fn pushes_for(lines: Str) -> List<Push> {
@@ -39,4 +41,52 @@ test "a dripper or a paddle on a barrier is refused" {
 
   expect pushes_for("barrier 5,0 5,10\npaddle 1,5 9,5").size > 0
   expect pushes_for("barrier 5,0 5,10\nslit 5,3 width 1\ndripper 5,3").size == 4
+}
+
+test "a paddle along a slanting barrier is refused too" {
+  bar = each("0,2 10,5", "7,4.1 1,2.3")
+  expect pushes_for("barrier 0,2 10,5\npaddle {bar}") fails Stranded.paddle(_)
+}
+
+// Returns the centers of the cells that are pushed on, and that aren't above the barrier.
+fn pushed_below(wall: Segment, bar: Segment, detail: grid.Detail) -> List<Point> {
+  layout = Layout {
+    tank: Tank { width: 10_000, height: 10_000 },
+    paddles: [Paddle { bar }],
+    barriers: [Barrier { wall }],
+  }
+
+  links = mesh.build(layout, grid.fit(layout, detail))
+  centers = pushes(layout, links).map(push => links.grid.center(push.cell.column, push.cell.row))
+  centers.filter(
+    center => (center.y - wall.from.y) * (wall.to.x - wall.from.x)
+      <= (center.x - wall.from.x) * (wall.to.y - wall.from.y)
+  )
+}
+
+test "a paddle that leaves a barrier at a fine angle only pushes on its own side" {
+  wall = Segment {
+    from: Point { x: 0, y: 2000 },
+    to: Point { x: 10_000, y: 2000 + each(0, 3000, 7770) },
+  }
+
+  bar = Segment {
+    from: wall.middle(),
+    to: Point { x: 9000, y: wall.at(0.9).y + each(3, 10, 25, 50) },
+  }
+
+  expect pushed_below(wall, bar, each(8, 20)).is_empty()
+}
+
+type Height = Int where 0 <= it <= 4500
+type Clearance = Int where 3 <= it <= 1000
+
+test "any paddle that starts on a barrier only pushes on its own side" (
+  left: Height,
+  right: Height,
+  gap: Clearance,
+) {
+  wall = Segment { from: Point { x: 0, y: 2 * left }, to: Point { x: 10_000, y: 2 * right } }
+  bar = Segment { from: wall.middle(), to: Point { x: 9000, y: wall.at(0.9).y + gap } }
+  expect pushed_below(wall, bar, 8).is_empty()
 }
