@@ -23,8 +23,8 @@ fn Water.height_at(self, x: F64, y: F64) -> F64 {
 // Two moments a quarter of a period apart give a steady wave's height and phase.
 type Steady { now: Water, later: Water }
 
-fn steady(periods: Int, text: Str) -> Steady {
-  now = water_after(periods, text)
+fn steady(periods: Int, text: Str, detail: grid.Detail = 20) -> Steady {
+  now = water_after(periods, text, detail)
   var later = copy now
   for _ in 0..now.mesh.time_step.steps_per_quarter { later.step() }
   Steady { now, later }
@@ -37,6 +37,44 @@ fn Steady.amplitude(self, x: F64, y: F64) -> F64 {
 // Returns how far the wave here is behind the motor, from 0 to 1 period.
 fn Steady.lag(self, x: F64, y: F64) -> F64 {
   (@later.height_at(x, y).atan2(@now.height_at(x, y)) / tau).floor_mod(1)
+}
+
+// `angle` is in degrees from east towards north.
+data Straight { angle: F64, wavelength: F64, height: F64 }
+
+// Measures straight waves over a square 4 cm wide, which evens out the rings that spread from the
+// ends of a barrier or a shallow. They travel the way that their lag grows.
+fn Steady.straight_around(self, x: F64, y: F64) -> Straight {
+  var east = 0.0, north = 0.0, height = 0.0
+  for i in -8..8 {
+    for j in -8..8 {
+      (near_x, near_y) = (x + F64(i) / 4, y + F64(j) / 4)
+      lag = @lag(near_x, near_y)
+      east += (@lag(near_x + 0.25, near_y) - lag + 0.5).floor_mod(1) - 0.5
+      north += (@lag(near_x, near_y + 0.25) - lag + 0.5).floor_mod(1) - 0.5
+      height += @amplitude(near_x, near_y)
+    }
+  }
+
+  Straight {
+    angle: north.atan2(east).to_degrees(),
+    wavelength: 256 * 0.25 / east.hypot(north),
+    height: height / 256,
+  }
+}
+
+// Leaves just the waves that `other` doesn't have. The two have to be on the same grid.
+fn Steady.without(self, other: Steady) -> Steady {
+  Steady { now: @now.without(other.now), later: @later.without(other.later) }
+}
+
+fn Water.without(self, other: Water) -> Water {
+  var rest = copy self
+  for row, heights in other.heights {
+    for column, height in heights { rest.heights[row][column] -= height }
+  }
+
+  rest
 }
 
 test "a paddle's waves are straight, of height 1 and the right length, with no echo" {
@@ -87,6 +125,62 @@ test "at half the speed, waves are half as long and a third of each is reflected
   expect waves.amplitude(6, 1).is_near(4.0 / 3, 0.03)
   expect waves.amplitude(3, 1).is_near(4.0 / 3, 0.03)
   expect waves.amplitude(2.5, 1).is_near(2.0 / 3, 0.03)
+}
+
+test "waves that enter a shallow at a slant bend by Snell's law" {
+  set_time_limit(120s)
+
+  // The shallow's edge leans this far either side of x = 9, and the waves come from the west.
+  (lean, speed) = each((4.0, 12.0), (-8.0, 15.0))
+  shallow = "shallow {9 - lean},0 20,0 20,16 {9 + lean},16 speed {speed}"
+  bent = steady(22, "tank 20 by 16\npaddle 0,0 0,16\n{shallow}").straight_around(13, 8)
+
+  incidence = (lean / 8).atan()
+  refraction = (incidence.sin() * speed / 20).asin()
+  expect bent.angle.is_near((refraction - incidence).to_degrees(), 0.5)
+  expect bent.wavelength.is_near(speed / 10, 0.02)
+
+  // Fresnel's equation gives the height of the wave that gets through.
+  (deep, slow) = (20 * incidence.cos(), speed * refraction.cos())
+  expect bent.height.is_near(2 * deep / (deep + slow), 0.03)
+}
+
+test "a slanting barrier sends straight waves off whole, at the angle that they came in at" {
+  set_time_limit(120s)
+
+  lean = each(6.0, 12.0, -9.0)
+  open = "tank 26 by 24\npaddle 0,0 0,24"
+  echo = steady(24, "{open}\nbarrier {13 - lean},0 {13 + lean},24").without(steady(24, open))
+
+  // It's measured 5 cm along the ray that's reflected from the barrier's middle.
+  angle = tau / 2 - 2 * (lean / 12).atan()
+  reflected = echo.straight_around(13 + 5 * angle.cos(), 12 + 5 * angle.sin())
+  expect reflected.angle.floor_mod(360).is_near(angle.to_degrees(), 1)
+  expect reflected.wavelength.is_near(2, 0.02)
+  expect reflected.height.is_near(1, 0.03)
+}
+
+test "a slanting barrier adds the rings of a dripper's mirror image, and lets none through" {
+  set_time_limit(120s)
+
+  // On the grid the barrier is a staircase, so finer cells come closer to the theory.
+  (detail, tolerance) = each((20, 0.07), (40, 0.045))
+
+  // The image of 6,9.5 is at 10,6.5.
+  waves = steady(18, "tank 16 by 16\ndripper 6,9.5\nbarrier 2,0 14,16", detail)
+  var errors = List<F64>()
+  for x in 0..=16 {
+    for y in 0..=16 {
+      (near, far) = (F64(x - 6).hypot(F64(y) - 9.5), F64(x - 10).hypot(F64(y) - 6.5))
+      height = waves.amplitude(F64(x), F64(y))
+      if near > far { expect height == 0 }
+      if near >= far or not 2 <= near <= 6 { continue }
+      (direct, echo, delay) = ((2 / near).sqrt(), (2 / far).sqrt(), tau * (far - near) / 2)
+      errors.push(height - (direct + echo * delay.cos()).hypot(echo * delay.sin()))
+    }
+  }
+
+  expect (errors.sum(error => error * error) / F64(errors.size)).sqrt() < tolerance
 }
 
 test "a barrier reflects the whole wave, and the water behind it never stirs" {
