@@ -13,17 +13,27 @@ pub data Slit { start: F64, end: F64 }
 
 pub data Barrier { wall: Segment, slits: List<Slit> = [] }
 
+// The path meets a solid part of the barrier. Slits act to the nearest cell, so it's the path's
+// middle that has to be clear of them.
+pub spec fn Barrier.stops(self, path: Segment) -> Bool {
+  distance = @wall.distance_along(path.middle())
+  @wall.touches(path) and every slit in @slits { not slit.start <= distance < slit.end }
+}
+
 // Returns true if a wave can't go straight along this short path.
 pub fn Barrier.blocks(self, path: Segment) -> Bool {
   // An unbroken barrier blocks every path that touches it.
   claim if @slits.is_empty() and @wall.touches(path) { result }
+
+  // One with slits blocks at its solid parts and its posts, and nowhere else.
+  claim result == (@stops(path) or is_at_post(path, @wall.from) or is_at_post(path, @wall.to))
 
   if not @wall.is_box_within(path, post_reach) { return false }
   if is_at_post(path, @wall.from) or is_at_post(path, @wall.to) { return true }
   @wall.touches(path) and not @is_open_at(path.middle())
 }
 
-fn is_at_post(path: Segment, post: Point) -> Bool {
+pub fn is_at_post(path: Segment, post: Point) -> Bool {
   path.is_box_within(Segment { from: post, to: post }, post_reach)
 }
 
@@ -34,6 +44,12 @@ fn Barrier.is_open_at(self, point: Point) -> Bool {
 
 // Returns false, and changes nothing, if the whole slit isn't on this barrier.
 pub fn Barrier.cut_slit(edit self, center: Point, width: Int) -> Bool {
+  // It opens half the width on each side of the center, and leaves the rest as it was.
+  spec along = (old @wall).distance_along(center)
+  spec opened = Slit { start: along - F64(width) / 2, end: along + F64(width) / 2 }
+  claim @wall == old @wall
+  claim identical(@slits, if result { old @slits + [opened] } else { old @slits })
+
   middle = @wall.distance_along(center)
   slit = Slit { start: middle - F64(width) / 2, end: middle + F64(width) / 2 }
   fits =

@@ -38,3 +38,26 @@ test "slits may overlap, and come in any order" {
   expect barrier.pieces().map(piece => (piece.from.y, piece.to.y))
     == [(0, 1500), (3000, 6500), (7500, 9000)]
 }
+
+type Place = Int where 0 <= it <= 4000
+type Width = Int where 400 <= it <= 2000
+
+test "at any slant, a barrier is solid right up to its slit" (
+  run: Place,
+  rise: Place,
+  width: Width,
+) {
+  // The slit is in the middle, and the barrier may lean either way.
+  (dx, dy) = (2 * run - 4000, 2 * rise + 3000)
+  var barrier = Barrier { wall: segment(-dx, -dy, dx, dy) }
+  expect barrier.cut_slit(Point { x: 0, y: 0 }, width)
+
+  length = F64(dx * dx + dy * dy).sqrt()
+  for y in -dy..=dy by 37 {
+    x = dx * y / dy
+    from_center = F64(y.abs()) / F64(dy) * length
+    if (from_center - F64(width) / 2).abs() > 2 {
+      expect barrier.blocks(segment(x - 50, y, x + 50, y)) == (from_center > F64(width) / 2)
+    }
+  }
+}

@@ -1,6 +1,6 @@
 // The square cells that the water is divided into. They cover the tank, and a border around it.
 import ./geometry { Point, Segment }
-import ./layout { Amount, Layout }
+import ./layout { Amount, Layout, Tank }
 
 // The absorbing border is this many cells wide.
 pub const border = 20
@@ -33,17 +33,24 @@ TooFine is Shown {
 
 // Chooses cells small enough to show the shortest wave, the narrowest slit and the tank itself.
 pub fn fit(layout: Layout, detail: Detail) -> Grid {
+  claim if succeeds { result.fits(layout.tank) }
+
   tank = layout.tank
   var wanted = layout.wavelength(layout.slowest_speed()) / F64(detail)
   wanted = min(wanted, F64(min(tank.width, tank.height)) / cells_across_tank)
   for barrier in layout.barriers {
+    invariant not wanted > 250_001
+
     for slit in barrier.slits {
+      invariant not wanted > 250_001
+
       wanted = min(wanted, (slit.end - slit.start) / cells_across_slit)
     }
   }
 
   // An even size puts each cell's center on a whole coordinate.
   cell = 2 * ((wanted / 2).floor().to_int(1, 5_000_000) else fail TooFine {})
+  prove cell <= 250_002
   columns = tank.width.ceil_div(cell) + 2 * border
   rows = tank.height.ceil_div(cell) + 2 * border
   if columns * rows > max_cells { fail TooFine {} }
@@ -55,6 +62,20 @@ pub fn fit(layout: Layout, detail: Detail) -> Grid {
   }
 
   Grid { cell, columns, rows, first_center }
+}
+
+// The cells that are inside the border cover the whole tank. The border ends within 60 m of it.
+pub spec fn Grid.fits(self, tank: Tank) -> Bool {
+  spans(@first_center.x, @columns, @cell, tank.width)
+    and spans(@first_center.y, @rows, @cell, tank.height)
+}
+
+spec fn spans(first_center: Int, cells: Int, cell: Int, length: Int) -> Bool {
+  last_center = first_center + (cells - 1) * cell
+  2 * (first_center + border * cell) - cell <= 1
+    and 2 * (last_center - border * cell) + cell >= 2 * length - 1
+    and first_center >= -6_000_000
+    and last_center <= length + 6_000_000
 }
 
 pub fn Grid.center(self, column: Size, row: Size) -> Point {

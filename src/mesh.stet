@@ -9,7 +9,7 @@ import ./time_step { TimeStep }
 pub type Field = List<List<F32>>
 
 // This is further from the tank than any border reaches.
-const beyond_border = 20_000_000
+pub const beyond_border = 20_000_000
 
 // A link's coupling is the square of its Courant number, or 0 if a barrier blocks it.
 pub type Mesh {
@@ -23,6 +23,20 @@ pub type Mesh {
   // Every link keeps the Courant condition.
   claim is_stable(@east) and is_stable(@north)
 
+  claim covers(@east, @grid) and covers(@north, @grid)
+
+  // A link is uncoupled if it's blocked, and only then.
+  claim every row in 0..@grid.rows {
+    every column in 0..@grid.columns {
+      (@east[row][column] == 0) == is_blocked(@grid.east_link(column, row), @barriers)
+        and (@north[row][column] == 0) == is_blocked(@grid.north_link(column, row), @barriers)
+    }
+  }
+
+pub spec fn covers(field: Field, grid: Grid) -> Bool {
+  field.size == grid.rows and every row in field { row.size == grid.columns }
+}
+
 pub spec fn is_stable(field: Field) -> Bool {
   every row in field {
     every coupling in row { 0 <= coupling < 0.5 }
@@ -30,13 +44,11 @@ pub spec fn is_stable(field: Field) -> Bool {
 }
 
 pub fn build(layout: Layout, grid: Grid) -> Mesh {
-  // No link that touches an unbroken barrier is coupled.
-  claim every row in 0..grid.rows {
-    every column in 0..grid.columns {
-      (not is_walled(grid.east_link(column, row), layout.barriers) or result.east[row][column] == 0)
-        and (not is_walled(grid.north_link(column, row), layout.barriers)
-          or result.north[row][column] == 0)
-    }
+  claim result.grid == grid
+
+  // Whatever meets a solid part of a barrier, or its extension beyond the tank, is blocked.
+  claim every path: Segment {
+    if is_walled(path, layout) { is_blocked(path, result.barriers) }
   }
 
   barriers = layout.barriers + edge_extensions(layout)
@@ -54,23 +66,53 @@ pub fn build(layout: Layout, grid: Grid) -> Mesh {
   }
 }
 
-spec fn is_walled(link: Segment, barriers: [Barrier]) -> Bool {
-  any barrier in barriers { barrier.slits.is_empty() and barrier.wall.touches(link) }
+pub spec fn is_walled(path: Segment, layout: Layout) -> Bool {
+  any barrier in layout.barriers {
+    barrier.stops(path)
+      or meets_extension(path, barrier.wall.from, layout.tank)
+      or meets_extension(path, barrier.wall.to, layout.tank)
+  }
+}
+
+// A barrier's end is within half a millimeter of an edge, and the path meets the line that goes
+// straight out from it.
+pub spec fn meets_extension(path: Segment, end: Point, tank: Tank) -> Bool {
+  west = Segment { from: end, to: Point { x: -beyond_border, y: end.y } }
+  south = Segment { from: end, to: Point { x: end.x, y: -beyond_border } }
+  east = Segment { from: end, to: Point { x: tank.width + beyond_border, y: end.y } }
+  north = Segment { from: end, to: Point { x: end.x, y: tank.height + beyond_border } }
+  (end.x <= 50 and west.touches(path))
+    or (end.y <= 50 and south.touches(path))
+    or (tank.width - end.x <= 50 and east.touches(path))
+    or (tank.height - end.y <= 50 and north.touches(path))
 }
 
 // A barrier that reaches the tank's edge carries on straight out through the border. Otherwise
 // waves would slip round its end there.
 fn edge_extensions(layout: Layout) -> List<Barrier> {
-  var extensions = List<Barrier>()
-  for barrier in layout.barriers {
-    for end in [barrier.wall.from, barrier.wall.to] {
-      for outside in ways_out(end, layout.tank) {
-        extensions.push(Barrier { wall: Segment { from: end, to: outside } })
-      }
-    }
+  claim every barrier in layout.barriers {
+    extends(result, barrier.wall.from, layout.tank)
+      and extends(result, barrier.wall.to, layout.tank)
   }
 
-  extensions
+  layout.barriers.flat_map(
+    barrier => extensions_from(barrier.wall.from, layout.tank)
+      + extensions_from(barrier.wall.to, layout.tank)
+  )
+}
+
+fn extensions_from(end: Point, tank: Tank) -> List<Barrier> {
+  claim extends(result, end, tank)
+
+  ways_out(end, tank).map(outside => Barrier { wall: Segment { from: end, to: outside } })
+}
+
+spec fn extends(barriers: [Barrier], end: Point, tank: Tank) -> Bool {
+  every path: Segment {
+    if meets_extension(path, end, tank) {
+      any barrier in barriers { barrier.stops(path) }
+    }
+  }
 }
 
 // Returns a point far beyond each edge that a post at `end` touches.
@@ -131,7 +173,7 @@ fn couplings(speeds: [List<Amount?>], step: TimeStep) -> Field {
 
 fn coupling(link: Amount?, step: TimeStep) -> F32 {
   claim if link is some(speed) {
-    if step.suits(speed) { 0 <= result < 0.5 }
+    if step.suits(speed) { 0 < result < 0.5 }
   } else {
     result == 0
   }

@@ -3,7 +3,13 @@
 import ./layout { Amount }
 
 // The step is a drip period divided by a whole number, so a count of steps can be a period exactly.
-pub data TimeStep { steps_per_quarter: StepCount, frequency: Amount, cell: Amount }
+pub type TimeStep {
+  pub readonly steps_per_quarter: StepCount,
+  pub readonly frequency: Amount,
+  pub readonly cell: Amount,
+}
+  // The Courant number is divided by this, so it's never small enough to round to 0.
+  claim 4 * @steps_per_quarter * @frequency * @cell <= 1_000_000_000_000_000
 
 type StepCount = Int where 1 <= it <= 10_000_000_000
 
@@ -40,7 +46,14 @@ pub fn TimeStep.step_at(self, milliseconds: Amount) -> Int {
 
 // Returns the fraction of a cell that a wave of this speed crosses in one step.
 pub fn TimeStep.courant_number(self, speed: Amount) -> F64 {
+  claim result >= 1e-13
   claim if @suits(speed) { 0 <= result <= 0.67 }
 
-  F64(1000 * speed) / F64(@steps_per_period() * @frequency * @cell)
+  divisor = @steps_per_period() * @frequency * @cell
+  prove 1 <= divisor <= 1_000_000_000_000_000
+  prove 1.0 <= F64(divisor)
+  prove F64(divisor) <= 2e15
+  prove 1000.0 <= F64(1000 * speed)
+  prove F64(1000 * speed) <= 1e11
+  F64(1000 * speed) / F64(divisor)
 }
