@@ -4,8 +4,9 @@
 // The border is a perfectly matched layer. It damps only the motion across it, so a wave enters it
 // at any angle without an echo, and a wave that runs along it is left alone.
 import ./grid { border }
-import ./mesh { Field, Mesh, is_stable }
+import ./mesh { Field, Mesh, covers, is_stable }
 import ./motor { Push, Swing }
+import ./reach { can_reach, is_pushed, is_zero }
 
 // The rate of damping at the border's far side, for each cell that the fastest wave crosses. It
 // grows as the cube of the depth. Far less would stop a wave that goes straight in, but one that
@@ -21,7 +22,7 @@ pub type Water {
   pub readonly mesh: Mesh,
   pub readonly steps: Int,
   pub readonly heights: Field,
-  pushes: List<Push>,
+  pub readonly pushes: List<Push>,
   by_column: Fading,
   by_row: Fading,
   east_flows: Field,
@@ -31,12 +32,18 @@ pub type Water {
   east_losses: Field,
   north_losses: Field,
 }
+  claim @steps >= 0 and covers(@heights, @mesh.grid)
+
+  // However long it runs, water that no wave can have reached is exactly still.
+  claim every row: Int, column: Int {
+    can_reach(@mesh, @pushes, column, row, @steps) or @is_still(column, row)
+  }
 
 pub fn at_rest(take mesh: Mesh, take pushes: List<Push>) -> Water {
-  claim result.steps == 0 and identical(result.mesh, old mesh)
-  claim every row in 1..result.mesh.grid.rows {
-    every column in 1..result.mesh.grid.columns { result.is_still(column, row) }
-  }
+  claim result.steps == 0
+    and identical(result.mesh, old mesh)
+    and identical(result.pushes, old pushes)
+  claim every row: Int, column: Int { result.is_still(column, row) }
 
   zeros = List.filled(mesh.grid.rows, List.filled(mesh.grid.columns, F32(0)))
   courant = mesh.time_step.courant_number(mesh.fastest)
@@ -68,10 +75,10 @@ fn fade_at(position: F64, cells: Size, courant: F64) -> Fade {
 
 // Nothing flows to the outermost cells, so they act as a smooth wall behind the border.
 pub fn Water.step(edit self) {
-  claim @steps == old @steps + 1 and identical(@mesh, old @mesh)
+  claim @steps == old @steps + 1 and identical(@mesh, old @mesh) and identical(@pushes, old @pushes)
 
   // Waves only arrive along links that are coupled.
-  claim every row: Size, column: Size {
+  claim every row: Int, column: Int {
     if (old self).is_still(column, row) and (old self).is_sheltered(column, row) {
       @is_still(column, row)
     }
@@ -106,16 +113,8 @@ pub spec fn Water.is_sheltered(self, column: Int, row: Int) -> Bool {
     and (is_zero(@mesh.north, column, row - 1) or is_zero(@heights, column, row - 1))
 }
 
-spec fn is_zero(field: Field, column: Int, row: Int) -> Bool {
-  0 <= row < field.size and 0 <= column < field[row].size and field[row][column] == 0
-}
-
-spec fn is_pushed(pushes: [Push], column: Int, row: Int) -> Bool {
-  any push in pushes { push.cell.column == column and push.cell.row == row }
-}
-
 fn drip(edit heights: Field, pushes: [Push], from: Swing, to: Swing) {
-  claim every row: Size, column: Size {
+  claim every row: Int, column: Int {
     if is_zero(old heights, column, row) and not is_pushed(pushes, column, row) {
       is_zero(heights, column, row)
     }
@@ -129,7 +128,7 @@ fn drip(edit heights: Field, pushes: [Push], from: Swing, to: Swing) {
 fn flow_east(edit flows: Field, heights: Field, couplings: Field, fades: [Fade]) {
   proved require is_stable(couplings)
 
-  claim every row: Size, column: Size {
+  claim every row: Int, column: Int {
     if is_zero(old flows, column, row)
         and (is_zero(couplings, column, row)
           or (is_zero(heights, column, row) and is_zero(heights, column + 1, row))) {
@@ -145,7 +144,7 @@ fn flow_east(edit flows: Field, heights: Field, couplings: Field, fades: [Fade])
 fn flow_north(edit flows: Field, heights: Field, couplings: Field, fades: [Fade]) {
   proved require is_stable(couplings)
 
-  claim every row: Size, column: Size {
+  claim every row: Int, column: Int {
     if is_zero(old flows, column, row)
         and (is_zero(couplings, column, row)
           or (is_zero(heights, column, row) and is_zero(heights, column, row + 1))) {
@@ -159,7 +158,7 @@ fn flow_north(edit flows: Field, heights: Field, couplings: Field, fades: [Fade]
 }
 
 fn gather_east(edit heights: Field, edit losses: Field, flows: Field, fades: [Fade]) {
-  claim every row: Size, column: Size {
+  claim every row: Int, column: Int {
     if is_zero(old heights, column, row)
         and is_zero(old losses, column, row)
         and is_zero(flows, column - 1, row)
@@ -174,7 +173,7 @@ fn gather_east(edit heights: Field, edit losses: Field, flows: Field, fades: [Fa
 }
 
 fn gather_north(edit heights: Field, edit losses: Field, flows: Field, fades: [Fade]) {
-  claim every row: Size, column: Size {
+  claim every row: Int, column: Int {
     if is_zero(old heights, column, row)
         and is_zero(old losses, column, row)
         and is_zero(flows, column, row - 1)
