@@ -17,6 +17,10 @@ pub data Schedule { max_periods: Periods, snapshot_steps: List<Int> }
 
 pub data Snapshot { step: Int, heights: Field }
 
+spec fn Snapshot.is_from(self, history: [Field]) -> Bool {
+  0 <= @step < history.size and identical(@heights, history[@step])
+}
+
 pub type Outcome {
   pub readonly mesh: Mesh,
   pub readonly exposure: Exposure,  // This is the last one, which ends the run.
@@ -24,9 +28,13 @@ pub type Outcome {
   pub readonly steady_since: Int?,  // From this step on, every exposure was steady.
   pub readonly early_snapshots: List<Snapshot>,
   pub readonly last_snapshot: Snapshot,
+  history: ProofOnly<List<Field>>,  // These are the heights at the start and after each step.
 }
+  // The exposure and the last snapshot are of this run's water.
+  claim @exposure.is_from(@history, @mesh.time_step.steps_per_quarter)
+  claim @last_snapshot.is_from(@history) and @last_snapshot.step == @history.size - 1
+
   // The exposure is a whole number of drip periods.
-  claim @exposure.periods >= 1
   claim @last_snapshot.step - @exposure.first_step
     == @exposure.periods * @mesh.time_step.steps_per_period()
 
@@ -142,6 +150,7 @@ pub fn run(layout: Layout, take water: Water, plan: Schedule) -> Outcome {
         steady_since,
         early_snapshots: snapshots,
         last_snapshot: Snapshot { step: water.steps, heights: water.heights },
+        history: water.history,
       }
     }
   }

@@ -8,15 +8,39 @@ pub const still_share = 0.001
 
 // The water is looked at each quarter period. For a steady wave, the squares of four such heights
 // have exactly the mean of the whole period's.
-pub type Exposure {
-  pub readonly first_step: Int,
-  pub readonly periods: Int,
+pub type Exposure { pub readonly first_step: Int, pub readonly periods: Int, tally: Tally }
+  claim @periods >= 1 and @tally.looks.size == 4 * @periods
+
+// What has been gathered from the looks so far. Only proofs keep the looks themselves.
+type Tally {
+  looks: ProofOnly<List<Field>>,
   sums: List<List<F64>>,
 
   // These are the heights at each quarter of the first period, and the furthest that each cell has
   // strayed from them at the same quarter of any later period.
   first_period: List<Field>,
   strayed: Field,
+}
+  claim every row, sums in @sums {
+    every column, sum in sums { identical(sum, sum_of_squares(@looks, column, row)) }
+  }
+
+// The looks are the water at the end of every quarter of the exposure's periods, once each.
+pub spec fn Exposure.is_from(self, history: [Field], quarter: Int) -> Bool {
+  every index, look in @tally.looks {
+    step = @first_step + (index + 1) * quarter
+    0 <= step < history.size and identical(look, history[step])
+  }
+}
+
+spec fn sum_of_squares(looks: [Field], column: Int, row: Int) -> F64 {
+  last = looks.last() else return 0.0
+  height = F64(value_at(last, column, row))
+  sum_of_squares(looks[..looks.size - 1], column, row) + height * height
+}
+
+spec fn value_at(field: Field, column: Int, row: Int) -> F32 {
+  if 0 <= row < field.size and 0 <= column < field[row].size { field[row][column] } else { 0 }
 }
 
 // Runs the water on for this many periods, and calls `after_step` each step.
@@ -25,13 +49,14 @@ pub fn expose(edit water: Water, periods: Int, after_step: fn(Water)) -> Exposur
 
   claim result.first_step == old water.steps and result.periods == periods
   claim water.steps == old water.steps + periods * water.mesh.time_step.steps_per_period()
-  claim identical(water.mesh, old water.mesh)
+  claim identical(water.mesh, old water.mesh) and identical(water.pushes, old water.pushes)
+  claim result.is_from(water.history, water.mesh.time_step.steps_per_quarter)
 
   grid = water.mesh.grid
   quarter = water.mesh.time_step.steps_per_quarter
-  var exposure = Exposure {
-    first_step: water.steps,
-    periods,
+  first_step = water.steps
+  var tally = Tally {
+    looks: proof_only([]),
     sums: List.filled(grid.rows, List.filled(grid.columns, 0.0)),
     first_period: [],
     strayed: List.filled(grid.rows, List.filled(grid.columns, F32(0))),
@@ -39,27 +64,44 @@ pub fn expose(edit water: Water, periods: Int, after_step: fn(Water)) -> Exposur
 
   for look in 0..4 * periods {
     invariant identical(water.mesh, old water.mesh)
+      and identical(water.pushes, old water.pushes)
       and water.steps == old water.steps + look * quarter
+    invariant tally.looks.size == look and tally.sums.size == grid.rows
+    invariant every index, seen in tally.looks {
+      step = first_step + (index + 1) * quarter
+      0 <= step < water.history.size and identical(seen, water.history[step])
+    }
 
     for step in 0..quarter {
       invariant identical(water.mesh, old water.mesh)
+        and identical(water.pushes, old water.pushes)
         and water.steps == old water.steps + look * quarter + step
+      invariant every index, seen in tally.looks {
+        at = first_step + (index + 1) * quarter
+        0 <= at < water.history.size and identical(seen, water.history[at])
+      }
 
       water.step()
       after_step(water)
     }
 
-    exposure.add(water.heights, look % 4)
+    tally.add(water.heights, look % 4)
   }
 
-  exposure
+  Exposure { first_step, periods, tally }
 }
 
-fn Exposure.add(edit self, heights: Field, quarter: Size) {
+fn Tally.add(edit self, heights: Field, quarter: Size) {
+  proved require heights.size == @sums.size
+
+  claim identical(@looks, old @looks + [heights]) and @sums.size == old @sums.size
+
   if quarter == @first_period.size { @first_period.push(heights) }
   for row in 0..heights.size {
     add_row(edit @sums[row], edit @strayed[row], heights[row], @first_period[quarter][row])
   }
+
+  @looks = proof_only(@looks + [heights])
 }
 
 simd fn add_row(edit sums: [F64], edit strayed: [F32], heights: [F32], first: [F32]) {
@@ -73,7 +115,14 @@ simd fn add_row(edit sums: [F64], edit strayed: [F32], heights: [F32], first: [F
 
 // A steady wave of height 1 has energy 1, which is twice its mean square.
 pub fn Exposure.energy(self, column: Size, row: Size) -> F64 {
-  2 * @sums[row][column] / (4 * F64(@periods))
+  claim identical(result, @energy_at(column, row))
+
+  2 * @tally.sums[row][column] / F64(4 * @periods)
+}
+
+// Each look counts once, and the sum is divided by how many there are.
+pub spec fn Exposure.energy_at(self, column: Int, row: Int) -> F64 {
+  2 * sum_of_squares(@tally.looks, column, row) / F64(@tally.looks.size)
 }
 
 // Returns the highest energy in the tank.
@@ -102,7 +151,7 @@ pub fn Exposure.drift(self, grid: Grid, patch: Size) -> F64 {
       for row in patch_at(bottom, patch, grid.rows) {
         for column in patch_at(left, patch, grid.columns) {
           energy = max(energy, @energy(column, row))
-          strayed = max(strayed, F64(@strayed[row][column]))
+          strayed = max(strayed, F64(@tally.strayed[row][column]))
         }
       }
 

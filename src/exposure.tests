@@ -46,3 +46,17 @@ test "water that nothing stirs has no drift" {
   ripples = water.at_rest(ripples.mesh, [])
   expect expose(edit ripples, 2, _ => {}).drift(ripples.mesh.grid, 20) == 0
 }
+
+test "every cell's energy comes from the four quarters of each period, and nothing else" {
+  // These waves are still on their way, so no two periods are alike.
+  var ripples = water_after(2, "tank 8 by 4\ndripper 1,1")
+  var looks = List<Field>()
+  exposure = expose(edit ripples, 3, now => if now.steps % 8 == 0 { looks.push(now.heights) })
+  expect looks.size == 12
+  for row in 0..ripples.mesh.grid.rows {
+    for column in 0..ripples.mesh.grid.columns {
+      squares = looks.sum(look => F64(look[row][column]).powi(2))
+      expect exposure.energy(column, row).is_near(squares / 6, 1e-12)
+    }
+  }
+}

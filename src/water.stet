@@ -23,6 +23,10 @@ pub type Water {
   pub readonly steps: Int,
   pub readonly heights: Field,
   pub readonly pushes: List<Push>,
+
+  // For proofs, these are the heights at the start and after each step.
+  pub readonly history: ProofOnly<List<Field>>,
+
   by_column: Fading,
   by_row: Fading,
   east_flows: Field,
@@ -33,6 +37,7 @@ pub type Water {
   north_losses: Field,
 }
   claim @steps >= 0 and covers(@heights, @mesh.grid)
+  claim @history.size == @steps + 1 and identical(@history[@steps], @heights)
 
   // However long it runs, water that no wave can have reached is exactly still.
   claim every row: Int, column: Int {
@@ -51,6 +56,7 @@ pub fn at_rest(take mesh: Mesh, take pushes: List<Push>) -> Water {
     steps: 0,
     heights: zeros,
     pushes,
+    history: proof_only([zeros]),
     by_column: fading(mesh.grid.columns, courant),
     by_row: fading(mesh.grid.rows, courant),
     east_flows: zeros,
@@ -76,6 +82,7 @@ fn fade_at(position: F64, cells: Size, courant: F64) -> Fade {
 // Nothing flows to the outermost cells, so they act as a smooth wall behind the border.
 pub fn Water.step(edit self) {
   claim @steps == old @steps + 1 and identical(@mesh, old @mesh) and identical(@pushes, old @pushes)
+  claim identical(@history, old @history + [@heights])
 
   // Waves only arrive along links that are coupled.
   claim every row: Int, column: Int {
@@ -91,6 +98,7 @@ pub fn Water.step(edit self) {
   period = @mesh.time_step.steps_per_period()
   drip(edit @heights, @pushes, motor.position(@steps, period), motor.position(@steps + 1, period))
   @steps += 1
+  @history = proof_only(@history + [@heights])
 }
 
 // The cell is flat, and nothing is flowing through any of its sides.
