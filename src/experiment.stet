@@ -1,16 +1,13 @@
 // Runs the tank, one exposure after another, until its pattern settles or the time is up.
-import ./exposure { Exposure, expose }
-
+import ./exposure { Exposure, Periods, expose }
 import ./layout { Amount, Layout, from_thousandths }
 import ./mesh { Field, Mesh }
-import ./water { Water }
+import ./reach { is_cut_off, is_zero }
+import ./water { Water, is_always_flat }
 import ./motor
 
 // The water is steady if it repeats itself each period to within this share of its waves' height.
 pub const tolerance = 0.02
-
-// The limit keeps a count of steps within an Int.
-pub type Periods = Int where 1 <= it <= 100_000_000
 
 // `snapshot_steps` are in order.
 pub data Schedule { max_periods: Periods, snapshot_steps: List<Int> }
@@ -30,9 +27,10 @@ pub type Outcome {
   pub readonly last_snapshot: Snapshot,
   history: ProofOnly<List<Field>>,  // These are the heights at the start and after each step.
 }
-  // The exposure and the last snapshot are of this run's water.
+  // The exposure and the snapshots are of this run's water.
   claim @exposure.is_from(@history, @mesh.time_step.steps_per_quarter)
   claim @last_snapshot.is_from(@history) and @last_snapshot.step == @history.size - 1
+  claim every shot in @early_snapshots { shot.is_from(@history) }
 
   // The exposure is a whole number of drip periods.
   claim @last_snapshot.step - @exposure.first_step
@@ -42,6 +40,14 @@ pub type Outcome {
   claim if @steady_since is some(since) {
     @drift <= 0.02 and @exposure.periods >= 8 and since <= @exposure.first_step
   }
+
+// The cell was exactly flat at every step, and so it's flat in every snapshot and dark on the map.
+pub spec fn Outcome.is_undisturbed(self, column: Int, row: Int) -> Bool {
+  is_always_flat(@history, column, row)
+    and (every shot in @early_snapshots { is_zero(shot.heights, column, row) })
+    and is_zero(@last_snapshot.heights, column, row)
+    and @exposure.energy_at(column, row) == 0
+}
 
 pub type SnapshotTooLate { milliseconds: Amount }
 
@@ -121,10 +127,20 @@ pub fn run(layout: Layout, take water: Water, plan: Schedule) -> Outcome {
   claim result.last_snapshot.step <= limit
   claim result.is_settled() or result.last_snapshot.step == limit
 
+  // Water that's cut off from every push stays still for the whole run.
+  claim identical(result.mesh, old water.mesh)
+  claim every row: Int, column: Int {
+    if is_cut_off(old water.mesh, old water.pushes, column, row) {
+      result.is_undisturbed(column, row)
+    }
+  }
+
   patch = patch_size(layout, water.mesh)
   var periods_run = 0, steady_since: Int? = none, snapshots = List<Snapshot>()
   loop {
     invariant water.steps == old water.steps + periods_run * water.mesh.time_step.steps_per_period()
+    invariant identical(water.mesh, old water.mesh) and identical(water.pushes, old water.pushes)
+    invariant every shot in snapshots { shot.is_from(water.history) }
 
     length = next_length(periods_run, plan.max_periods)
     taken = expose(edit water, length, now => {
@@ -143,6 +159,12 @@ pub fn run(layout: Layout, take water: Water, plan: Schedule) -> Outcome {
     periods_run += length
     is_done = steady_since is not none and snapshots.size == plan.snapshot_steps.size
     if is_done or periods_run == plan.max_periods {
+      prove every row: Int, column: Int {
+        if is_always_flat(water.history, column, row) { taken.energy_at(column, row) == 0 }
+      } by {
+        taken.flat_is_dark(water.history, water.mesh.time_step.steps_per_quarter, column, row)
+      }
+
       return Outcome {
         mesh: water.mesh,
         exposure: taken,

@@ -1,15 +1,18 @@
 // A long exposure: the average energy of each cell, over a whole number of drip periods.
 import ./grid { Grid, border }
 import ./mesh { Field }
-import ./water { Water }
+import ./water { Water, is_always_flat }
 
 // Water with waves below this share of the tank's highest counts as still.
 pub const still_share = 0.001
 
+// The limit keeps a count of steps within an Int.
+pub type Periods = Int where 1 <= it <= 100_000_000
+
 // The water is looked at each quarter period. For a steady wave, the squares of four such heights
 // have exactly the mean of the whole period's.
-pub type Exposure { pub readonly first_step: Int, pub readonly periods: Int, tally: Tally }
-  claim @periods >= 1 and @tally.looks.size == 4 * @periods
+pub type Exposure { pub readonly first_step: Int, pub readonly periods: Periods, tally: Tally }
+  claim @tally.looks.size == 4 * @periods
 
 // What has been gathered from the looks so far. Only proofs keep the looks themselves.
 type Tally {
@@ -44,13 +47,12 @@ spec fn value_at(field: Field, column: Int, row: Int) -> F32 {
 }
 
 // Runs the water on for this many periods, and calls `after_step` each step.
-pub fn expose(edit water: Water, periods: Int, after_step: fn(Water)) -> Exposure {
-  require periods >= 1
-
+pub fn expose(edit water: Water, periods: Periods, after_step: fn(Water)) -> Exposure {
   claim result.first_step == old water.steps and result.periods == periods
   claim water.steps == old water.steps + periods * water.mesh.time_step.steps_per_period()
   claim identical(water.mesh, old water.mesh) and identical(water.pushes, old water.pushes)
   claim result.is_from(water.history, water.mesh.time_step.steps_per_quarter)
+  claim (old water.history).is_prefix_of(water.history)
 
   grid = water.mesh.grid
   quarter = water.mesh.time_step.steps_per_quarter
@@ -123,6 +125,23 @@ pub fn Exposure.energy(self, column: Size, row: Size) -> F64 {
 // Each look counts once, and the sum is divided by how many there are.
 pub spec fn Exposure.energy_at(self, column: Int, row: Int) -> F64 {
   2 * sum_of_squares(@tally.looks, column, row) / F64(@tally.looks.size)
+}
+
+// Water that never moved has no energy.
+pub proof fn Exposure.flat_is_dark(self, history: [Field], quarter: Int, column: Int, row: Int) {
+  require @is_from(history, quarter), is_always_flat(history, column, row)
+
+  claim @energy_at(column, row) == 0
+
+  flat_sums_to_zero(@tally.looks, column, row)
+  prove 2 * sum_of_squares(@tally.looks, column, row) == 0
+  prove F64(@tally.looks.size) >= 1
+}
+
+proof fn flat_sums_to_zero(looks: [Field], column: Int, row: Int) {
+  require is_always_flat(looks, column, row)
+
+  claim sum_of_squares(looks, column, row) == 0
 }
 
 // Returns the highest energy in the tank.

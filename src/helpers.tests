@@ -1,4 +1,5 @@
-import ./experiment { Outcome, Periods }
+import ./experiment { Outcome }
+import ./exposure { Periods }
 import ./grid { Detail }
 import ./layout_file
 import ./mesh

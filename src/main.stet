@@ -6,7 +6,8 @@ import cli
 import io
 import system
 import ./calm
-import ./experiment { Periods, SnapshotTooLate }
+import ./experiment { SnapshotTooLate }
+import ./exposure { Periods }
 import ./grid { Detail, TooFine }
 import ./layout { Layout }
 import ./layout_file

@@ -1,6 +1,7 @@
 // Puts an experiment's results in words and figures.
 import ./calm { Survey }
-import ./experiment { Outcome, Periods, tolerance }
+import ./experiment { Outcome, tolerance }
+import ./exposure { Periods }
 import ./geometry { Point, to_cm, units_per_cm }
 import ./layout { Layout, from_thousandths }
 import ./mesh { Mesh }

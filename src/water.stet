@@ -6,7 +6,7 @@
 import ./grid { border }
 import ./mesh { Field, Mesh, covers, is_stable }
 import ./motor { Push, Swing }
-import ./reach { can_reach, is_pushed, is_zero }
+import ./reach { can_reach, is_cut_off, is_pushed, is_zero }
 
 // The rate of damping at the border's far side, for each cell that the fastest wave crosses. It
 // grows as the cube of the depth. Far less would stop a wave that goes straight in, but one that
@@ -43,6 +43,14 @@ pub type Water {
   claim every row: Int, column: Int {
     can_reach(@mesh, @pushes, column, row, @steps) or @is_still(column, row)
   }
+
+  claim every row: Int, column: Int {
+    if is_cut_off(@mesh, @pushes, column, row) { is_always_flat(@history, column, row) }
+  }
+
+pub spec fn is_always_flat(history: [Field], column: Int, row: Int) -> Bool {
+  every heights in history { is_zero(heights, column, row) }
+}
 
 pub fn at_rest(take mesh: Mesh, take pushes: List<Push>) -> Water {
   claim result.steps == 0
