@@ -22,10 +22,12 @@ pub type Outcome {
   pub readonly mesh: Mesh,
   pub readonly exposure: Exposure,  // This is the last one, which ends the run.
   pub readonly drift: F64,
+  pub readonly patch: Size,         // Drift was judged in squares of this many cells a side.
   pub readonly steady_since: Int?,  // From this step on, every exposure was steady.
   pub readonly early_snapshots: List<Snapshot>,
   pub readonly last_snapshot: Snapshot,
   history: ProofOnly<List<Field>>,  // These are the heights at the start and after each step.
+  steady_exposures: ProofOnly<List<Exposure>>,
 }
   // The exposure and the snapshots are of this run's water.
   claim @exposure.is_from(@history, @mesh.time_step.steps_per_quarter)
@@ -40,6 +42,32 @@ pub type Outcome {
   claim if @steady_since is some(since) {
     @drift <= 0.02 and @exposure.periods >= 8 and since <= @exposure.first_step
   }
+
+  // Then every cell of the tank really did repeat itself, and had done ever since that step.
+  claim if @steady_since is some(since) {
+    @exposure.repeats(@mesh.grid, @patch, 0.02)
+      and (every taken in @steady_exposures { shows_steady(taken, @history, @mesh, @patch) })
+      and every step in since..=@last_snapshot.step { is_during(step, @steady_exposures, @mesh) }
+  }
+
+spec fn shows_steady(taken: Exposure, history: [Field], mesh: Mesh, patch: Int) -> Bool {
+  taken.is_from(history, mesh.time_step.steps_per_quarter)
+    and taken.periods >= 8
+    and taken.repeats(mesh.grid, patch, 0.02)
+}
+
+spec fn is_during(step: Int, exposures: [Exposure], mesh: Mesh) -> Bool {
+  any taken in exposures {
+    0 <= step - taken.first_step <= taken.periods * mesh.time_step.steps_per_period()
+  }
+}
+
+// The step is within an exposure of at least 8 periods, all through which every cell of the tank
+// repeated itself to within 2%.
+pub spec fn Outcome.was_steady_at(self, step: Int) -> Bool {
+  is_during(step, @steady_exposures, @mesh)
+    and every taken in @steady_exposures { shows_steady(taken, @history, @mesh, @patch) }
+}
 
 // The cell was exactly flat at every step, and so it's flat in every snapshot and dark on the map.
 pub spec fn Outcome.is_undisturbed(self, column: Int, row: Int) -> Bool {
@@ -127,6 +155,8 @@ pub fn run(layout: Layout, take water: Water, plan: Schedule) -> Outcome {
   claim result.last_snapshot.step <= limit
   claim result.is_settled() or result.last_snapshot.step == limit
 
+  claim result.patch == patch_size(layout, old water.mesh)
+
   // Water that's cut off from every push stays still for the whole run.
   claim identical(result.mesh, old water.mesh)
   claim every row: Int, column: Int {
@@ -137,10 +167,18 @@ pub fn run(layout: Layout, take water: Water, plan: Schedule) -> Outcome {
 
   patch = patch_size(layout, water.mesh)
   var periods_run = 0, steady_since: Int? = none, snapshots = List<Snapshot>()
+  var steady_exposures: ProofOnly<List<Exposure>> = proof_only([])
   loop {
     invariant water.steps == old water.steps + periods_run * water.mesh.time_step.steps_per_period()
     invariant identical(water.mesh, old water.mesh) and identical(water.pushes, old water.pushes)
     invariant every shot in snapshots { shot.is_from(water.history) }
+    invariant every earlier in steady_exposures {
+      shows_steady(earlier, water.history, water.mesh, patch)
+    }
+
+    invariant if steady_since is some(since) {
+      every step in since..=water.steps { is_during(step, steady_exposures, water.mesh) }
+    }
 
     length = next_length(periods_run, plan.max_periods)
     taken = expose(edit water, length, now => {
@@ -156,6 +194,7 @@ pub fn run(layout: Layout, take water: Water, plan: Schedule) -> Outcome {
       none
     }
 
+    if steady_since is not none { steady_exposures = proof_only(steady_exposures + [taken]) }
     periods_run += length
     is_done = steady_since is not none and snapshots.size == plan.snapshot_steps.size
     if is_done or periods_run == plan.max_periods {
@@ -169,17 +208,27 @@ pub fn run(layout: Layout, take water: Water, plan: Schedule) -> Outcome {
         mesh: water.mesh,
         exposure: taken,
         drift,
+        patch,
         steady_since,
         early_snapshots: snapshots,
         last_snapshot: Snapshot { step: water.steps, heights: water.heights },
         history: water.history,
+        steady_exposures,
       }
     }
   }
 }
 
-pub fn Outcome.is_settled(self) -> Bool { @steady_since is not none }
+pub fn Outcome.is_settled(self) -> Bool {
+  claim if result {
+    @exposure.periods >= 8 and @exposure.repeats(@mesh.grid, @patch, 0.02)
+  }
+
+  @steady_since is not none
+}
 
 pub fn Outcome.was_settled_at(self, step: Int) -> Bool {
+  claim if result and step <= @last_snapshot.step { @is_settled() and @was_steady_at(step) }
+
   @steady_since is some(since) and step >= since
 }

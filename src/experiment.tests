@@ -50,3 +50,8 @@ test "a late snapshot lengthens the run, unless a limit was given" {
   expect outcome_of("{pond}\nsnapshot 1", 10).early_snapshots.size == 1
   expect outcome_of("{pond}\nsnapshot 1.001", 10) fails SnapshotTooLate { milliseconds: 1001 }
 }
+
+test "drift is judged in patches as wide as the longest wave" {
+  expect outcome_of(pond, 1).patch == 20
+  expect outcome_of("{pond}\nshallow 0,0 2,0 2,2 speed 10", 1).patch == 40
+}

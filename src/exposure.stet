@@ -1,4 +1,6 @@
 // A long exposure: the average energy of each cell, over a whole number of drip periods.
+part drift
+
 import ./grid { Grid, border }
 import ./mesh { Field }
 import ./water { Water, is_always_flat }
@@ -28,6 +30,11 @@ type Tally {
     every column, sum in sums { identical(sum, sum_of_squares(@looks, column, row)) }
   }
 
+  claim identical(@first_period, @looks[..min(@looks.size, 4)]) and @strayed.size == @sums.size
+  claim every row, strayed in @strayed {
+    every column, furthest in strayed { is_within(furthest, @looks, column, row) }
+  }
+
 // The looks are the water at the end of every quarter of the exposure's periods, once each.
 pub spec fn Exposure.is_from(self, history: [Field], quarter: Int) -> Bool {
   every index, look in @tally.looks {
@@ -40,6 +47,17 @@ spec fn sum_of_squares(looks: [Field], column: Int, row: Int) -> F64 {
   last = looks.last() else return 0.0
   height = F64(value_at(last, column, row))
   sum_of_squares(looks[..looks.size - 1], column, row) + height * height
+}
+
+// This is how far a look is from the one at the same quarter of the first period.
+spec fn change(looks: [Field], look: Int, column: Int, row: Int) -> F32 {
+  if not 0 <= look < looks.size { return 0 }
+  (value_at(looks[look], column, row) - value_at(looks[look % 4], column, row)).abs()
+}
+
+// A height that isn't a number leaves a bound that isn't one, and then nothing is steady.
+spec fn is_within(bound: F32, looks: [Field], column: Int, row: Int) -> Bool {
+  bound.is_nan() or every look in 0..looks.size { change(looks, look, column, row) <= bound }
 }
 
 spec fn value_at(field: Field, column: Int, row: Int) -> F32 {
@@ -94,7 +112,7 @@ pub fn expose(edit water: Water, periods: Periods, after_step: fn(Water)) -> Exp
 }
 
 fn Tally.add(edit self, heights: Field, quarter: Size) {
-  proved require heights.size == @sums.size
+  proved require heights.size == @sums.size and quarter == @looks.size % 4
 
   claim identical(@looks, old @looks + [heights]) and @sums.size == old @sums.size
 
@@ -144,47 +162,35 @@ proof fn flat_sums_to_zero(looks: [Field], column: Int, row: Int) {
   claim sum_of_squares(looks, column, row) == 0
 }
 
+// Columns or rows, from `start` up to just before `end`.
+data Span { start: Size, end: Int }
+
+fn inside_border(cells: Size) -> Span { Span { start: border, end: cells - border } }
+
 // Returns the highest energy in the tank.
 pub fn Exposure.peak_energy(self, grid: Grid) -> F64 {
-  var peak = 0.0
-  for row in border..grid.rows - border {
-    for column in border..grid.columns - border { peak = max(peak, @energy(column, row)) }
-  }
-
-  peak
+  @highest_energy(inside_border(grid.columns), inside_border(grid.rows))
 }
 
-// Returns how far the water was from repeating itself each period, as a share of its waves' height,
-// in the worst square of `patch` cells a side. Each patch is judged by its own waves, so that
-// bright ones elsewhere can't hide a faint one that's still on its way.
-pub fn Exposure.drift(self, grid: Grid, patch: Size) -> F64 {
-  require patch >= 1
+fn Exposure.highest_energy(self, columns: Span, rows: Span) -> F64 {
+  claim @is_energy_in(result, columns, rows)
 
-  still_height = still_share * @peak_energy(grid).sqrt()
-  var worst = 0.0
-  for bottom in border..grid.rows - border by patch {
-    for left in border..grid.columns - border by patch {
-      var energy = 0.0, strayed = 0.0
+  var highest = 0.0
+  for row in rows.start..rows.end {
+    invariant @is_energy_in(highest, columns, rows)
 
-      // A patch at the tank's far edge overlaps the one before, since a sliver might be all calm.
-      for row in patch_at(bottom, patch, grid.rows) {
-        for column in patch_at(left, patch, grid.columns) {
-          energy = max(energy, @energy(column, row))
-          strayed = max(strayed, F64(@tally.strayed[row][column]))
-        }
-      }
+    for column in columns.start..columns.end {
+      invariant @is_energy_in(highest, columns, rows)
 
-      if strayed != 0 {
-        worst = max(worst, strayed / max(energy.sqrt(), still_height))
-      }
+      highest = max(highest, @energy(column, row))
     }
   }
 
-  worst
+  highest
 }
 
-fn patch_at(start: Size, patch: Size, cells: Size) -> List<Size> {
-  end = min(start + patch, cells - border)
-  first = max(end - patch, border)
-  List.filled_by(end - first, i => first + i)
+spec fn Exposure.is_energy_in(self, energy: F64, columns: Span, rows: Span) -> Bool {
+  identical(energy, 0.0) or any row in rows.start..rows.end {
+    any column in columns.start..columns.end { identical(energy, @energy_at(column, row)) }
+  }
 }

@@ -60,3 +60,18 @@ test "every cell's energy comes from the four quarters of each period, and nothi
     }
   }
 }
+
+test "a stray in any cell of the tank counts as drift, and one in the border doesn't" {
+  var ripples = water_after(20, channel)
+  steady = expose(edit ripples, 2, _ => {})
+
+  // The tank is columns 20 to 99 and rows 20 to 59. Patches of 30 don't divide it evenly.
+  for column in [19, 20, 49, 50, 99, 100] {
+    for row in [19, 20, 49, 50, 59, 60] {
+      var stirred = copy steady
+      stirred.tally.strayed[row][column] = 0.5
+      is_in_tank = 20 <= column <= 99 and 20 <= row <= 59
+      expect stirred.drift(ripples.mesh.grid, 30).is_near(if is_in_tank { 0.5 } else { 0.0 }, 0.02)
+    }
+  }
+}
