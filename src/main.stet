@@ -5,8 +5,8 @@
 import cli
 import io
 import system
-import ./calm
-import ./experiment { SnapshotTooLate }
+import ./calm { Survey }
+import ./experiment { Outcome, SnapshotTooLate }
 import ./exposure { Periods }
 import ./grid { Detail, TooFine }
 import ./layout { Layout }
@@ -47,7 +47,28 @@ fn results_of(take setup: Setup) -> Results {
   Setup { layout, still_water, schedule } = take setup
   outcome = experiment.run(layout, still_water, schedule)
   survey = layout.line.map(line => calm.survey(line, outcome))
-  summary = report.summary(layout, outcome, survey)
+  Results {
+    summary: report.summary(layout, outcome, survey),
+    files: files_of(layout, outcome, survey),
+  }
+}
+
+// The text was made from this outcome, by one of the four functions that claim to label it.
+spec fn is_labeled(text: Str, outcome: Outcome) -> Bool {
+  (any pictures.snapshot(_, of, shot, _) returned made {
+    made == text and identical(of, outcome) and shot.step <= outcome.last_snapshot.step
+  })
+    or (any pictures.energy_map(_, of, _, _) returned made {
+      made == text and identical(of, outcome)
+    })
+    or (any report.spots_csv(of, _) returned made { made == text and identical(of, outcome) })
+    or (any report.summary(_, of, _) returned made { made == text and identical(of, outcome) })
+}
+
+fn files_of(layout: Layout, outcome: Outcome, survey: Survey?) -> List<File> {
+  claim result.size == outcome.early_snapshots.size + 4
+  claim every file in result { is_labeled(file.contents, outcome) }
+
   scale = tones.scale_for(outcome)
   var files = List<File>()
   for index, shot in outcome.early_snapshots {
@@ -63,8 +84,8 @@ fn results_of(take setup: Setup) -> Results {
   })
 
   files.push(File { name: "calm-spots.csv", contents: report.spots_csv(outcome, survey) })
-  files.push(File { name: "report.txt", contents: summary })
-  Results { summary, files }
+  files.push(File { name: "report.txt", contents: report.summary(layout, outcome, survey) })
+  files
 }
 
 fn save(files: [File], folder: Path, layout_path: Path) {
@@ -78,6 +99,15 @@ fn save(files: [File], folder: Path, layout_path: Path) {
 }
 
 fn run(options: Options) {
+  // Nothing is saved but those labeled files.
+  claim before io.save(_, contents) {
+    any files_of returned files {
+      any file in files { file.contents.bytes == contents }
+    }
+  }
+
+  claim never uses files except [io.read_text, io.make_folders, io.is_same_file, io.save]
+
   text = io.read_text(options.layout.path()) catch e { fail Stop { exit_code: 2, message: "{e}" } }
   setup = set_up(text, options.detail, options.max_periods) catch e {
     message: Text = match e {

@@ -71,6 +71,20 @@ test "in a run that settles, only the snapshots from before then are labeled" wi
   })
 }
 
+test "each snapshot is labeled by its own time, and the map by the end of the run" with scenarios {
+  // This pond is steady from 0.8 s on, and it takes until 1.6 s to show that.
+  with_layout("tank 6 by 6\ndripper 3,3\nsnapshot 0.78 0.8 1.2", () => {
+    (limit, settled) = each((15, 0), (16, 4))
+    expect run_command("in --out out --max-periods {limit}").exit_code == 0
+    drawn = ["snapshot-1", "snapshot-2", "snapshot-3", "snapshot-last", "energy"]
+    for index, name in drawn {
+      is_settled = index >= drawn.size - settled
+      expect saved("{name}.svg").contains(">Settled<") == is_settled
+      expect saved("{name}.svg").contains(">NOT SETTLED<") != is_settled
+    }
+  })
+}
+
 test "a title can't break a picture" with scenarios {
   with_layout("title <b> & \u{1b}\u{ffff}\ntank 4 by 4\ndripper 1,1", () => {
     expect run_command("in --out out").exit_code == 0

@@ -14,7 +14,13 @@ const key_width = 420.0
 // The key takes this much room below the tank.
 const key_room = 104.0
 
+spec fn is_labeled(picture: Str, is_settled: Bool) -> Bool {
+  any page(_, _, shown, _, _) returned text { text == picture and shown == is_settled }
+}
+
 pub fn snapshot(layout: Layout, outcome: Outcome, shot: Snapshot, scale: Scale) -> Text {
+  claim is_labeled(result, outcome.was_settled_at(shot.step))
+
   view = view_of(layout.tank)
   water = tones.snapshot_png(shot.heights, outcome.mesh.grid, scale)
   labels = [-1.0, -0.5, 0.0, 0.5, 1.0].map(level => two_figures(scale.height_at(level)))
@@ -29,6 +35,8 @@ pub fn snapshot(layout: Layout, outcome: Outcome, shot: Snapshot, scale: Scale) 
 }
 
 pub fn energy_map(layout: Layout, outcome: Outcome, survey: Survey?, scale: Scale) -> Text {
+  claim is_labeled(result, outcome.is_settled())
+
   view = view_of(layout.tank)
   labels = [0.0, 0.25, 0.5, 0.75, 1.0].map(level => two_figures(scale.height_at(level).powi(2)))
   var parts = tank(view, tones.energy_png(outcome, scale), layout, outcome)
@@ -83,6 +91,11 @@ fn two_figures(value: F64) -> Text {
 
 // Every picture goes through here, so none is without its label.
 fn page(layout: Layout, caption: Str, is_settled: Bool, height: F64, parts: [Html]) -> Text {
+  // A proof can't see into Html, so it's left to tests to find the label in the text.
+  claim report.label called
+  claim before report.label(shown) { shown == is_settled }
+  tested claim result.contains(">{report.label(is_settled)}</text>")
+
   (width, right) = (px(2 * left + max_width), left + max_width)
   color = if is_settled { "#166534" } else { "#b91c1c" }
 

@@ -9,6 +9,8 @@ import ./grid
 
 // Everything that shows a pattern carries this label.
 pub fn label(is_settled: Bool) -> Str {
+  claim is_settled or result == "NOT SETTLED"
+
   if is_settled { "Settled" } else { "NOT SETTLED" }
 }
 
@@ -52,6 +54,9 @@ fn verdict(outcome: Outcome) -> Text {
 }
 
 pub fn summary(layout: Layout, outcome: Outcome, survey: Survey?) -> Text {
+  // The label comes straight after the title.
+  claim result.starts_with("{layout.title}\n{label(outcome.is_settled())}: ")
+
   mesh = outcome.mesh
   (columns, rows) = (mesh.grid.columns - 2 * grid.border, mesh.grid.rows - 2 * grid.border)
   facts = """
@@ -88,6 +93,8 @@ fn spot_list(survey: Survey) -> Text {
 }
 
 fn spot_rows(survey: Survey) -> List<List<Text>> {
+  claim result.size == survey.spots.size
+
   var rows = List<List<Text>>()
   for index, spot in survey.spots {
     rows.push([
@@ -103,6 +110,11 @@ fn spot_rows(survey: Survey) -> List<List<Text>> {
 }
 
 pub fn spots_csv(outcome: Outcome, survey: Survey?) -> Text {
+  // If it lists any calm spots, it has the label.
+  claim if survey is some(found) and not found.spots.is_empty() {
+    result.ends_with(",{label(outcome.is_settled())}\n")
+  }
+
   var text = "spot,along_cm,x_cm,y_cm,energy_percent,pattern\n"
   if survey is some(found) {
     for cells in spot_rows(found) {
