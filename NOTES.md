@@ -29,7 +29,10 @@
   slowest wave if that's more. A run goes on until its last snapshot, and one that's after a given
   `--max-periods` is refused.
 - A calm spot is a dip to half the energy of the crests on both sides, or less, and to a quarter of
-  the line's highest, or less. The line's ends and the shadow behind a barrier are never listed.
+  the line's highest, or less. The line's ends are never listed, nor is the drop into shadow where it
+  crosses a barrier. Within a shadow, waves that come round a barrier's two ends can cancel, and
+  those spots are listed.
+- calm-spots.csv has the label on each spot's row, so with no spots it's just a header.
 - The motor takes 6 periods to reach its full stroke. At strength 1, a paddle's waves have height 1
   and energy 1, and so do a dripper's at one wavelength from it.
 - Waves pass through drippers and paddles, and a paddle sends waves both ways. A dripper on a barrier,

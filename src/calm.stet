@@ -1,5 +1,5 @@
 // Finds the calm spots along the teacher's line.
-import ./barrier { is_blocked }
+import ./barrier { Barrier, is_blocked }
 import ./experiment { Outcome }
 import ./exposure { still_share }
 import ./geometry { Point, Segment }
@@ -25,26 +25,128 @@ pub data Survey {
 }
 
 pub fn survey(line: Segment, outcome: Outcome) -> Survey {
-  still_energy = still_share * still_share * outcome.exposure.peak_energy(outcome.mesh.grid)
-  stretches = read_along(line, outcome)
-  var spots = List<Reading>(), peak_energy = 0.0
-  for stretch in stretches {
-    energies = stretch.map(reading => reading.energy)
-    for energy in energies { peak_energy = max(peak_energy, energy) }
-    for index in dips(energies, still_energy) {
-      spots.push(bottom_of(stretch[index - 1], stretch[index], stretch[index + 1], line))
+  spec still = 0.001 * 0.001 * outcome.exposure.peak_energy(outcome.mesh.grid)
+
+  claim is_highest(result.peak_energy, result.stretches)
+  claim every stretch in result.stretches { is_unbroken(stretch, outcome.mesh.barriers) }
+
+  // Each spot is at a calm reading, and each calm reading has one spot.
+  claim every spot in result.spots {
+    any stretch in result.stretches {
+      any index in calm_readings(stretch, still, result.peak_energy) {
+        is_at(spot, stretch, index, line)
+      }
     }
   }
 
-  spots.retain(spot => spot.energy <= calm_share * peak_energy)
+  claim every stretch in result.stretches {
+    every index in calm_readings(stretch, still, result.peak_energy) {
+      any spot in result.spots { is_at(spot, stretch, index, line) }
+    }
+  }
+
+  claim result.spots.size
+    == result.stretches.sum(stretch => calm_readings(stretch, still, result.peak_energy).size)
+
+  still_energy = still_share * still_share * outcome.exposure.peak_energy(outcome.mesh.grid)
+  stretches = read_along(line, outcome)
+  peak_energy = highest_energy(stretches)
+  spots = stretches.flat_map(stretch => spots_in(stretch, line, still_energy, peak_energy))
   Survey { line, stretches, spots, peak_energy, has_waves: peak_energy > still_energy }
 }
 
+// These are the dips that go down to a quarter of the line's highest energy, or less.
+spec fn calm_readings(stretch: [Reading], still_energy: F64, peak_energy: F64) -> [Int] {
+  energies = stretch.map(reading => reading.energy)
+  lowest_of(dips_of(energies, still_energy), energies, peak_energy)
+}
+
+spec fn lowest_of(indexes: [Int], energies: [F64], peak_energy: F64) -> [Int] {
+  indexes.filter(index => 0 <= index < energies.size and energies[index] <= 0.25 * peak_energy)
+}
+
+spec fn dips_of(energies: [F64], still_energy: F64) -> [Int] {
+  range_list(0, energies.size).filter(index => is_dip(energies, index, still_energy))
+}
+
+spec fn is_at(spot: Reading, stretch: [Reading], index: Int, line: Segment) -> Bool {
+  0 < index < stretch.size - 1
+    and identical(spot.energy, stretch[index].energy)
+    and if bottom_of(stretch[index - 1], stretch[index], stretch[index + 1], line) returns bottom {
+      identical(spot, bottom)
+    }
+}
+
+spec fn is_highest(energy: F64, stretches: [List<Reading>]) -> Bool {
+  (every stretch in stretches {
+    every reading in stretch { not reading.energy > energy }
+  })
+    and (energy == 0 or any stretch in stretches {
+      any reading in stretch { identical(reading.energy, energy) }
+    })
+}
+
+// No barrier comes between one reading and the next.
+spec fn is_unbroken(stretch: [Reading], barriers: [Barrier]) -> Bool {
+  every index in 1..stretch.size {
+    every barrier in barriers {
+      not barrier.stops(Segment { from: stretch[index - 1].at, to: stretch[index].at })
+    }
+  }
+}
+
+fn highest_energy(stretches: [List<Reading>]) -> F64 {
+  claim is_highest(result, stretches)
+
+  var highest = 0.0
+  for stretch in stretches {
+    for reading in stretch { highest = max(highest, reading.energy) }
+  }
+
+  highest
+}
+
+fn spots_in(
+  stretch: [Reading],
+  line: Segment,
+  still_energy: F64,
+  peak_energy: F64,
+) -> List<Reading> {
+  spec calm = calm_readings(stretch, still_energy, peak_energy)
+  claim result.size == calm.size
+  claim every number, spot in result { is_at(spot, stretch, calm[number], line) }
+
+  calm_indexes(stretch, still_energy, peak_energy)
+    .map(index => bottom_of(stretch[index - 1], stretch[index], stretch[index + 1], line))
+}
+
+fn calm_indexes(stretch: [Reading], still_energy: F64, peak_energy: F64) -> List<Size> {
+  claim result == calm_readings(stretch, still_energy, peak_energy)
+
+  energies = stretch.map(reading => reading.energy)
+  found = dips(energies, still_energy)
+  var calm = List<Size>()
+  for done, index in found {
+    invariant calm == lowest_of(found[..done], energies, peak_energy)
+
+    if energies[index] <= calm_share * peak_energy { calm.push(index) }
+  }
+
+  calm
+}
+
 fn read_along(line: Segment, outcome: Outcome) -> List<List<Reading>> {
+  claim every stretch in result { is_unbroken(stretch, outcome.mesh.barriers) }
+
   gaps =
     (line.length() / F64(outcome.mesh.grid.cell)).ceil().to_int() else panic("a length is finite")
   var stretches = List<List<Reading>>(), previous: Point? = none
   for index in 0..=gaps {
+    invariant every stretch in stretches { is_unbroken(stretch, outcome.mesh.barriers) }
+    invariant if previous is some(point) {
+      stretches.last() is some(stretch) and stretch.last() is some(reading) and reading.at == point
+    }
+
     fraction = F64(index) / F64(gaps)
     at = line.at(fraction)
     shares = outcome.mesh.shares(at)
@@ -74,8 +176,14 @@ fn dips(energies: [F64], still_energy: F64) -> List<Size> {
   // Nothing between a dip and its two crests is lower than it is.
   claim every index in result { has_crests(energies, index) }
 
+  // Every dip is found, in order and once.
+  claim result == dips_of(energies, still_energy)
+
   var found = List<Size>()
   for index, low in energies {
+    invariant found
+      == range_list(0, index).filter(earlier => is_dip(energies, earlier, still_energy))
+
     left = energies[..index].find_last_where(
       energy => energy <= low or is_crest(energy, low, still_energy)
     )
@@ -91,6 +199,24 @@ fn dips(energies: [F64], still_energy: F64) -> List<Size> {
   }
 
   found
+}
+
+// There's a crest on each side, with nothing lower on the way to it, nor as low on the left.
+spec fn is_dip(energies: [F64], index: Int, still_energy: F64) -> Bool {
+  if not 0 <= index < energies.size { return false }
+  low = energies[index]
+  (any crest in 0..index {
+    towers_over(energies[crest], low, still_energy)
+      and every i in crest + 1..index { not energies[i] <= low }
+  })
+    and (any crest in index + 1..energies.size {
+      towers_over(energies[crest], low, still_energy)
+        and every i in index + 1..crest { not energies[i] < low }
+    })
+}
+
+spec fn towers_over(crest: F64, low: F64, still_energy: F64) -> Bool {
+  crest >= 2 * low and crest > low and crest > still_energy
 }
 
 spec fn has_crests(energies: [F64], index: Int) -> Bool {
@@ -111,6 +237,8 @@ fn is_crest(energy: F64, low: F64, still_energy: F64) -> Bool {
 
 // Near a calm spot the energy is a parabola, so three readings place it to a fraction of a cell.
 fn bottom_of(before: Reading, lowest: Reading, after: Reading, line: Segment) -> Reading {
+  claim identical(result.energy, lowest.energy)
+
   (fall, rise) = (before.energy - lowest.energy, after.energy - lowest.energy)
   shift = (fall - rise) / (2 * (fall + rise))
   distance = lowest.distance + shift * (after.distance - lowest.distance)

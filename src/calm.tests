@@ -1,3 +1,4 @@
+import math { tau }
 import ./helpers { outcome_of }
 import ./layout_file
 
@@ -95,4 +96,53 @@ test "a line behind a barrier, or on one, has no waves" {
   found =
     survey_of("tank 6 by 4\ndripper 1,2\nbarrier 3,0 3,4\nline {each("3.001,1 6,4", "3,0 3,4")}")
   expect not found.has_waves and found.spots.is_empty() and found.peak_energy == 0
+}
+
+type Offset = Int where -49 <= it <= 50
+
+test "a spot is at the bottom of the parabola through its three readings" (
+  offset: Offset,
+  floor: u8,
+) {
+  line = Segment { from: Point { x: 1000, y: 0 }, to: Point { x: 4000, y: 4000 } }
+  around = [1900, 2000, 2100].map(distance => Reading {
+    distance: F64(distance),
+    at: line.at(F64(distance) / 5000),
+    energy: F64(floor) + F64(distance - 2000 - offset).powi(2),
+  })
+
+  spot = bottom_of(around[0], around[1], around[2], line)
+  expect spot.distance.is_near(F64(2000 + offset), 1)
+  expect spot.at == line.at(F64(2000 + offset) / 5000)
+}
+
+test "a line through the cells' centers reads each one's energy, from end to end" {
+  outcome = outcome_of("tank 6 by 4\ndripper 1,1")
+  line = Segment { from: Point { x: 50, y: 2050 }, to: Point { x: 5950, y: 2050 } }
+  expect survey(line, outcome).stretches.map(stretch => stretch.map(reading => reading.energy))
+    == [List.filled_by(60, column => outcome.exposure.energy(20 + column, 40))]
+}
+
+test "along a slanting line, every place where two drippers cancel is listed, and no other" {
+  phase = each(0, 90, -135)
+  found = survey_of("tank 14 by 14\ndripper 1,4\ndripper 2,9 phase {phase}\nline 12,1 7,13")
+
+  // They cancel wherever one's rings go from being less than half a period ahead to more.
+  places = List.filled_by(1301, i => found.line.at(F64(i) / 1300))
+  leads =
+    places.map(at => (at.cm_from(1, 4) - at.cm_from(2, 9)) / 2 + F64(phase).to_radians() / tau)
+  var expected = List<Point>()
+  for i in 1..places.size {
+    if leads[i].round() != leads[i - 1].round() { expected.push(places[i]) }
+  }
+
+  expect found.spots.size == expected.size and expected.size >= 2
+  for index, spot in found.spots { expect spot.at.distance_to(expected[index]) < 60 }
+}
+
+test "in a short barrier's shadow, the waves from its two ends cancel half a wavelength apart" {
+  found = survey_of("tank 8 by 20\npaddle 0,0 0,20\nbarrier 3,6 3,14\nline 4,0 4,20")
+  middle = found.spots.filter(spot => (spot.at.y - 10_000).abs() < 2000)
+  expect middle.size == 4
+  for index, spot in middle { expect spot.at.cm_from(4, 8.5 + F64(index)) < 0.1 }
 }
