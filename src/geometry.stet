@@ -13,10 +13,16 @@ pub fn to_cm(length: Int) -> F64 { F64(length) / units_per_cm }
 
 // Rounds a position that was worked out from other points.
 pub fn nearest_point(x: F64, y: F64) -> Point {
+  claim is_rounded(x, result.x) and is_rounded(y, result.y)
+
   Point {
     x: x.round().to_int() else panic("a position is finite"),
     y: y.round().to_int() else panic("a position is finite"),
   }
+}
+
+spec fn is_rounded(value: F64, rounded: Coordinate) -> Bool {
+  if -2e8 <= value <= 2e8 { (F64(rounded) - value).abs() <= 0.6 } else { true }
 }
 
 pub fn Point.distance_to(self, other: Point) -> F64 { F64(other.x - @x).hypot(F64(other.y - @y)) }
@@ -29,8 +35,21 @@ pub fn Segment.middle(self) -> Point {
 
 // Returns the point that's this fraction of the way along.
 pub fn Segment.at(self, fraction: F64) -> Point {
+  claim if 0 <= fraction <= 1 { @box_has(result) }
+
   (x, y) = @unrounded_at(fraction)
-  nearest_point(x, y)
+  point = nearest_point(x, y)
+  proof if 0 <= fraction <= 1 {
+    rounds_between(@from.x, @to.x, fraction, point.x)
+    rounds_between(@from.y, @to.y, fraction, point.y)
+  }
+
+  point
+}
+
+pub spec fn Segment.box_has(self, point: Point) -> Bool {
+  min(@from.x, @to.x) <= point.x <= max(@from.x, @to.x)
+    and min(@from.y, @to.y) <= point.y <= max(@from.y, @to.y)
 }
 
 // Returns the diagonals of the box whose corners `at` rounds to. Any line that comes between the
@@ -133,4 +152,26 @@ proof fn straddles(first: Int, second: Int, first_weight: Int, second_weight: In
   require first_weight * first + second_weight * second == 0
 
   claim not (first > 0 and second > 0) and not (first < 0 and second < 0)
+}
+
+proof fn rounds_between(from: Coordinate, to: Coordinate, fraction: F64, rounded: Coordinate) {
+  require 0 <= fraction <= 1
+  require is_rounded(F64(from) + fraction * F64(to - from), rounded)
+
+  claim min(from, to) <= rounded <= max(from, to)
+
+  x = F64(from) + fraction * F64(to - from)
+  if from <= to {
+    prove 0 <= F64(to - from) <= 2e8
+    prove -0.01 <= fraction * F64(to - from) <= F64(to - from) + 0.01
+    prove F64(from) - 0.25 <= x <= F64(to) + 0.25
+    prove -2e8 <= x <= 2e8
+    prove F64(from) - 0.9 <= F64(rounded) <= F64(to) + 0.9
+  } else {
+    prove -2e8 <= F64(to - from) <= 0
+    prove F64(to - from) - 0.01 <= fraction * F64(to - from) <= 0.01
+    prove F64(to) - 0.25 <= x <= F64(from) + 0.25
+    prove -2e8 <= x <= 2e8
+    prove F64(to) - 0.9 <= F64(rounded) <= F64(from) + 0.9
+  }
 }

@@ -82,6 +82,10 @@ pub fn Grid.center(self, column: Size, row: Size) -> Point {
   Point { x: @first_center.x + column * @cell, y: @first_center.y + row * @cell }
 }
 
+pub spec fn Grid.is_center(self, point: Point, column: Int, row: Int) -> Bool {
+  point.x == @first_center.x + column * @cell and point.y == @first_center.y + row * @cell
+}
+
 // Water flows along links, each of which joins the centers of two neighboring cells.
 pub fn Grid.east_link(self, column: Size, row: Size) -> Segment {
   Segment { from: @center(column, row), to: @center(column + 1, row) }

@@ -1,7 +1,7 @@
 // A layout as the wave equation sees it: how strongly each cell is coupled to its neighbors.
 import ./barrier { Barrier, is_blocked, post_reach }
 import ./geometry { Point, Segment }
-import ./grid { Grid, Share }
+import ./grid { Cell, Grid, Share }
 import ./layout { Amount, Layout, Tank }
 import ./time_step { TimeStep }
 
@@ -186,5 +186,17 @@ fn coupling(link: Amount?, step: TimeStep) -> F32 {
 // Shares a point among the nearest cells on its own side of every barrier. There are none if the
 // point is on a barrier.
 pub fn Mesh.shares(self, point: Point) -> List<Share> {
+  claim every share in result { @is_in_sight(share.cell, point) }
+
   @grid.shares(point, path => is_blocked(path, @barriers))
+}
+
+// The cell's center is within a cell of the point each way, with nothing in between.
+pub spec fn Mesh.is_in_sight(self, cell: Cell, point: Point) -> Bool {
+  any center: Point {
+    @grid.is_center(center, cell.column, cell.row)
+      and (center.x - point.x).abs() <= @grid.cell
+      and (center.y - point.y).abs() <= @grid.cell
+      and not is_blocked(Segment { from: point, to: center }, @barriers)
+  }
 }

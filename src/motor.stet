@@ -47,9 +47,18 @@ pub fn Push.rise(self, from: Swing, to: Swing) -> F32 {
 
 // Waves of height 1 take a volume of λ²/π from a dripper, or λ/π for each length of a paddle.
 pub fn pushes(layout: Layout, mesh: Mesh) -> List<Push> {
+  proved require mesh.grid.fits(layout.tank)
+
+  // Nothing pushes on water through a barrier.
+  claim if succeeds {
+    every push in result { is_driven(push.cell, layout, mesh) }
+  }
+
   cell = F64(mesh.grid.cell)
   var swings = Map<Cell, Swing>()
   for dripper in layout.drippers {
+    invariant every pushed, _ in swings { is_driven(pushed, layout, mesh) }
+
     shares = mesh.shares(dripper.at)
     if shares.is_empty() { fail Stranded.dripper(dripper.at) }
     wavelength = layout.wavelength(layout.speed_at(dripper.at)) / cell
@@ -57,16 +66,24 @@ pub fn pushes(layout: Layout, mesh: Mesh) -> List<Push> {
   }
 
   for paddle in layout.paddles {
+    invariant every pushed, _ in swings { is_driven(pushed, layout, mesh) }
+
     bar = through_border(paddle.bar, layout.tank, mesh)
     length = bar.length() / cell
-    count = (length * points_per_cell).ceil().to_int() else panic("a length is finite")
+    count = (length * points_per_cell).ceil().to_int(0, 1_000_000_000)
+      else panic("a paddle fits on the grid")
     var is_stranded = true
     for index in 0..count {
+      invariant every pushed, _ in swings { is_driven(pushed, layout, mesh) }
+
       fraction = (F64(index) + 0.5) / F64(count)
+      proof is_fraction(index, count)
 
       // A point that's this close to a barrier is on it. Rounding could put it on the wrong side.
       if bar.rounding_at(fraction).any(path => is_blocked(path, mesh.barriers)) { continue }
       point = bar.at(fraction)
+      prove is_swept(point, paddle.bar, layout.tank)
+      prove is_source(point, layout)
       shares = mesh.shares(point)
       if not shares.is_empty() { is_stranded = false }
       wavelength = layout.wavelength(layout.speed_at(point)) / cell
@@ -79,7 +96,32 @@ pub fn pushes(layout: Layout, mesh: Mesh) -> List<Push> {
   swings.map((pushed, swing) => Push { cell: pushed, swing })
 }
 
+pub spec fn is_driven(cell: Cell, layout: Layout, mesh: Mesh) -> Bool {
+  any point: Point { is_source(point, layout) and mesh.is_in_sight(cell, point) }
+}
+
+pub spec fn is_source(point: Point, layout: Layout) -> Bool {
+  (any dripper in layout.drippers { dripper.at == point })
+    or any paddle in layout.paddles { is_swept(point, paddle.bar, layout.tank) }
+}
+
+// The point is in the upright box around a paddle, which for a square one is just the paddle. That
+// carries on beyond an edge that it meets.
+spec fn is_swept(point: Point, bar: Segment, tank: Tank) -> Bool {
+  is_spanned(point.x, bar.from.x, bar.to.x, tank.width, bar.from.y == bar.to.y)
+    and is_spanned(point.y, bar.from.y, bar.to.y, tank.height, bar.from.x == bar.to.x)
+}
+
+spec fn is_spanned(at: Int, from: Int, to: Int, edge: Int, is_square: Bool) -> Bool {
+  (min(from, to) <= at or (is_square and (from == 0 or to == 0)))
+    and (at <= max(from, to) or (is_square and (from == edge or to == edge)))
+}
+
 fn spread(edit swings: Map<Cell, Swing>, shares: [Share], volume: F64, drive: Drive) {
+  claim every pushed, _ in swings {
+    (old swings).has(pushed) or any share in shares { share.cell == pushed }
+  }
+
   for share in shares {
     edit swing = swings.get_or_insert(share.cell, Swing {})
     height = share.weight * volume * drive.strength
@@ -91,6 +133,12 @@ fn spread(edit swings: Map<Cell, Swing>, shares: [Share], volume: F64, drive: Dr
 // A paddle that meets the tank's edge squarely carries on through the border, so that its waves
 // stay straight and don't curl round its ends.
 fn through_border(bar: Segment, tank: Tank, mesh: Mesh) -> Segment {
+  proved require mesh.grid.fits(tank)
+
+  claim every point: Point {
+    if result.box_has(point) { is_swept(point, bar, tank) }
+  }
+
   low = mesh.grid.center(0, 0)
   high = mesh.grid.center(mesh.grid.columns - 1, mesh.grid.rows - 1)
   ends = [bar.from, bar.to].map(end => {
@@ -110,4 +158,12 @@ fn through_border(bar: Segment, tank: Tank, mesh: Mesh) -> Segment {
   })
 
   Segment { from: ends[0], to: ends[1] }
+}
+
+proof fn is_fraction(index: Int, count: Int) {
+  require 0 <= index < count <= 1_000_000_000
+
+  claim 0 <= (F64(index) + 0.5) / F64(count) <= 1
+
+  prove F64(index) + 0.5 <= F64(count)
 }
