@@ -11,13 +11,12 @@ import ./exposure { Periods }
 import ./grid { Detail, TooFine }
 import ./layout { Layout }
 import ./layout_file
-import ./mesh
 import ./motor { Stranded }
 import ./pictures
 import ./report
+import ./setup { Setup }
 import ./statement { Mistake }
 import ./tones
-import ./water
 
 // Steps water waves through a ripple tank, and saves snapshots, a map of their average energy and
 // the calm spots along a line.
@@ -33,19 +32,14 @@ Options is cli.Cli { layout as "LAYOUT", out as "-o --out FOLDER" }
 data Stop { exit_code: u8, message: Text }
 data File { name: Text, contents: Text }
 data Results { summary: Text, files: List<File> }
-data Setup { layout: Layout, still_water: water.Water, schedule: experiment.Schedule }
 
 fn set_up(text: Str, detail: Detail, max_periods: Periods?) -> Setup {
-  layout = layout_file.parse(text)
-  links = mesh.build(layout, grid.fit(layout, detail))
-  schedule = experiment.schedule(layout, links, max_periods)
-  pushes = motor.pushes(layout, links)
-  Setup { layout, still_water: water.at_rest(links, pushes), schedule }
+  Setup.new(layout_file.parse(text), detail, max_periods)
 }
 
 fn results_of(take setup: Setup) -> Results {
-  Setup { layout, still_water, schedule } = take setup
-  outcome = experiment.run(layout, still_water, schedule)
+  layout = copy setup.layout
+  outcome = setup.run()
   survey = layout.line.map(line => calm.survey(line, outcome))
   Results {
     summary: report.summary(layout, outcome, survey),

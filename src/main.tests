@@ -185,7 +185,7 @@ test "whatever is on one side of a barrier stays bounded, and never stirs the ot
   }
 
   setup = set_up(text, 8, 30)
-  outcome = experiment.run(setup.layout, setup.still_water, setup.schedule)
+  outcome = setup.run()
   expect outcome.exposure.peak_energy(outcome.mesh.grid) < 1e6
   for row, heights in outcome.last_snapshot.heights {
     for column, height in heights {

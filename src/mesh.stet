@@ -1,5 +1,5 @@
 // A layout as the wave equation sees it: how strongly each cell is coupled to its neighbors.
-import ./barrier { Barrier, is_blocked, post_reach }
+import ./barrier { Barrier, is_at_post, is_blocked, post_reach }
 import ./geometry { Point, Segment }
 import ./grid { Cell, Grid, Share }
 import ./layout { Amount, Layout, Tank }
@@ -46,7 +46,7 @@ pub spec fn is_stable(field: Field) -> Bool {
 pub fn build(layout: Layout, grid: Grid) -> Mesh {
   claim result.grid == grid
 
-  // Whatever meets a solid part of a barrier, or its extension beyond the tank, is blocked.
+  // Whatever meets a barrier's solid parts, its posts or its extension beyond the tank is blocked.
   claim every path: Segment {
     if is_walled(path, layout) { is_blocked(path, result.barriers) }
   }
@@ -69,6 +69,8 @@ pub fn build(layout: Layout, grid: Grid) -> Mesh {
 pub spec fn is_walled(path: Segment, layout: Layout) -> Bool {
   any barrier in layout.barriers {
     barrier.stops(path)
+      or is_at_post(path, barrier.wall.from)
+      or is_at_post(path, barrier.wall.to)
       or meets_extension(path, barrier.wall.from, layout.tank)
       or meets_extension(path, barrier.wall.to, layout.tank)
   }
