@@ -89,7 +89,7 @@ spec fn is_apart(p: Point, q: Point, a: Point, b: Point) -> Bool {
     or same_sign(turn(p, q, a), turn(p, q, b))
 }
 
-spec fn same_sign(one: Int, other: Int) -> Bool {
+pub spec fn same_sign(one: Int, other: Int) -> Bool {
   (one > 0 and other > 0) or (one < 0 and other < 0)
 }
 

@@ -1,11 +1,13 @@
 // Says, in terms of the layout alone, which water is walled off, and proves that no wave can reach
 // it. It's only used in claims.
-import ./barrier { is_blocked }
-import ./fence { is_closed, is_enclosed, misses, stays_on_one_side }
+part fence_sides
+
+import ./barrier { Barrier, is_blocked }
+import ./fence { is_closed, is_enclosed, misses, same_sign, stays_on_one_side, turn }
 import ./geometry { Point, Segment }
 import ./grid { Grid }
 import ./layout { Layout, Tank }
-import ./mesh { Mesh, is_walled }
+import ./mesh { Mesh, beyond_border, is_walled }
 import ./motor { Push, is_driven, is_source }
 import ./reach { can_reach, is_cut_off }
 
