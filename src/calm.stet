@@ -126,9 +126,7 @@ fn calm_indexes(stretch: [Reading], still_energy: F64, peak_energy: F64) -> List
   energies = stretch.map(reading => reading.energy)
   found = dips(energies, still_energy)
   var calm = List<Size>()
-  for done, index in found {
-    invariant calm == lowest_of(found[..done], energies, peak_energy)
-
+  for index in found {
     if energies[index] <= calm_share * peak_energy { calm.push(index) }
   }
 
@@ -142,7 +140,6 @@ fn read_along(line: Segment, outcome: Outcome) -> List<List<Reading>> {
     (line.length() / F64(outcome.mesh.grid.cell)).ceil().to_int() else panic("a length is finite")
   var stretches = List<List<Reading>>(), previous: Point? = none
   for index in 0..=gaps {
-    invariant every stretch in stretches { is_unbroken(stretch, outcome.mesh.barriers) }
     invariant if previous is some(point) {
       stretches.last() is some(stretch) and stretch.last() is some(reading) and reading.at == point
     }

@@ -45,10 +45,6 @@ pub fn Exposure.drift(self, grid: Grid, patch: Size) -> F64 {
   peak = @peak_energy(grid)
   var worst = 0.0
   for bottom in border..end_row by patch {
-    invariant every row in border..min(bottom, end_row) {
-      every column in border..end_column { @drifts_at_most(worst, column, row, grid, patch) }
-    }
-
     for left in border..end_column by patch {
       invariant every row in border..bottom {
         every column in border..end_column { @drifts_at_most(worst, column, row, grid, patch) }

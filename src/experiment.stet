@@ -170,8 +170,6 @@ pub fn run(layout: Layout, take water: Water, plan: Schedule) -> Outcome {
   var steady_exposures: ProofOnly<List<Exposure>> = proof_only([])
   loop {
     invariant water.steps == old water.steps + periods_run * water.mesh.time_step.steps_per_period()
-    invariant identical(water.mesh, old water.mesh) and identical(water.pushes, old water.pushes)
-    invariant every shot in snapshots { shot.is_from(water.history) }
     invariant every earlier in steady_exposures {
       shows_steady(earlier, water.history, water.mesh, patch)
     }

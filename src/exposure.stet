@@ -93,14 +93,6 @@ pub fn expose(edit water: Water, periods: Periods, after_step: fn(Water)) -> Exp
     }
 
     for step in 0..quarter {
-      invariant identical(water.mesh, old water.mesh)
-        and identical(water.pushes, old water.pushes)
-        and water.steps == old water.steps + look * quarter + step
-      invariant every index, seen in tally.looks {
-        at = first_step + (index + 1) * quarter
-        0 <= at < water.history.size and identical(seen, water.history[at])
-      }
-
       water.step()
       after_step(water)
     }
@@ -152,8 +144,6 @@ pub proof fn Exposure.flat_is_dark(self, history: [Field], quarter: Int, column:
   claim @energy_at(column, row) == 0
 
   flat_sums_to_zero(@tally.looks, column, row)
-  prove 2 * sum_of_squares(@tally.looks, column, row) == 0
-  prove F64(@tally.looks.size) >= 1
 }
 
 proof fn flat_sums_to_zero(looks: [Field], column: Int, row: Int) {
@@ -177,13 +167,7 @@ fn Exposure.highest_energy(self, columns: Span, rows: Span) -> F64 {
 
   var highest = 0.0
   for row in rows.start..rows.end {
-    invariant @is_energy_in(highest, columns, rows)
-
-    for column in columns.start..columns.end {
-      invariant @is_energy_in(highest, columns, rows)
-
-      highest = max(highest, @energy(column, row))
-    }
+    for column in columns.start..columns.end { highest = max(highest, @energy(column, row)) }
   }
 
   highest

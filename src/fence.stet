@@ -69,10 +69,6 @@ proof fn follow_side(p: Point, q: Point, a: Point, b: Point) {
 
   claim is_balanced(p, q, a, b)
 
-  prove turn(b, a, p) == -turn(a, b, p) and turn(b, a, q) == -turn(a, b, q)
-  prove turn(q, p, a) == -turn(p, q, a) and turn(q, p, b) == -turn(p, q, b)
-  prove is_apart(p, q, a, b)
-
   if p.y <= q.y {
     if a.y <= b.y { follow_upward(p, q, a, b) } else { follow_upward(p, q, b, a) }
   } else {
@@ -98,13 +94,16 @@ proof fn follow_upward(p: Point, q: Point, a: Point, b: Point) {
 
   claim is_balanced(p, q, a, b)
 
-  beside(p, a, b)
-  beside(q, a, b)
-  beside(a, p, q)
-  beside(b, p, q)
+  // These settle the case where one segment is wholly west of the other.
+  proof {
+    beside(p, a, b)
+    beside(q, a, b)
+    beside(a, p, q)
+    beside(b, p, q)
+  }
+
+  // Otherwise two of the four turns have the same sign, which tells enough about the other two.
   (sp, sq, ta, tb) = (turn(a, b, p), turn(a, b, q), turn(p, q, a), turn(p, q, b))
-  prove sp - sq == tb - ta
-  prove sp * q.y - sq * p.y == tb * a.y - ta * b.y
   signs(sp, sq, ta, tb, p.y, q.y, a.y, b.y)
 }
 
@@ -123,9 +122,4 @@ proof fn signs(sp: Int, sq: Int, ta: Int, tb: Int, p: Int, q: Int, a: Int, b: In
     ((a <= p < b and sp > 0) == (a <= q < b and sq > 0))
       == ((p < a <= q and ta < 0) == (p < b <= q and tb < 0))
   }
-
-  prove sp * (q - a) + sq * (a - p) == -ta * (b - a)
-  prove sp * (q - b) + sq * (b - p) == -tb * (b - a)
-  prove ta * (b - p) + tb * (p - a) == -sp * (q - p)
-  prove ta * (b - q) + tb * (q - a) == -sq * (q - p)
 }

@@ -76,16 +76,6 @@ proof fn between(a: Point, b: Point, c: Point, p: Point, q: Point) {
 
   prove turn(p, q, c) * (b.x - a.x) == turn(p, q, a) * (b.x - c.x) + turn(p, q, b) * (c.x - a.x)
   prove turn(p, q, c) * (b.y - a.y) == turn(p, q, a) * (b.y - c.y) + turn(p, q, b) * (c.y - a.y)
-
-  weighted(turn(p, q, a), turn(p, q, b), turn(p, q, c), a.x, b.x, c.x)
-  weighted(turn(p, q, a), turn(p, q, b), turn(p, q, c), a.y, b.y, c.y)
-}
-
-proof fn weighted(at_a: Int, at_b: Int, at_c: Int, a: Int, b: Int, c: Int) {
-  require min(a, b) <= c <= max(a, b), at_c * (b - a) == at_a * (b - c) + at_b * (c - a)
-
-  claim if a != b and at_a > 0 and at_b > 0 { at_c > 0 }
-  claim if a != b and at_a < 0 and at_b < 0 { at_c < 0 }
 }
 
 // If two points are to one side of a wall, they're to one side of each stretch of it.
@@ -94,13 +84,10 @@ proof fn in_line(a: Point, b: Point, c: Point, d: Point, p: Point, q: Point) {
 
   claim if same_sign(turn(a, b, p), turn(a, b, q)) { same_sign(turn(c, d, p), turn(c, d, q)) }
 
-  prove turn(c, d, p) * (b.x - a.x) == turn(a, b, p) * (d.x - c.x)
-  prove turn(c, d, q) * (b.x - a.x) == turn(a, b, q) * (d.x - c.x)
   prove turn(c, d, p) * (b.y - a.y) == turn(a, b, p) * (d.y - c.y)
   prove turn(c, d, q) * (b.y - a.y) == turn(a, b, q) * (d.y - c.y)
 
   scaled(turn(a, b, p), turn(a, b, q), turn(c, d, p), turn(c, d, q), b.x - a.x, d.x - c.x)
-  scaled(turn(a, b, p), turn(a, b, q), turn(c, d, p), turn(c, d, q), b.y - a.y, d.y - c.y)
 }
 
 proof fn scaled(p: Int, q: Int, scaled_p: Int, scaled_q: Int, whole: Int, part: Int) {
@@ -145,6 +132,8 @@ pub proof fn edge_to_edge(
     Point { x: east, y: south },
     Point { x: low.x, y: south },
   ]
+
+  // The fence is the barrier, its two extensions, and three sides beyond the border.
   prove every i in 1..7 {
     is_solid(Segment { from: fence[i - 1], to: fence[i] }, layout, grid.cell)
   } by {
@@ -162,17 +151,9 @@ pub proof fn edge_to_edge(
           turn(low, high, point) <= 0
         }
     }
-  } by {
-    unfold is_enclosed(point, fence) 7
-  }
-
-  prove is_enclosed(center, fence)
-  prove every point: Point {
-    if is_source(point, layout) { is_west_of(point, barrier.wall) }
   }
 
   prove has_sources_on_one_side(fence, false, layout)
-  prove is_tight(fence, layout, grid.cell)
 }
 
 spec fn is_west_of(point: Point, wall: Segment) -> Bool { point.x < min(wall.from.x, wall.to.x) }

@@ -42,8 +42,6 @@ pub fn fit(layout: Layout, detail: Detail) -> Grid {
     invariant not wanted > 250_001
 
     for slit in barrier.slits {
-      invariant not wanted > 250_001
-
       wanted = min(wanted, (slit.end - slit.start) / cells_across_slit)
     }
   }

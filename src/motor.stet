@@ -57,8 +57,6 @@ pub fn pushes(layout: Layout, mesh: Mesh) -> List<Push> {
   cell = F64(mesh.grid.cell)
   var swings = Map<Cell, Swing>()
   for dripper in layout.drippers {
-    invariant every pushed, _ in swings { is_driven(pushed, layout, mesh) }
-
     shares = mesh.shares(dripper.at)
     if shares.is_empty() { fail Stranded.dripper(dripper.at) }
     wavelength = layout.wavelength(layout.speed_at(dripper.at)) / cell
@@ -74,16 +72,12 @@ pub fn pushes(layout: Layout, mesh: Mesh) -> List<Push> {
       else panic("a paddle fits on the grid")
     var is_stranded = true
     for index in 0..count {
-      invariant every pushed, _ in swings { is_driven(pushed, layout, mesh) }
-
       fraction = (F64(index) + 0.5) / F64(count)
       proof is_fraction(index, count)
 
       // A point that's this close to a barrier is on it. Rounding could put it on the wrong side.
       if bar.rounding_at(fraction).any(path => is_blocked(path, mesh.barriers)) { continue }
       point = bar.at(fraction)
-      prove is_swept(point, paddle.bar, layout.tank)
-      prove is_source(point, layout)
       shares = mesh.shares(point)
       if not shares.is_empty() { is_stranded = false }
       wavelength = layout.wavelength(layout.speed_at(point)) / cell
@@ -164,6 +158,4 @@ proof fn is_fraction(index: Int, count: Int) {
   require 0 <= index < count <= 1_000_000_000
 
   claim 0 <= (F64(index) + 0.5) / F64(count) <= 1
-
-  prove F64(index) + 0.5 <= F64(count)
 }

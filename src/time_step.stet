@@ -50,10 +50,6 @@ pub fn TimeStep.courant_number(self, speed: Amount) -> F64 {
   claim if @suits(speed) { 0 <= result <= 0.67 }
 
   divisor = @steps_per_period() * @frequency * @cell
-  prove 1 <= divisor <= 1_000_000_000_000_000
-  prove 1.0 <= F64(divisor)
   prove F64(divisor) <= 2e15
-  prove 1000.0 <= F64(1000 * speed)
-  prove F64(1000 * speed) <= 1e11
   F64(1000 * speed) / F64(divisor)
 }

@@ -109,6 +109,8 @@ proof fn never_reached(
   if steps <= 0 { return }
   (grid, cell) = (mesh.grid, mesh.grid.cell)
   center_is_near(grid, layout.tank, center, column, row)
+
+  // No source is in sight of this cell, since the fence is between them.
   prove every source: Point {
     if is_source(source, layout)
         and (center.x - source.x).abs() <= cell
@@ -119,8 +121,7 @@ proof fn never_reached(
     crossing_is_blocked(layout, mesh, pushes, fence, Segment { from: source, to: center })
   }
 
-  prove not reach.is_pushed(pushes, column, row)
-
+  // Each neighbor that it's coupled to is on its side of the fence, so no wave got there first.
   never_reached(layout, mesh, pushes, fence, center, column, row, steps - 1)
   if column < grid.columns and row < grid.rows and mesh.east[row][column] != 0 {
     east = Point { ..center, x: center.x + cell }
@@ -131,21 +132,18 @@ proof fn never_reached(
 
   if column > 0 and row < grid.rows and mesh.east[row][column - 1] != 0 {
     west = Point { ..center, x: center.x - cell }
-    prove grid.east_link(column - 1, row) == Segment { from: west, to: center }
     crossing_is_blocked(layout, mesh, pushes, fence, Segment { from: west, to: center })
     never_reached(layout, mesh, pushes, fence, west, column - 1, row, steps - 1)
   }
 
   if column < grid.columns and row < grid.rows and mesh.north[row][column] != 0 {
     north = Point { ..center, y: center.y + cell }
-    prove grid.north_link(column, row) == Segment { from: center, to: north }
     crossing_is_blocked(layout, mesh, pushes, fence, Segment { from: center, to: north })
     never_reached(layout, mesh, pushes, fence, north, column, row + 1, steps - 1)
   }
 
   if column < grid.columns and row > 0 and mesh.north[row - 1][column] != 0 {
     south = Point { ..center, y: center.y - cell }
-    prove grid.north_link(column, row - 1) == Segment { from: south, to: center }
     crossing_is_blocked(layout, mesh, pushes, fence, Segment { from: south, to: center })
     never_reached(layout, mesh, pushes, fence, south, column, row - 1, steps - 1)
   }

@@ -232,6 +232,15 @@ simd fn flow_row_north(
 simd fn gather_row_east(edit heights: [F32], edit losses: [F32], flows: [F32], fades: [Fade]) {
   require losses.size == heights.size, flows.size == heights.size, fades.size == heights.size
 
+  claim every i in 0..heights.size {
+    if (old heights)[i] == 0
+        and (old losses)[i] == 0
+        and (i == 0 or flows[i - 1] == 0)
+        and flows[i] == 0 {
+      heights[i] == 0 and losses[i] == 0
+    }
+  }
+
   for i in 1..heights.size - 1 {
     inflow = flows[i - 1] - flows[i]
     rise = fades[i] * (inflow - losses[i])
@@ -248,6 +257,12 @@ simd fn gather_row_north(
   fade: Fade,
 ) {
   require losses.size == heights.size, below.size == heights.size, flows.size == heights.size
+
+  claim every i in 0..heights.size {
+    if (old heights)[i] == 0 and (old losses)[i] == 0 and below[i] == 0 and flows[i] == 0 {
+      heights[i] == 0 and losses[i] == 0
+    }
+  }
 
   for i in 1..heights.size - 1 {
     inflow = below[i] - flows[i]
