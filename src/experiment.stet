@@ -155,6 +155,14 @@ pub fn run(layout: Layout, take water: Water, plan: Schedule) -> Outcome {
   claim result.last_snapshot.step <= limit
   claim result.is_settled() or result.last_snapshot.step == limit
 
+  // It's settled just when its last exposure was steady and long enough, which is 8 periods and a
+  // quarter of the run before it. Waves that build up slowly could pass a shorter one.
+  claim result.is_settled()
+    == (result.drift <= 0.02
+      and result.exposure.periods >= 8
+      and 4 * (result.exposure.periods + 1) * result.mesh.time_step.steps_per_period()
+        > result.exposure.first_step - old water.steps)
+
   claim result.patch == patch_size(layout, old water.mesh)
 
   // Water that's cut off from every push stays still for the whole run.

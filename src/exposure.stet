@@ -159,11 +159,19 @@ fn inside_border(cells: Size) -> Span { Span { start: border, end: cells - borde
 
 // Returns the highest energy in the tank.
 pub fn Exposure.peak_energy(self, grid: Grid) -> F64 {
+  claim @is_energy_in(result, inside_border(grid.columns), inside_border(grid.rows))
+  claim every row in border..grid.rows - border {
+    every column in border..grid.columns - border { not @energy_at(column, row) > result }
+  }
+
   @highest_energy(inside_border(grid.columns), inside_border(grid.rows))
 }
 
 fn Exposure.highest_energy(self, columns: Span, rows: Span) -> F64 {
   claim @is_energy_in(result, columns, rows)
+  claim every row in rows.start..rows.end {
+    every column in columns.start..columns.end { not @energy_at(column, row) > result }
+  }
 
   var highest = 0.0
   for row in rows.start..rows.end {
