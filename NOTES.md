@@ -45,6 +45,8 @@
 - Cells are small enough for 4 to span each slit and 40 to span the tank. Barriers and slits act to
   the nearest cell. A gap that's just left between two barriers doesn't make the cells smaller, so
   one that's narrower than a cell may act as closed.
+- On the grid, a slanting barrier is a staircase. Close to one, a wave's height can be off by about
+  0.2, and more `--detail` makes that less.
 - A shallow has to be slower than open water. Where shallows overlap, the slowest wins.
 - Sizes, speeds, frequencies and times are rounded to thousandths, and go from 0.001 to 10,000. A grid
   of over 16 million cells, or with cells under 0.002 cm, is refused. A run that may take a minute or

@@ -43,28 +43,51 @@ The exit code is 0 whether or not the pattern settled. It's 1 for a mistake in t
 wrong option or a layout that can't be read, and 3 if the results can't be saved.
 
 ## What's proved, and what's tested
-**Proved,** for every layout:
-- **Barriers.** Two neighboring cells are never coupled if the line between their centers meets a
-  barrier that has no slits. A still cell stays exactly still unless a dripper or a paddle pushes on
-  it, or it's coupled to a neighbor that isn't flat.
+The proofs cover every layout, from after it's been read to the end of a run. They don't say that a
+run won't stop with an error, and they stop at the numbers that the pictures are drawn from.
+
+**Proved:**
+- **Barriers.** Take a closed fence with every dripper and paddle on one side. Each cell on the other
+  side is exactly flat at every step and in every snapshot, and has no energy on the map. A fence can
+  be made of stretches of unbroken barriers, the posts at their ends and their extensions beyond the
+  tank's edge, and can be closed out beyond the border. Here a slanting paddle counts as the whole
+  upright box around it.
+- **Slits.** Two neighboring cells are never coupled if the line between their centers meets a
+  barrier's extension, or meets a barrier and has its middle clear of the slits. A cell only ever
+  moves if coupled cells lead to it from one that's pushed on. Measuring a distance along a barrier
+  is only tested.
 - **The time step.** It's short enough for the Courant condition, which keeps the calculation
   stable, to hold between every two neighboring cells.
-- **Averages.** An exposure lasts a whole number of drip periods, and at least one.
-- **Settling.** A run only counts as settled if its measured drift was at most 2% over at least 8
-  periods. It never passes its limit, and only gives up when it gets there.
-- **Dips.** Each dip that's found in the line's readings has a crest at least twice as high on both
-  sides, with nothing lower in between.
+- **Averages.** An exposure lasts a whole number of drip periods, and at least one. A cell's energy
+  is twice the mean of its height squared, at the end of each quarter of those periods, each counted
+  once.
+- **Settling.** A run only counts as settled if, for at least 8 periods, every cell of the tank
+  repeated itself at each quarter period. That's to within 2% of the waves' height nearby, or 2% of a
+  thousandth of the tank's highest. A snapshot only counts as settled if it was taken during such an
+  exposure, in a run that ended settled. A run never passes its limit, and only gives up when it gets
+  there. That "nearby" is one wavelength is only tested.
+- **Labels.** The report's second line has the run's label, and so does the last row of
+  calm-spots.csv if there are any spots. The map is drawn with the run's label, and each snapshot with
+  its own. No other files are saved. That the label then shows in a picture, and on each other row,
+  is only tested.
+- **Calm spots.** There's one for each dip in the line's readings that goes down to half the crests
+  on both sides and to a quarter of the line's highest, and there are no others. Still water doesn't
+  count as a crest, and no dip spans a solid part of a barrier. Taking the readings from the map,
+  placing a spot between two of them and writing out its figures are only tested.
 
 **Only tested:**
-- That waves don't slip round a barrier at the tank's edge or through a joint, that a barrier with
-  slits is closed everywhere else, and that a dripper only pushes on its own side of a barrier.
+- That a slanting paddle that touches or comes near a barrier only pushes on its own side of it.
 - The physics, against theory: wavelength, the height of rings, reflection from a wall and from a
-  shallow, the lack of echoes from the edges, and the calm spots of two drippers, one slit and a
-  standing wave.
+  shallow, Snell's law and the height of a refracted wave, the angle and height of a wave that's
+  reflected at a slant, a dripper's mirror image, the lack of echoes from the edges, and the calm
+  spots of two drippers, one slit, a standing wave and a shadow.
+- That four looks a period give the average over every step, once the waves are steady.
 - That the time step is no shorter than the fastest water needs, that the motor repeats exactly once
   a period, and that a long run stays bounded, absorbing border and all.
-- Working out the average and the drift, and putting the label on each file.
 - Reading a layout, and drawing the pictures.
+
+**Checked as it runs:** each index and sum that the compiler hasn't proved safe. A slip there stops
+the program, and doesn't give a wrong picture.
 
 The largest grid, of 16 million cells, takes about 3 minutes and 1.1 GB (slow/largest.sh).
 [NOTES.md](NOTES.md) has the finer rules.
