@@ -76,6 +76,7 @@ run won't stop with an error, and they stop at the numbers that the pictures are
   placing a spot between two of them and writing out its figures are only tested.
 
 **Only tested:**
+- That drippers and paddles make waves at all, and that a slit which fits its barrier is accepted.
 - That a slanting paddle that touches or comes near a barrier only pushes on its own side of it.
 - The physics, against theory: wavelength, the height of rings, reflection from a wall and from a
   shallow, Snell's law and the height of a refracted wave, the angle and height of a wave that's
@@ -89,5 +90,5 @@ run won't stop with an error, and they stop at the numbers that the pictures are
 **Checked as it runs:** each index and sum that the compiler hasn't proved safe. A slip there stops
 the program, and doesn't give a wrong picture.
 
-The largest grid, of 16 million cells, takes about 3 minutes and 1.1 GB (slow/largest.sh).
+The largest grid, of 16 million cells, takes 3 to 7 minutes and 1.1 GB (slow/largest.sh).
 [NOTES.md](NOTES.md) has the finer rules.
