@@ -118,6 +118,15 @@ test "a layout that can't be run is refused, and nothing is saved" with scenario
   })
 }
 
+test "a line that's drawn on a screen is refused, and not reported as still" with scenarios {
+  // Just in front of either screen, there are two calm spots.
+  screen = each("7,0 7,10", "6,0 7.3,10")
+  with_layout("tank 8 by 10\ndripper 1,3\ndripper 1,7\nline {screen}\nbarrier {screen}", () => {
+    expect run_command("in --out out")
+      == refusal(1, "line 4: the line runs along a barrier, so move it a little to one side")
+  })
+}
+
 test "trouble with files has its own exit codes" with scenarios {
   with_layout(drippers, () => {
     expect run_command("x --out out") == refusal(2, "\"x\": no such file or folder")
