@@ -146,3 +146,29 @@ test "in a short barrier's shadow, the waves from its two ends cancel half a wav
   expect middle.size == 4
   for index, spot in middle { expect spot.at.cm_from(4, 8.5 + F64(index)) < 0.1 }
 }
+
+type Lean = Int where -20 <= it <= 20
+type Tenths = Int where 1 <= it <= 9
+
+test "a line is either refused, or read from end to end except where it meets a barrier" (
+  lean: Lean,
+  start: Tenths,
+  end: Tenths,
+) {
+  // Each end of the line is level with the barrier, and either on it or 5 mm to one side.
+  sides = (each(-1, 0, 1), each(-1, 0, 1))
+  barrier = "barrier {F64(300 - 5 * lean) / 100},0 {F64(300 + 5 * lean) / 100},4"
+  ends = [(start, sides.0), (end, sides.1)].map(
+    ((up, side)) => "{F64(300 + (up - 5) * lean + 50 * side) / 100},{F64(4 * up) / 10}"
+  )
+
+  text = "tank 6 by 4\ndripper 0.5,2\n{barrier}\nline {ends.join(" ")}"
+  layout = layout_file.parse(text) catch _ {
+    expect ends[0] == ends[1] or sides == (0, 0)
+    return
+  }
+
+  found = survey(layout.line else panic("it has a line"), outcome_of(text, 1))
+  covered = found.stretches.sum(stretch => stretch[stretch.size - 1].distance - stretch[0].distance)
+  expect found.stretches.size <= 2 and covered >= found.line.length() - 200
+}
