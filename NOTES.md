@@ -32,6 +32,8 @@
   the line's highest, or less. The line's ends are never listed, nor is the drop into shadow where it
   crosses a barrier. Within a shadow, waves that come round a barrier's two ends can cancel, and
   those spots are listed.
+- A line may cross a barrier or end on one. One that runs along a solid part of a barrier, to within
+  0.001 cm, is refused, since it doesn't say which side's water to read.
 - calm-spots.csv has the label on each spot's row, so with no spots it's just a header.
 - The motor takes 6 periods to reach its full stroke. At strength 1, a paddle's waves have height 1
   and energy 1, and so do a dripper's at one wavelength from it.

@@ -74,6 +74,17 @@ pub fn Barrier.pieces(self) -> List<Segment> {
   pieces
 }
 
+// Returns true if the line lies on a solid part of the barrier for longer than a post reaches, and
+// doesn't just cross it or end on it.
+pub fn Barrier.lies_under(self, line: Segment) -> Bool {
+  @pieces().any(piece => {
+    shared = [line.from, line.to, piece.from, piece.to].filter(
+      end => line.passes_through(end) and piece.passes_through(end)
+    )
+    shared.any(one => shared.any(other => one.distance_to(other) > post_reach))
+  })
+}
+
 pub fn is_blocked(path: Segment, barriers: [Barrier]) -> Bool {
   barriers.any(barrier => barrier.blocks(path))
 }

@@ -39,6 +39,20 @@ test "slits may overlap, and come in any order" {
     == [(0, 1500), (3000, 6500), (7500, 9000)]
 }
 
+test "a line lies on a barrier if it shares a solid stretch with it, and not just a point" {
+  var barrier = upright()
+  expect barrier.cut_slit(Point { x: 1000, y: 4000 }, 1000)
+  for (from, to) in [(0, 9000), (2000, 1000), (4000, 5000), (8000, 12_000), (-500, 12_000)] {
+    expect barrier.lies_under(segment(1000, from, 1000, to))
+    expect not barrier.lies_under(segment(1001, from, 1001, to))
+    expect not barrier.lies_under(segment(995, from, 1005, to))
+  }
+
+  expect not barrier.lies_under(segment(1000, 3500, 1000, 4500))
+  expect not barrier.lies_under(segment(1000, 9000, 1000, 12_000))
+  expect not barrier.lies_under(segment(1000, 0, 1010, 9000))
+}
+
 type Place = Int where 0 <= it <= 4000
 type Width = Int where 400 <= it <= 2000
 

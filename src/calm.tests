@@ -92,10 +92,15 @@ test "one dripper makes no calm spots" {
   expect found.has_waves and found.spots.is_empty()
 }
 
-test "a line behind a barrier, or on one, has no waves" {
-  found =
-    survey_of("tank 6 by 4\ndripper 1,2\nbarrier 3,0 3,4\nline {each("3.001,1 6,4", "3,0 3,4")}")
+test "a line behind a barrier has no waves" {
+  found = survey_of("tank 6 by 4\ndripper 1,2\nbarrier 3,0 3,4\nline 3.001,1 6,4")
   expect not found.has_waves and found.spots.is_empty() and found.peak_energy == 0
+}
+
+test "a line just in front of a screen finds the calm spots on it" {
+  (screen, line) = each(("7,0 7,10", "6.999,0 6.999,10"), ("6,0 7.3,10", "5.99,0 7.29,10"))
+  found = survey_of("tank 8 by 10\ndripper 1,3\ndripper 1,7\nbarrier {screen}\nline {line}")
+  expect found.spots.size == 2
 }
 
 type Offset = Int where -49 <= it <= 50

@@ -75,6 +75,11 @@ pub fn Segment.distance_along(self, point: Point) -> F64 {
 // Returns how far the point is from the endless line through the segment.
 pub fn Segment.distance_across(self, point: Point) -> F64 { F64(@side(point).abs()) / @length() }
 
+// Returns true if the point is on the segment, or near enough that rounding could put it there.
+pub fn Segment.passes_through(self, point: Point) -> Bool {
+  @is_box_within(Segment { from: point, to: point }, 2) and @distance_across(point) < 1
+}
+
 // This is positive for a point on the left, negative for one on the right, and 0 for one in line.
 fn Segment.side(self, point: Point) -> Int {
   (@to.x - @from.x) * (point.y - @from.y) - (@to.y - @from.y) * (point.x - @from.x)

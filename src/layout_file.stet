@@ -15,7 +15,7 @@ table Keyword | round: Int | may_repeat: Bool {
   barrier     | 1          | true
   slit        | 1          | true
   shallow     | 1          | true
-  line        | 1          | false
+  line        | 2          | false
   snapshot    | 1          | true
 }
 
@@ -74,7 +74,7 @@ fn apply(keyword: Keyword, edit words: Statement, edit layout: Layout) {
     :barrier => layout.barriers.append(read_barriers(edit words, layout.tank))
     :slit => read_slit(edit words, edit layout)
     :shallow => layout.shallows.push(read_shallow(edit words, layout))
-    :line => layout.line = read_segment(edit words, layout.tank)
+    :line => layout.line = read_line(edit words, layout)
     :snapshot => loop {
       layout.snapshot_times.push(words.amount("a time in seconds"))
       if words.is_finished() { break }
@@ -91,6 +91,16 @@ fn read_tank(edit words: Statement) -> Tank {
 fn read_segment(edit words: Statement, tank: Tank) -> Segment {
   ends = words.points(tank, 2)
   Segment { from: ends[0], to: ends[1] }
+}
+
+// A barrier has different water on its two sides, and a line on it doesn't say which is meant.
+fn read_line(edit words: Statement, layout: Layout) -> Segment {
+  line = read_segment(edit words, layout.tank)
+  if layout.barriers.any(barrier => barrier.lies_under(line)) {
+    fail words.mistake("the line runs along a barrier, so move it a little to one side")
+  }
+
+  line
 }
 
 fn read_drive(edit words: Statement) -> Drive {
