@@ -177,3 +177,15 @@ test "a line is either refused, or read from end to end except where it meets a 
   covered = found.stretches.sum(stretch => stretch[stretch.size - 1].distance - stretch[0].distance)
   expect found.stretches.size <= 2 and covered >= found.line.length() - 200
 }
+
+test "a line that crosses one calm line at a fine angle has one spot, where it crosses" {
+  // These drippers cancel on the line that's halfway between them, and nowhere else near it.
+  (drippers, line, x, y) = each(
+    ("dripper 2,5\ndripper 2,7 phase 180", "5,5.7 19,6.3", 12.0, 6.0),
+    ("dripper 2,4\ndripper 3,2 phase 180", "6.5,4.8 18.5,11.2", 12.5, 8.0),
+  )
+
+  found = survey_of("tank 20 by 12\n{drippers}\nline {line}")
+  expect found.spots.size == 1
+  expect found.spots[0].at.cm_from(x, y) < 0.2
+}
