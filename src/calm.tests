@@ -189,3 +189,39 @@ test "a line that crosses one calm line at a fine angle has one spot, where it c
   expect found.spots.size == 1
   expect found.spots[0].at.cm_from(x, y) < 0.2
 }
+
+type Heading = Int where 0 <= it < 360
+type Crossing = Int where 2 <= it <= 90
+type Nudge = Int where 0 <= it < 100
+
+// Goes `distance` from `start`, at an angle in degrees.
+fn toward(start: (F64, F64), degrees: Int, distance: F64) -> (F64, F64) {
+  angle = F64(degrees).to_radians()
+  (start.0 + distance * angle.cos(), start.1 + distance * angle.sin())
+}
+
+fn written(at: (F64, F64)) -> Text { "{at.0.to_fixed(3)},{at.1.to_fixed(3)}" }
+
+test "however a calm line lies on the grid, a line that crosses it has one spot, and that's on it" (
+  heading: Heading,
+  crossing: Crossing,
+  nudge: Nudge,
+) {
+  set_time_limit(120s)
+
+  // Drippers in opposite phase, and under a wavelength apart, only cancel halfway between them.
+  center = toward((4.0, 4.0 + F64(nudge) / 1000), heading, -2)
+  (one, other) = (toward(center, heading + 90, 0.75), toward(center, heading - 90, 0.75))
+  meeting = toward(center, heading, 3.5)
+  (from, to) = (toward(meeting, heading + crossing, -2), toward(meeting, heading + crossing, 2))
+  found = survey_of("""
+    tank 8 by 8
+    dripper {written(one)}
+    dripper {written(other)} phase 180
+    line {written(from)} {written(to)}
+    """)
+
+  // It's within a tenth of a cell.
+  expect found.spots.size == 1
+  expect found.spots[0].at.cm_from(meeting.0, meeting.1) * F64(crossing).to_radians().sin() < 0.01
+}
