@@ -32,6 +32,10 @@
   the line's highest, or less. The line's ends are never listed, nor is the drop into shadow where it
   crosses a barrier. Within a shadow, waves that come round a barrier's two ends can cancel, and
   those spots are listed.
+- The line is read about once a cell, from the water's height at each point, so it can find a calm
+  line that runs between cells.
+- Waves go a little faster along the grid's diagonals. That can turn a calm line by a quarter of a
+  degree, and twice the `--detail` leaves a quarter of that.
 - A line may cross a barrier or end on one. One that runs along a solid part of a barrier, to within
   0.001 cm, is refused, since it doesn't say which side's water to read.
 - calm-spots.csv has the label on each spot's row, so with no spots it's just a header.

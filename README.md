@@ -60,7 +60,7 @@ run won't stop with an error, and they stop at the numbers that the pictures are
   stable, to hold between every two neighboring cells.
 - **Averages.** An exposure lasts a whole number of drip periods, and at least one. A cell's energy
   is twice the mean of its height squared, at the end of each quarter of those periods, each counted
-  once.
+  once. So is the energy at each point of the line.
 - **Settling.** A run only counts as settled if, for at least 8 periods, every cell of the tank
   repeated itself at each quarter period. That's to within 2% of the waves' height nearby, or 2% of a
   thousandth of the tank's highest. A snapshot only counts as settled if it was taken during such an
@@ -72,8 +72,8 @@ run won't stop with an error, and they stop at the numbers that the pictures are
   is only tested.
 - **Calm spots.** There's one for each dip in the line's readings that goes down to half the crests
   on both sides and to a quarter of the line's highest, and there are no others. Still water doesn't
-  count as a crest, and no dip spans a solid part of a barrier. Taking the readings from the map,
-  placing a spot between two of them and writing out its figures are only tested.
+  count as a crest, and no dip spans a solid part of a barrier. Taking the readings between the
+  cells, placing a spot between two of them and writing out its figures are only tested.
 
 **Only tested:**
 - That drippers and paddles make waves at all, and that a slit which fits its barrier is accepted.

@@ -2,6 +2,7 @@
 import ./barrier { Barrier, is_blocked }
 import ./experiment { Outcome }
 import ./exposure { still_share }
+import ./gauge { Gauge }
 import ./geometry { Point, Segment }
 
 // A calm spot is a dip to half the energy of the crests on both sides, or less. Asking for more
@@ -24,6 +25,7 @@ pub data Survey {
   has_waves: Bool,
 }
 
+// `line` is the layout's, which the run had its gauges along.
 pub fn survey(line: Segment, outcome: Outcome) -> Survey {
   spec still = 0.001 * 0.001 * outcome.exposure.peak_energy(outcome.mesh.grid)
 
@@ -49,7 +51,7 @@ pub fn survey(line: Segment, outcome: Outcome) -> Survey {
     == result.stretches.sum(stretch => calm_readings(stretch, still, result.peak_energy).size)
 
   still_energy = still_share * still_share * outcome.exposure.peak_energy(outcome.mesh.grid)
-  stretches = read_along(line, outcome)
+  stretches = read_gauges(outcome)
   peak_energy = highest_energy(stretches)
   spots = stretches.flat_map(stretch => spots_in(stretch, line, still_energy, peak_energy))
   Survey { line, stretches, spots, peak_energy, has_waves: peak_energy > still_energy }
@@ -133,20 +135,16 @@ fn calm_indexes(stretch: [Reading], still_energy: F64, peak_energy: F64) -> List
   calm
 }
 
-fn read_along(line: Segment, outcome: Outcome) -> List<List<Reading>> {
+fn read_gauges(outcome: Outcome) -> List<List<Reading>> {
   claim every stretch in result { is_unbroken(stretch, outcome.mesh.barriers) }
 
-  gaps =
-    (line.length() / F64(outcome.mesh.grid.cell)).ceil().to_int() else panic("a length is finite")
   var stretches = List<List<Reading>>(), previous: Point? = none
-  for index in 0..=gaps {
+  for index, gauge in outcome.exposure.gauges {
     invariant if previous is some(point) {
       stretches.last() is some(stretch) and stretch.last() is some(reading) and reading.at == point
     }
 
-    fraction = F64(index) / F64(gaps)
-    at = line.at(fraction)
-    shares = outcome.mesh.shares(at)
+    Gauge { distance, at, shares } = gauge
     if shares.is_empty() {
       previous = none
       continue
@@ -155,12 +153,8 @@ fn read_along(line: Segment, outcome: Outcome) -> List<List<Reading>> {
     is_joined =
       previous is some(from) and not is_blocked(Segment { from, to: at }, outcome.mesh.barriers)
     if not is_joined { stretches.push([]) }
-    var energy = 0.0
-    for share in shares {
-      energy += share.weight * outcome.exposure.energy(share.cell.column, share.cell.row)
-    }
-
-    stretches[stretches.size - 1].push(Reading { distance: fraction * line.length(), at, energy })
+    energy = outcome.exposure.gauge_energy(index)
+    stretches[stretches.size - 1].push(Reading { distance, at, energy })
     previous = at
   }
 

@@ -122,7 +122,7 @@ test "a spot is at the bottom of the parabola through its three readings" (
 }
 
 test "a line through the cells' centers reads each one's energy, from end to end" {
-  outcome = outcome_of("tank 6 by 4\ndripper 1,1")
+  outcome = outcome_of("tank 6 by 4\ndripper 1,1\nline 0.05,2.05 5.95,2.05")
   line = Segment { from: Point { x: 50, y: 2050 }, to: Point { x: 5950, y: 2050 } }
   expect survey(line, outcome).stretches.map(stretch => stretch.map(reading => reading.energy))
     == [List.filled_by(60, column => outcome.exposure.energy(20 + column, 40))]
@@ -179,15 +179,14 @@ test "a line is either refused, or read from end to end except where it meets a 
 }
 
 test "a line that crosses one calm line at a fine angle has one spot, where it crosses" {
-  // These drippers cancel on the line that's halfway between them, and nowhere else near it.
-  (drippers, line, x, y) = each(
-    ("dripper 2,5\ndripper 2,7 phase 180", "5,5.7 19,6.3", 12.0, 6.0),
-    ("dripper 2,4\ndripper 3,2 phase 180", "6.5,4.8 18.5,11.2", 12.5, 8.0),
-  )
+  // Each pair of drippers cancels on the line that's halfway between them, and nowhere near it.
+  level = survey_of("tank 20 by 12\ndripper 2,5\ndripper 2,7 phase 180\nline 5,5.7 19,6.3")
+  expect level.spots.size == 1 and level.spots[0].at.cm_from(12, 6) < 0.02
 
-  found = survey_of("tank 20 by 12\n{drippers}\nline {line}")
-  expect found.spots.size == 1
-  expect found.spots[0].at.cm_from(x, y) < 0.2
+  // The grid turns this calm line by a quarter of a degree, which leaves it 0.05 cm out.
+  slanting = survey_of("tank 20 by 12\ndripper 2,4\ndripper 3,2 phase 180\nline 6.5,4.8 18.5,11.2")
+  calm_line = Segment { from: Point { x: 2500, y: 3000 }, to: Point { x: 12_500, y: 8000 } }
+  expect slanting.spots.size == 1 and calm_line.distance_across(slanting.spots[0].at) < 60
 }
 
 type Heading = Int where 0 <= it < 360
@@ -221,7 +220,11 @@ test "however a calm line lies on the grid, a line that crosses it has one spot,
     line {written(from)} {written(to)}
     """)
 
-  // It's within a tenth of a cell.
+  // Waves go a little faster along the grid's diagonals, which turns a calm line by this much.
+  turn = (tau / 20).powi(2) / 24 * F64(4 * heading).to_radians().sin().abs()
+
+  // Apart from that, the spot is within a tenth of a cell of it.
   expect found.spots.size == 1
-  expect found.spots[0].at.cm_from(meeting.0, meeting.1) * F64(crossing).to_radians().sin() < 0.01
+  off = found.spots[0].at.cm_from(meeting.0, meeting.1) * F64(crossing).to_radians().sin()
+  expect off < 0.01 + 3.5 * turn
 }

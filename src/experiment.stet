@@ -1,5 +1,6 @@
 // Runs the tank, one exposure after another, until its pattern settles or the time is up.
 import ./exposure { Exposure, Periods, expose }
+import ./gauge { Gauge }
 import ./layout { Amount, Layout, from_thousandths }
 import ./mesh { Field, Mesh }
 import ./reach { is_cut_off, is_zero }
@@ -174,10 +175,12 @@ pub fn run(layout: Layout, take water: Water, plan: Schedule) -> Outcome {
   }
 
   patch = patch_size(layout, water.mesh)
+  gauges: List<Gauge> = if layout.line is some(line) { gauge.along(line, water.mesh) } else { [] }
   var periods_run = 0, steady_since: Int? = none, snapshots = List<Snapshot>()
   var steady_exposures: ProofOnly<List<Exposure>> = proof_only([])
   loop {
     invariant water.steps == old water.steps + periods_run * water.mesh.time_step.steps_per_period()
+    invariant every shot in snapshots { shot.is_from(water.history) }
     invariant every earlier in steady_exposures {
       shows_steady(earlier, water.history, water.mesh, patch)
     }
@@ -187,7 +190,7 @@ pub fn run(layout: Layout, take water: Water, plan: Schedule) -> Outcome {
     }
 
     length = next_length(periods_run, plan.max_periods)
-    taken = expose(edit water, length, now => {
+    taken = expose(edit water, length, gauges, now => {
       if plan.snapshot_steps.get(snapshots.size) == now.steps {
         snapshots.push(Snapshot { step: now.steps, heights: now.heights })
       }

@@ -1,8 +1,10 @@
-// A long exposure: the average energy of each cell, over a whole number of drip periods.
+// A long exposure: the average energy of each cell and at each gauge, over a whole number of drip
+// periods.
 part drift
 
+import ./gauge { Gauge, weighted_sum }
 import ./grid { Grid, border }
-import ./mesh { Field }
+import ./mesh { Field, value_at }
 import ./water { Water, is_always_flat }
 
 // Water with waves below this share of the tank's highest counts as still.
@@ -13,8 +15,15 @@ pub type Periods = Int where 1 <= it <= 100_000_000
 
 // The water is looked at each quarter period. For a steady wave, the squares of four such heights
 // have exactly the mean of the whole period's.
-pub type Exposure { pub readonly first_step: Int, pub readonly periods: Periods, tally: Tally }
+pub type Exposure {
+  pub readonly first_step: Int,
+  pub readonly periods: Periods,
+  pub readonly gauges: List<Gauge>,
+  tally: Tally,
+  gauge_sums: List<F64>,
+}
   claim @tally.looks.size == 4 * @periods
+  claim are_sums_at(@gauge_sums, @gauges, @tally.looks)
 
 // What has been gathered from the looks so far. Only proofs keep the looks themselves.
 type Tally {
@@ -49,6 +58,17 @@ spec fn sum_of_squares(looks: [Field], column: Int, row: Int) -> F64 {
   sum_of_squares(looks[..looks.size - 1], column, row) + height * height
 }
 
+spec fn are_sums_at(sums: [F64], gauges: [Gauge], looks: [Field]) -> Bool {
+  sums.size == gauges.size
+    and every index, sum in sums { identical(sum, sum_of_squares_at(looks, gauges[index])) }
+}
+
+spec fn sum_of_squares_at(looks: [Field], gauge: Gauge) -> F64 {
+  last = looks.last() else return 0.0
+  height = weighted_sum(gauge.shares, last)
+  sum_of_squares_at(looks[..looks.size - 1], gauge) + height * height
+}
+
 // This is how far a look is from the one at the same quarter of the first period.
 spec fn change(looks: [Field], look: Int, column: Int, row: Int) -> F32 {
   if not 0 <= look < looks.size { return 0 }
@@ -60,12 +80,13 @@ spec fn is_within(bound: F32, looks: [Field], column: Int, row: Int) -> Bool {
   bound.is_nan() or every look in 0..looks.size { change(looks, look, column, row) <= bound }
 }
 
-spec fn value_at(field: Field, column: Int, row: Int) -> F32 {
-  if 0 <= row < field.size and 0 <= column < field[row].size { field[row][column] } else { 0 }
-}
-
 // Runs the water on for this many periods, and calls `after_step` each step.
-pub fn expose(edit water: Water, periods: Periods, after_step: fn(Water)) -> Exposure {
+pub fn expose(
+  edit water: Water,
+  periods: Periods,
+  gauges: [Gauge],
+  after_step: fn(Water),
+) -> Exposure {
   claim result.first_step == old water.steps and result.periods == periods
   claim water.steps == old water.steps + periods * water.mesh.time_step.steps_per_period()
   claim identical(water.mesh, old water.mesh) and identical(water.pushes, old water.pushes)
@@ -82,7 +103,9 @@ pub fn expose(edit water: Water, periods: Periods, after_step: fn(Water)) -> Exp
     strayed: List.filled(grid.rows, List.filled(grid.columns, F32(0))),
   }
 
+  var gauge_sums = List.filled(gauges.size, 0.0)
   for look in 0..4 * periods {
+    invariant are_sums_at(gauge_sums, gauges, tally.looks)
     invariant identical(water.mesh, old water.mesh)
       and identical(water.pushes, old water.pushes)
       and water.steps == old water.steps + look * quarter
@@ -98,9 +121,24 @@ pub fn expose(edit water: Water, periods: Periods, after_step: fn(Water)) -> Exp
     }
 
     tally.add(water.heights, look % 4)
+    add_at_gauges(edit gauge_sums, gauges, water.heights)
   }
 
-  Exposure { first_step, periods, tally }
+  Exposure { first_step, periods, gauges, tally, gauge_sums }
+}
+
+fn add_at_gauges(edit sums: [F64], gauges: [Gauge], heights: Field) {
+  require sums.size == gauges.size
+
+  claim every index, sum in sums {
+    height = weighted_sum(gauges[index].shares, heights)
+    identical(sum, (old sums)[index] + height * height)
+  }
+
+  for index, gauge in gauges {
+    height = gauge.height(heights)
+    sums[index] += height * height
+  }
 }
 
 fn Tally.add(edit self, heights: Field, quarter: Size) {
@@ -135,6 +173,18 @@ pub fn Exposure.energy(self, column: Size, row: Size) -> F64 {
 // Each look counts once, and the sum is divided by how many there are.
 pub spec fn Exposure.energy_at(self, column: Int, row: Int) -> F64 {
   2 * sum_of_squares(@tally.looks, column, row) / F64(@tally.looks.size)
+}
+
+pub fn Exposure.gauge_energy(self, index: Size) -> F64 {
+  require index < @gauges.size
+
+  // It comes from the same looks as a cell's energy, in the same way.
+  claim identical(
+    result,
+    2 * sum_of_squares_at(@tally.looks, @gauges[index]) / F64(@tally.looks.size),
+  )
+
+  2 * @gauge_sums[index] / F64(4 * @periods)
 }
 
 // Water that never moved has no energy.

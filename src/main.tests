@@ -31,8 +31,8 @@ test "the report is printed and saved, and so are the calm spots" with scenarios
 
       2 calm spots along the line from 7,0 to 7,10
         spot  along (cm)    x (cm)    y (cm)  energy (% of the line's highest)
-           1        3.36      7.00      3.36     0.5
-           2        6.64      7.00      6.64     0.5
+           1        3.36      7.00      3.36     0.3
+           2        6.64      7.00      6.64     0.3
 
       """
 
@@ -41,8 +41,8 @@ test "the report is printed and saved, and so are the calm spots" with scenarios
     expect saved("report.txt") == report
     expect saved("calm-spots.csv") == """
       spot,along_cm,x_cm,y_cm,energy_percent,pattern
-      1,3.36,7.00,3.36,0.5,Settled
-      2,6.64,7.00,6.64,0.5,Settled
+      1,3.36,7.00,3.36,0.3,Settled
+      2,6.64,7.00,6.64,0.3,Settled
 
       """
   })

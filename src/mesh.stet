@@ -37,6 +37,10 @@ pub spec fn covers(field: Field, grid: Grid) -> Bool {
   field.size == grid.rows and every row in field { row.size == grid.columns }
 }
 
+pub spec fn value_at(field: Field, column: Int, row: Int) -> F32 {
+  if 0 <= row < field.size and 0 <= column < field[row].size { field[row][column] } else { 0 }
+}
+
 pub spec fn is_stable(field: Field) -> Bool {
   every row in field {
     every coupling in row { 0 <= coupling < 0.5 }
