@@ -112,6 +112,15 @@ test "rings that graze the edge of a long tank make no echo" {
   }
 }
 
+test "more detail doesn't bring back an echo from the edge" {
+  set_time_limit(120s)
+
+  waves = steady(20, "tank 20 by 1\ndripper 1,0", detail: 80)
+  for x in 3..=20 {
+    expect (waves.amplitude(F64(x), 0) * (F64(x - 1) / 2).sqrt()).is_near(1, 0.01)
+  }
+}
+
 test "a dripper's phase puts its waves ahead, and its strength scales them" {
   plain = steady(10, "tank 5 by 5\ndripper 1,1")
   driven = steady(10, "tank 5 by 5\ndripper 1,1 phase 90 strength 3")
