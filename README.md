@@ -80,8 +80,8 @@ run won't stop with an error, and they stop at the numbers that the pictures are
 - That a slanting paddle that touches or comes near a barrier only pushes on its own side of it.
 - The physics, against theory: wavelength, the height of rings, reflection from a wall and from a
   shallow, Snell's law and the height of a refracted wave, the angle and height of a wave that's
-  reflected at a slant, a dripper's mirror image, the lack of echoes from the edges, and the calm
-  spots of two drippers, one slit, a standing wave and a shadow.
+  reflected at a slant, a dripper's mirror image, the lack of echoes from the edges at any detail,
+  and the calm spots of two drippers, one slit, a standing wave and a shadow.
 - That four looks a period give the average over every step, once the waves are steady.
 - That the time step is no shorter than the fastest water needs, that the motor repeats exactly once
   a period, and that a long run stays bounded, absorbing border and all.

@@ -2,7 +2,8 @@
 // link, and then the flows raise or lower each cell.
 //
 // The border is a perfectly matched layer. It damps only the motion across it, so a wave enters it
-// at any angle without an echo, and a wave that runs along it is left alone.
+// at any angle without an echo, and a wave that runs along it is left alone. That only works if
+// it's about a wavelength thick, so where waves are many cells long, its cells are stretched.
 import ./grid { border }
 import ./mesh { Field, Mesh, covers, is_stable }
 import ./motor { Push, Swing }
@@ -13,10 +14,16 @@ import ./reach { can_reach, is_cut_off, is_pushed, is_zero }
 // grazes the border for 30 wavelengths needs this much. Any more starts to make an echo of its own.
 const peak_damping = 6.0
 
-// What the border leaves of a motion after one step, at each cell's center and on the link that
-// follows it. Inside the tank, it's 1.
-type Fading { centers: List<Fade>, links: List<Fade> }
-type Fade = F32 where 0 <= it <= 1
+// The border's first cells keep their size, since drippers and gauges at the tank's edge use them.
+const unstretched_cells = 2.0
+
+// What the border does across itself, at each cell's center and on the link that follows it.
+type Fading { centers: Profile, links: Profile }
+
+// A fade is what's left of a motion after one step. A slowing is a plain cell's width over this
+// one's. Inside the tank, both are 1.
+type Profile { fades: List<Fraction>, slowings: List<Fraction> }
+type Fraction = F32 where 0 <= it <= 1
 
 pub type Water {
   pub readonly mesh: Mesh,
@@ -59,14 +66,13 @@ pub fn at_rest(take mesh: Mesh, take pushes: List<Push>) -> Water {
   claim every row: Int, column: Int { result.is_still(column, row) }
 
   zeros = List.filled(mesh.grid.rows, List.filled(mesh.grid.columns, F32(0)))
-  courant = mesh.time_step.courant_number(mesh.fastest)
   Water {
     steps: 0,
     heights: zeros,
     pushes,
     history: proof_only([zeros]),
-    by_column: fading(mesh.grid.columns, courant),
-    by_row: fading(mesh.grid.rows, courant),
+    by_column: fading(mesh.grid.columns, mesh),
+    by_row: fading(mesh.grid.rows, mesh),
     east_flows: zeros,
     north_flows: zeros,
     east_losses: zeros,
@@ -75,16 +81,32 @@ pub fn at_rest(take mesh: Mesh, take pushes: List<Push>) -> Water {
   }
 }
 
-fn fading(cells: Size, courant: F64) -> Fading {
-  Fading {
-    centers: List.filled_by(cells, index => fade_at(F64(index) + 0.5, cells, courant)),
-    links: List.filled_by(cells, index => fade_at(F64(index) + 1, cells, courant)),
-  }
+fn fading(cells: Size, mesh: Mesh) -> Fading {
+  Fading { centers: profile(cells, 0.5, mesh), links: profile(cells, 1, mesh) }
 }
 
-fn fade_at(position: F64, cells: Size, courant: F64) -> Fade {
-  depth = max(max(border - position, position - F64(cells - border)), 0.0) / border
-  F32((-peak_damping * courant * depth.powi(3)).exp())
+// `offset` is how far across each cell to look.
+fn profile(cells: Size, offset: F64, mesh: Mesh) -> Profile {
+  courant = mesh.time_step.courant_number(mesh.fastest)
+  longest_wave = courant * F64(mesh.time_step.steps_per_period())
+  var fades = List<Fraction>(), slowings = List<Fraction>()
+  for index in 0..cells {
+    position = F64(index) + offset
+    depth = max(max(border - position, position - F64(cells - border)), 0.0)
+    width = stretched_width(depth, longest_wave)
+    fades.push(F32((-peak_damping * courant / width * (depth / border).powi(3)).exp()))
+    slowings.push(F32(1 / width))
+  }
+
+  Profile { fades, slowings }
+}
+
+// Cells widen as the square of their depth, by enough to make the border as thick as the longest
+// wave. All three lengths are in plain cells.
+fn stretched_width(depth: F64, longest_wave: F64) -> F64 {
+  stretched = border - unstretched_cells
+  share = max(depth - unstretched_cells, 0.0) / stretched
+  1 + 3 * max(longest_wave - border, 0.0) / stretched * share * share
 }
 
 // Nothing flows to the outermost cells, so they act as a smooth wall behind the border.
@@ -141,7 +163,7 @@ fn drip(edit heights: Field, pushes: [Push], from: Swing, to: Swing) {
   }
 }
 
-fn flow_east(edit flows: Field, heights: Field, couplings: Field, fades: [Fade]) {
+fn flow_east(edit flows: Field, heights: Field, couplings: Field, across: Profile) {
   proved require is_stable(couplings)
 
   claim every row: Int, column: Int {
@@ -153,11 +175,11 @@ fn flow_east(edit flows: Field, heights: Field, couplings: Field, fades: [Fade])
   }
 
   for row in 1..flows.size - 1 {
-    flow_row_east(edit flows[row], heights[row], couplings[row], fades)
+    flow_row_east(edit flows[row], heights[row], couplings[row], across.fades, across.slowings)
   }
 }
 
-fn flow_north(edit flows: Field, heights: Field, couplings: Field, fades: [Fade]) {
+fn flow_north(edit flows: Field, heights: Field, couplings: Field, across: Profile) {
   proved require is_stable(couplings)
 
   claim every row: Int, column: Int {
@@ -169,11 +191,18 @@ fn flow_north(edit flows: Field, heights: Field, couplings: Field, fades: [Fade]
   }
 
   for row in 1..flows.size - 2 {
-    flow_row_north(edit flows[row], heights[row], heights[row + 1], couplings[row], fades[row])
+    flow_row_north(
+      edit flows[row],
+      heights[row],
+      heights[row + 1],
+      couplings[row],
+      across.fades[row],
+      across.slowings[row],
+    )
   }
 }
 
-fn gather_east(edit heights: Field, edit losses: Field, flows: Field, fades: [Fade]) {
+fn gather_east(edit heights: Field, edit losses: Field, flows: Field, across: Profile) {
   claim every row: Int, column: Int {
     if is_zero(old heights, column, row)
         and is_zero(old losses, column, row)
@@ -184,11 +213,11 @@ fn gather_east(edit heights: Field, edit losses: Field, flows: Field, fades: [Fa
   }
 
   for row in 1..heights.size - 1 {
-    gather_row_east(edit heights[row], edit losses[row], flows[row], fades)
+    gather_row_east(edit heights[row], edit losses[row], flows[row], across.fades, across.slowings)
   }
 }
 
-fn gather_north(edit heights: Field, edit losses: Field, flows: Field, fades: [Fade]) {
+fn gather_north(edit heights: Field, edit losses: Field, flows: Field, across: Profile) {
   claim every row: Int, column: Int {
     if is_zero(old heights, column, row)
         and is_zero(old losses, column, row)
@@ -199,19 +228,33 @@ fn gather_north(edit heights: Field, edit losses: Field, flows: Field, fades: [F
   }
 
   for row in 1..heights.size - 1 {
-    gather_row_north(edit heights[row], edit losses[row], flows[row - 1], flows[row], fades[row])
+    gather_row_north(
+      edit heights[row],
+      edit losses[row],
+      flows[row - 1],
+      flows[row],
+      across.fades[row],
+      across.slowings[row],
+    )
   }
 }
 
-fn next_flow(flow: F32, drop: F32, coupling: F32, fade: Fade) -> F32 {
-  if coupling == 0 { 0 } else { fade * (flow + coupling * drop) }
+fn next_flow(flow: F32, drop: F32, coupling: F32, fade: Fraction, slowing: Fraction) -> F32 {
+  if coupling == 0 { 0 } else { fade * (flow + slowing * coupling * drop) }
 }
 
-simd fn flow_row_east(edit flows: [F32], heights: [F32], couplings: [F32], fades: [Fade]) {
+simd fn flow_row_east(
+  edit flows: [F32],
+  heights: [F32],
+  couplings: [F32],
+  fades: [Fraction],
+  slowings: [Fraction],
+) {
   require heights.size == flows.size, couplings.size == flows.size, fades.size == flows.size
+  require slowings.size == flows.size
 
   for i in 1..flows.size - 2 {
-    flows[i] = next_flow(flows[i], heights[i] - heights[i + 1], couplings[i], fades[i])
+    flows[i] = next_flow(flows[i], heights[i] - heights[i + 1], couplings[i], fades[i], slowings[i])
   }
 }
 
@@ -220,17 +263,25 @@ simd fn flow_row_north(
   heights: [F32],
   above: [F32],
   couplings: [F32],
-  fade: Fade,
+  fade: Fraction,
+  slowing: Fraction,
 ) {
   require heights.size == flows.size, above.size == flows.size, couplings.size == flows.size
 
   for i in 1..flows.size - 1 {
-    flows[i] = next_flow(flows[i], heights[i] - above[i], couplings[i], fade)
+    flows[i] = next_flow(flows[i], heights[i] - above[i], couplings[i], fade, slowing)
   }
 }
 
-simd fn gather_row_east(edit heights: [F32], edit losses: [F32], flows: [F32], fades: [Fade]) {
+simd fn gather_row_east(
+  edit heights: [F32],
+  edit losses: [F32],
+  flows: [F32],
+  fades: [Fraction],
+  slowings: [Fraction],
+) {
   require losses.size == heights.size, flows.size == heights.size, fades.size == heights.size
+  require slowings.size == heights.size
 
   claim every i in 0..heights.size {
     if (old heights)[i] == 0
@@ -242,7 +293,7 @@ simd fn gather_row_east(edit heights: [F32], edit losses: [F32], flows: [F32], f
   }
 
   for i in 1..heights.size - 1 {
-    inflow = flows[i - 1] - flows[i]
+    inflow = slowings[i] * (flows[i - 1] - flows[i])
     rise = fades[i] * (inflow - losses[i])
     losses[i] = inflow - rise
     heights[i] += rise
@@ -254,7 +305,8 @@ simd fn gather_row_north(
   edit losses: [F32],
   below: [F32],
   flows: [F32],
-  fade: Fade,
+  fade: Fraction,
+  slowing: Fraction,
 ) {
   require losses.size == heights.size, below.size == heights.size, flows.size == heights.size
 
@@ -265,7 +317,7 @@ simd fn gather_row_north(
   }
 
   for i in 1..heights.size - 1 {
-    inflow = below[i] - flows[i]
+    inflow = slowing * (below[i] - flows[i])
     rise = fade * (inflow - losses[i])
     losses[i] = inflow - rise
     heights[i] += rise

@@ -159,6 +159,13 @@ test "at half the speed, waves are half as long and a third of each is reflected
   expect waves.amplitude(2.5, 1).is_near(2.0 / 3, 0.03)
 }
 
+test "slow water makes no echo from a border that's stretched for fast water" {
+  waves = steady(24, "tank 3 by 0.8\npaddle 0,0 0,0.8\nshallow 1,0 3,0 3,0.8 1,0.8 speed 4")
+  for cell in 0..50 {
+    expect waves.amplitude(2.01 + F64(cell) / 50, 0.4).is_near(waves.amplitude(2.01, 0.4), 0.002)
+  }
+}
+
 test "waves that enter a shallow at a slant bend by Snell's law" {
   set_time_limit(120s)
 
