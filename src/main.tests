@@ -85,6 +85,13 @@ test "each snapshot is labeled by its own time, and the map by the end of the ru
   })
 }
 
+test "opposite drippers at one place leave the water still" with scenarios {
+  with_layout("tank 6 by 6\ndripper 3,3\ndripper 3,3 phase 180\nline 0,5 6,5", () => {
+    expect run_command("in --out out").exit_code == 0
+    expect saved("energy.svg").contains("The water is still all along the line")
+  })
+}
+
 test "a title can't break a picture" with scenarios {
   with_layout("title <b> & \u{1b}\u{ffff}\ntank 4 by 4\ndripper 1,1", () => {
     expect run_command("in --out out").exit_code == 0
