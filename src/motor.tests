@@ -90,3 +90,32 @@ test "any paddle that starts on a barrier only pushes on its own side" (
   bar = Segment { from: wall.middle(), to: Point { x: 9000, y: wall.at(0.9).y + gap } }
   expect pushed_below(wall, bar, 8).is_empty()
 }
+
+type Sources = Int where 2 <= it <= 6
+type Degrees = Int where -360 <= it <= 0
+type Spot = Int where 0 <= it <= 400
+
+test "sources that balance push nothing at all, and the faintest extra one still pushes" (
+  count: Sources,
+  first: Degrees,
+  x: Spot,
+  y: Spot,
+) {
+  // Their phases are spread evenly round the circle. A paddle is the same from either end.
+  (near, far) = ("{F64(x) / 100},{F64(y) / 100}", "{F64(x) / 100},{5 + F64(y) / 100}")
+  ways = each(
+    ["dripper {near}", "dripper {near}"],
+    ["paddle {near} {far}", "paddle {far} {near}"],
+    ["paddle {near} 9,9", "paddle 9,9 {near}"],
+  )
+
+  balanced = List
+    .filled_by(count, i => "{ways[i % 2]} strength 1000 phase {first + 360 * i / count}\n")
+    .join("")
+  expect pushes_for(balanced).all(push => push.swing == Swing {})
+
+  faint = "{ways[0]} strength 0.001"
+  expect pushes_for("{balanced}{faint}")
+    .sum(push => push.swing.sine)
+    .is_near(pushes_for(faint).sum(push => push.swing.sine), 1e-8)
+}
