@@ -19,6 +19,14 @@ pub data Swing { sine: F64 = 0.0, cosine: F64 = 0.0 }
 // The height of water that has been added to a cell goes up and down by `swing`.
 pub data Push { cell: Cell, swing: Swing }
 
+// What all the sources add to one cell. `gross` is how big the swing would be if none canceled.
+data Load { swing: Swing = Swing {}, gross: F64 = 0.0 }
+
+// Sources that cancel leave a rounding error, which the pictures would scale up to look like waves.
+fn Load.net(self) -> Swing {
+  if @swing.sine.hypot(@swing.cosine) < 1e-13 * @gross { Swing {} } else { @swing }
+}
+
 // A dripper or a paddle that's on a barrier, and so has no water to move.
 pub type Stranded = dripper(Point) | paddle(Point)
 
@@ -55,18 +63,18 @@ pub fn pushes(layout: Layout, mesh: Mesh) -> List<Push> {
   }
 
   cell = F64(mesh.grid.cell)
-  var swings = Map<Cell, Swing>()
+  var loads = Map<Cell, Load>()
   for dripper in layout.drippers {
     shares = mesh.shares(dripper.at)
     if shares.is_empty() { fail Stranded.dripper(dripper.at) }
     wavelength = layout.wavelength(layout.speed_at(dripper.at)) / cell
-    spread(edit swings, shares, wavelength * wavelength / pi, dripper.drive)
+    spread(edit loads, shares, wavelength * wavelength / pi, dripper.drive)
   }
 
   for paddle in layout.paddles {
-    invariant every pushed, _ in swings { is_driven(pushed, layout, mesh) }
+    invariant every pushed, _ in loads { is_driven(pushed, layout, mesh) }
 
-    bar = through_border(paddle.bar, layout.tank, mesh)
+    bar = left_to_right(through_border(paddle.bar, layout.tank, mesh))
     length = bar.length() / cell
     count = (length * points_per_cell).ceil().to_int(0, 1_000_000_000)
       else panic("a paddle fits on the grid")
@@ -81,13 +89,13 @@ pub fn pushes(layout: Layout, mesh: Mesh) -> List<Push> {
       shares = mesh.shares(point)
       if not shares.is_empty() { is_stranded = false }
       wavelength = layout.wavelength(layout.speed_at(point)) / cell
-      spread(edit swings, shares, wavelength / pi * length / F64(count), paddle.drive)
+      spread(edit loads, shares, wavelength / pi * length / F64(count), paddle.drive)
     }
 
     if is_stranded { fail Stranded.paddle(paddle.bar.from) }
   }
 
-  swings.map((pushed, swing) => Push { cell: pushed, swing })
+  loads.map((pushed, load) => Push { cell: pushed, swing: load.net() })
 }
 
 pub spec fn is_driven(cell: Cell, layout: Layout, mesh: Mesh) -> Bool {
@@ -111,16 +119,17 @@ spec fn is_spanned(at: Int, from: Int, to: Int, edge: Int, is_square: Bool) -> B
     and (at <= max(from, to) or (is_square and (from == edge or to == edge)))
 }
 
-fn spread(edit swings: Map<Cell, Swing>, shares: [Share], volume: F64, drive: Drive) {
-  claim every pushed, _ in swings {
-    (old swings).has(pushed) or any share in shares { share.cell == pushed }
+fn spread(edit loads: Map<Cell, Load>, shares: [Share], volume: F64, drive: Drive) {
+  claim every pushed, _ in loads {
+    (old loads).has(pushed) or any share in shares { share.cell == pushed }
   }
 
   for share in shares {
-    edit swing = swings.get_or_insert(share.cell, Swing {})
+    edit load = loads.get_or_insert(share.cell, Load {})
     height = share.weight * volume * drive.strength
-    swing.sine += height * drive.phase.cos()
-    swing.cosine += height * drive.phase.sin()
+    load.swing.sine += height * drive.phase.cos()
+    load.swing.cosine += height * drive.phase.sin()
+    load.gross += height
   }
 }
 
@@ -152,6 +161,12 @@ fn through_border(bar: Segment, tank: Tank, mesh: Mesh) -> Segment {
   })
 
   Segment { from: ends[0], to: ends[1] }
+}
+
+// A paddle's points then round the same way, whichever end was written first.
+fn left_to_right(bar: Segment) -> Segment {
+  if (bar.from.x, bar.from.y) <= (bar.to.x, bar.to.y) { return bar }
+  Segment { from: bar.to, to: bar.from }
 }
 
 proof fn is_fraction(index: Int, count: Int) {
