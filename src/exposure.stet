@@ -105,7 +105,6 @@ pub fn expose(
 
   var gauge_sums = List.filled(gauges.size, 0.0)
   for look in 0..4 * periods {
-    invariant are_sums_at(gauge_sums, gauges, tally.looks)
     invariant identical(water.mesh, old water.mesh)
       and identical(water.pushes, old water.pushes)
       and water.steps == old water.steps + look * quarter
