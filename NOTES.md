@@ -9,6 +9,21 @@
   phase and strength.
 - **Should the water have friction?** The spec names none, so there's none. A real tank would settle
   where this one, with waves trapped between barriers, is labeled NOT SETTLED.
+- **How deep is a calm spot?** It's judged against the line's highest energy, so a line that starts
+  near a dripper also lists the shallow dips of a weak echo, which a shorter line leaves out. Judging
+  each dip by its own crests alone would drop those, but also a single slit's first calm lines.
+- **Should a slanting barrier be smooth?** It's a staircase, whose ripples can add calm spots to a
+  line that runs close beside it: 7 for the true 4 in one layout, which `--detail 40` gets right.
+  Smoothing it would take cells that are cut to its shape.
+- **Should a gap between two barriers count as a slit?** It doesn't, so one of 0.16 cm can be drawn
+  open and act as closed, with no warning. Fitting the cells to it would make a carelessly joined
+  corner cost a huge grid.
+- **Should settling be judged apart on each side of a barrier?** It isn't, so a box under a wavelength
+  wide can be labeled Settled while faint waves build up in it, if those outside are far higher.
+- **Should a run clear out an earlier one's snapshots?** It removes no files, so a snapshot-3.svg of
+  another layout can be left among the new pictures.
+- **Should calm-spots.csv have a label when it has no spots?** It has only its header, even if the run
+  ended before the waves reached the line. A row for the label would be read as a spot.
 
 ## Rules that must always hold
 1. No wave passes through an unbroken barrier, or slips round one that reaches the tank's edge.
@@ -38,7 +53,8 @@
   degree, and twice the `--detail` leaves a quarter of that.
 - A line may cross a barrier or end on one. One that runs along a solid part of a barrier, to within
   0.001 cm, is refused, since it doesn't say which side's water to read.
-- calm-spots.csv has the label on each spot's row, so with no spots it's just a header.
+- A line that follows a calm line has no dips, so it's reported as still or as having no calm spots.
+- calm-spots.csv has the label on each spot's row.
 - The motor takes 6 periods to reach its full stroke. At strength 1, a paddle's waves have height 1
   and energy 1, and so do a dripper's at one wavelength from it.
 - Waves pass through drippers and paddles, and a paddle sends waves both ways. A dripper on a barrier,
@@ -49,8 +65,9 @@
 - Barriers and shallows that reach the tank's edge carry on straight out beyond it. So does a paddle
   that meets the edge squarely.
 - Cells are small enough for 4 to span each slit and 40 to span the tank. Barriers and slits act to
-  the nearest cell. A gap that's just left between two barriers doesn't make the cells smaller, so
-  one that's narrower than a cell may act as closed.
+  the nearest cell, so a slit can be half a cell out of place, or up to a cell too wide or narrow. A
+  gap that's just left between two barriers loses 1 mm to their posts, and may act as closed if
+  what's left is narrower than a cell.
 - On the grid, a slanting barrier is a staircase. Close to one, a wave's height can be off by about
   0.2, and more `--detail` makes that less.
 - A shallow has to be slower than open water. Where shallows overlap, the slowest wins.
@@ -59,5 +76,4 @@
   more says so on standard error before it starts.
 - Colors follow a partly logarithmic scale, which is the same for all of a run's pictures. The highest
   half percent of waves are off its top.
-- A run replaces the files that it writes, and removes none. So an earlier run's extra snapshots stay
-  in the folder.
+- A run replaces the files that it writes, and removes none.

@@ -19,7 +19,7 @@ layouts: one slit, two drippers, refraction, a lens and a curved mirror.
 | report.txt | What was printed: whether the pattern settled, the grid, the time step and the calm spots |
 
 Everything that shows a pattern is labeled **Settled** or **NOT SETTLED**. The tank has no friction,
-so waves in a closed box never settle, and those between two facing barriers can take very long.
+so waves in a closed box seldom settle, and those between two facing barriers can take very long.
 `--max-periods N` sets how many drip periods to wait. `--detail N` sets how many cells span the
 shortest wavelength, which is 20 unless you say.
 
@@ -36,7 +36,7 @@ one dripper or paddle are needed.
     barrier 12,0 12,40                  # more points make a barrier with corners
     slit 12,20 width 2                  # a gap centered here, in a barrier listed above
     shallow 40,0 60,0 60,30 speed 14    # three or more corners, and its slower speed
-    line 35,0 35,40                     # where to look for calm spots
+    line 35,0 35,40                     # where to look for calm spots; not along a barrier
     snapshot 0.8 1.5                    # times in seconds
 
 The exit code is 0 whether or not the pattern settled. It's 1 for a mistake in the layout, 2 for a
@@ -65,7 +65,7 @@ run won't stop with an error, and they stop at the numbers that the pictures are
   repeated itself at each quarter period. That's to within 2% of the waves' height nearby, or 2% of a
   thousandth of the tank's highest. A snapshot only counts as settled if it was taken during such an
   exposure, in a run that ended settled. A run never passes its limit, and only gives up when it gets
-  there. That "nearby" is one wavelength is only tested.
+  there. "Nearby" takes in the far side of a barrier, and that it's one wavelength is only tested.
 - **Labels.** The report's second line has the run's label, and so does the last row of
   calm-spots.csv if there are any spots. The map is drawn with the run's label, and each snapshot with
   its own. No other files are saved. That the label then shows in a picture, and on each other row,
@@ -82,6 +82,8 @@ run won't stop with an error, and they stop at the numbers that the pictures are
   shallow, Snell's law and the height of a refracted wave, the angle and height of a wave that's
   reflected at a slant, a dripper's mirror image, the lack of echoes from the edges at any detail,
   and the calm spots of two drippers, one slit, a standing wave and a shadow.
+- That a calm line is found once wherever your line crosses it, even at a fine angle, and that
+  sources which balance each other leave the water still.
 - That four looks a period give the average over every step, once the waves are steady.
 - That the time step is no shorter than the fastest water needs, that the motor repeats exactly once
   a period, and that a long run stays bounded, absorbing border and all.
@@ -90,5 +92,5 @@ run won't stop with an error, and they stop at the numbers that the pictures are
 **Checked as it runs:** each index and sum that the compiler hasn't proved safe. A slip there stops
 the program, and doesn't give a wrong picture.
 
-The largest grid, of 16 million cells, takes 3 to 7 minutes and 1.1 GB (slow/largest.sh).
+The largest grid, of 16 million cells, takes 3 to 8 minutes and 1.1 GB (slow/largest.sh).
 [NOTES.md](NOTES.md) has the finer rules.

@@ -1,5 +1,5 @@
 #!/bin/sh
-# Runs the largest grid that's allowed until it settles, which takes 3 to 7 minutes and 1.1 GB.
+# Runs the largest grid that's allowed until it settles, which takes 3 to 8 minutes and 1.1 GB.
 # Usage: PROGRAM=tmp/main slow/largest.sh
 set -eu
 
