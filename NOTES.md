@@ -10,8 +10,8 @@
 - **Should the water have friction?** The spec names none, so there's none. A real tank would settle
   where this one, with waves trapped between barriers, is labeled NOT SETTLED.
 - **How deep is a calm spot?** It's judged against the line's highest energy, so a line that starts
-  near a dripper also lists the shallow dips of a weak echo, which a shorter line leaves out. Judging
-  each dip by its own crests alone would drop those, but also a single slit's first calm lines.
+  near a dripper also lists the shallow dips of a weak echo, which a shorter line leaves out. Asking
+  for deeper dips between crests would drop those, but also a single slit's first calm lines.
 - **Should a slanting barrier be smooth?** It's a staircase, whose ripples can add calm spots to a
   line that runs close beside it: 7 for the true 4 in one layout, which `--detail 40` gets right.
   Smoothing it would take cells that are cut to its shape.
