@@ -121,20 +121,20 @@ test "more detail doesn't bring back an echo from the edge" {
   }
 }
 
-type Millimeters = Int where 0 <= it <= 10
-type Wavelength = Int where 10 <= it <= 50
+type Wavelength = Int where 1 <= it <= 5
+type Halves = Int where 0 <= it <= 2
 
 test "however many cells a wave spans, its rings spread as if the tank had no edges" (
-  millimeters: Wavelength,
-  from_edge: Millimeters,
+  cm: Wavelength,
+  from_edge: Halves,
   is_upright: Bool,
 ) {
   set_time_limit(120s)
 
   // The tank is so narrow that a wave spans from 40 to 200 cells.
-  (wavelength, across) = (F64(millimeters) / 10, F64(from_edge) / 10)
+  (wavelength, across) = (F64(cm), F64(from_edge) / 2)
   tank = if is_upright { "1 by 12\ndripper {across},0" } else { "12 by 1\ndripper 0,{across}" }
-  waves = steady(10 + 120 / millimeters, "speed {millimeters}\ntank {tank}")
+  waves = steady(10 + 12 / cm, "speed {10 * cm}\ntank {tank}")
   for along in 5..=12 {
     for side in [0.0, 0.5, 1.0] {
       (x, y) = if is_upright { (side, F64(along)) } else { (F64(along), side) }
