@@ -134,6 +134,42 @@ test "a line that's drawn on a screen is refused, and not reported as still" wit
   })
 }
 
+type Tilt = Int where -9 <= it <= 9
+type Clearance = Int where 1 <= it <= 20
+
+test "however a screen is tilted, a line in front of it is calm just where the drippers cancel" (
+  tilt: Tilt,
+  clearance: Clearance,
+  is_upright: Bool,
+) with scenarios {
+  set_time_limit(120s)
+
+  // The screen's ends are 5 cm ahead, give or take the tilt in millimeters.
+  (start, end, back) = (5 - F64(tilt) / 10, 5 + F64(tilt) / 10, F64(clearance) / 100)
+  at = [(0.5, 1), (0.5, 3), (start, 0), (end, 12), (start - back, 0), (end - back, 12)].map(
+    ((ahead, aside)) => if is_upright { "{ahead},{aside}" } else { "{aside},{ahead}" }
+  )
+
+  layout = """
+    tank {if is_upright { "6 by 12" } else { "12 by 6" }}
+    dripper {at[0]}
+    dripper {at[1]}
+    barrier {at[2]} {at[3]}
+    line {at[4]} {at[5]}
+    """
+
+  with_layout(layout, () => {
+    expect run_command("in --out out").exit_code == 0
+    rows = saved("calm-spots.csv").lines()
+    expect rows.size == 2
+
+    // There's one place where the drippers' paths differ by half a wavelength.
+    figures = rows[1].split(',').filter_map(cell => cell.to_float())
+    (ahead, aside) = if is_upright { (figures[2], figures[3]) } else { (figures[3], figures[2]) }
+    expect ((ahead - 0.5).hypot(aside - 1) - (ahead - 0.5).hypot(aside - 3)).is_near(1, 0.06)
+  })
+}
+
 test "trouble with files has its own exit codes" with scenarios {
   with_layout(drippers, () => {
     expect run_command("x --out out") == refusal(2, "\"x\": no such file or folder")
