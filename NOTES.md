@@ -12,9 +12,6 @@
 - **How deep is a calm spot?** It's judged against the line's highest energy, so a line that starts
   near a dripper also lists the shallow dips of a weak echo, which a shorter line leaves out. Asking
   for deeper dips between crests would drop those, but also a single slit's first calm lines.
-- **Should a slanting barrier be smooth?** It's a staircase, whose ripples can add calm spots to a
-  line that runs close beside it: 7 for the true 4 in one layout, which `--detail 40` gets right.
-  Smoothing it would take cells that are cut to its shape.
 - **Should a gap between two barriers count as a slit?** It doesn't, so one of 0.16 cm can be drawn
   open and act as closed, with no warning. Fitting the cells to it would make a carelessly joined
   corner cost a huge grid.

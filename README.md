@@ -21,7 +21,14 @@ layouts: one slit, two drippers, refraction, a lens and a curved mirror.
 Everything that shows a pattern is labeled **Settled** or **NOT SETTLED**. The tank has no friction,
 so waves in a closed box seldom settle, and those between two facing barriers can take very long.
 `--max-periods N` sets how many drip periods to wait. `--detail N` sets how many cells span the
-shortest wavelength, which is 20 unless you say.
+shortest wavelength.
+
+With no `--detail` it's 20, or 40 if your line runs beside slanting barriers, since on the grid those
+are staircases whose ripples can pass for calm spots. "Beside" means that more than two wavelengths of
+the line, in all, lie within half a wavelength of their solid parts, by the open water's wavelength.
+"Slanting" means parallel to neither of the tank's sides. If 40 would make the grid too fine to be
+allowed, it stays at 20. A line beside a slanting barrier may still need more, so if its spots look
+doubtful, double the detail and compare. A `--detail` that you give is always obeyed.
 
 ## A layout
 Lengths are in centimeters, and a point is `x,y` from the tank's bottom left corner. Only `tank` and
@@ -84,6 +91,8 @@ run won't stop with an error, and they stop at the numbers that the pictures are
   and the calm spots of two drippers, one slit, a standing wave and a shadow.
 - That a calm line is found once wherever your line crosses it, even at a fine angle, and that
   sources which balance each other leave the water still.
+- The choice of detail, and that it leaves a line in front of a tilted screen with just its true calm
+  spots, in the layouts that were tried.
 - That four looks a period give the average over every step, once the waves are steady.
 - That the time step is no shorter than the fastest water needs, that the motor repeats exactly once
   a period, and that a long run stays bounded, absorbing border and all.

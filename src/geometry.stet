@@ -29,6 +29,8 @@ pub fn Point.distance_to(self, other: Point) -> F64 { F64(other.x - @x).hypot(F6
 
 pub fn Segment.length(self) -> F64 { @from.distance_to(@to) }
 
+pub fn Segment.is_slanting(self) -> Bool { @from.x != @to.x and @from.y != @to.y }
+
 pub fn Segment.middle(self) -> Point {
   Point { x: (@from.x + @to.x) / 2, y: (@from.y + @to.y) / 2 }
 }
@@ -74,6 +76,56 @@ pub fn Segment.distance_along(self, point: Point) -> F64 {
 
 // Returns how far the point is from the endless line through the segment.
 pub fn Segment.distance_across(self, point: Point) -> F64 { F64(@side(point).abs()) / @length() }
+
+// A part of a segment, between two distances along it. It's empty unless `start` is below `end`.
+data Span { start: F64, end: F64 }
+
+// Returns how much of the segment lies within `reach` of at least one of the others.
+pub fn Segment.length_near(self, others: [Segment], reach: F64) -> F64 {
+  var spans = List<Span>()
+  for other in others {
+    spans.extend([@span_around(other.from, reach), @span_around(other.to, reach)])
+    if other.from != other.to { spans.push(@span_beside(other, reach)) }
+  }
+
+  spans.sort_by(span => span.start)
+  var total = 0.0, counted_to = 0.0
+  for span in spans {
+    (start, end) = (max(span.start, counted_to), min(span.end, @length()))
+    if start < end {
+      total += end - start
+      counted_to = end
+    }
+  }
+
+  total
+}
+
+fn Segment.span_around(self, center: Point, reach: F64) -> Span {
+  (along, across) = (@distance_along(center), @distance_across(center))
+  half = if across < reach { (reach * reach - across * across).sqrt() } else { 0.0 }
+  Span { start: along - half, end: along + half }
+}
+
+// Returns the part that's between the other's two ends, and within `reach` to its left or right.
+fn Segment.span_beside(self, other: Segment, reach: F64) -> Span {
+  length = other.length()
+  along = @span_between(0, length, point => other.distance_along(point))
+  across = @span_between(-reach, reach, point => F64(other.side(point)) / length)
+  Span { start: max(along.start, across.start), end: min(along.end, across.end) }
+}
+
+// Returns the part where `measure`, which has to change at a steady rate, is from `low` to `high`.
+fn Segment.span_between(self, low: F64, high: F64, measure: fn(Point) -> F64) -> Span {
+  (first, last) = (measure(@from), measure(@to))
+  if first == last {
+    return Span { start: 0, end: if low <= first <= high { @length() } else { 0 } }
+  }
+
+  rate = (last - first) / @length()
+  (at_low, at_high) = ((low - first) / rate, (high - first) / rate)
+  Span { start: min(at_low, at_high), end: max(at_low, at_high) }
+}
 
 // Returns true if the point is on the segment, or near enough that rounding could put it there.
 pub fn Segment.passes_through(self, point: Point) -> Bool {

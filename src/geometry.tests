@@ -33,3 +33,41 @@ test "a polygon may have a notch, and its corners may go either way round" {
   expect not is_inside(Point { x: 5, y: 7 }, corners)
   expect not is_inside(Point { x: -1, y: 4 }, corners)
 }
+
+type Place = Int where 0 <= it <= 12
+type Reach = Int where 1 <= it <= 8
+
+// Finds the distance by closing in on the segment's nearest point.
+fn searched_distance(x: F64, y: F64, other: Segment) -> F64 {
+  var low = 0.0, high = 1.0, distance = 0.0
+  for _ in 0..50 {
+    tried = [(2 * low + high) / 3, (low + 2 * high) / 3]
+    distances = tried.map(fraction => {
+      (other_x, other_y) = other.unrounded_at(fraction)
+      (other_x - x).hypot(other_y - y)
+    })
+
+    if distances[0] < distances[1] { high = tried[1] } else { low = tried[0] }
+    distance = distances[0]
+  }
+
+  distance
+}
+
+test "the length that's near other segments matches a count of points along it" (
+  ends: [Place; 4],
+  other_ends: [[Place; 4]; 3],
+  reach: Reach,
+) {
+  line = segment(ends[0], ends[1], ends[2], ends[3])
+  if line.from == line.to { return }
+  others = other_ends.map(at => segment(at[0], at[1], at[2], at[3]))
+  var near = 0
+  for index in 0..500 {
+    (x, y) = line.unrounded_at((F64(index) + 0.5) / 500)
+    if others.any(other => searched_distance(x, y, other) < F64(reach) / 2 + 1e-7) { near += 1 }
+  }
+
+  // The count can be out by one for each of the others.
+  expect (500 * line.length_near(others, F64(reach) / 2) / line.length()).is_near(F64(near), 3)
+}

@@ -14,6 +14,9 @@ const cells_across_tank = 40
 // How many cells span the shortest wavelength.
 pub type Detail = Int where 8 <= it <= 200
 
+const usual_detail = 20
+const fine_detail = 40
+
 // `columns` and `rows` include the border. Row 0 is at the bottom.
 pub data Grid { cell: Amount, columns: Size, rows: Size, first_center: Point }
 
@@ -29,6 +32,16 @@ TooFine is Shown {
     "the grid would need over {max_cells.with_commas()} cells, or cells under 0.002 cm: "
       + "try longer waves, wider slits, a smaller tank or less --detail"
   }
+}
+
+// On the grid a slanting barrier is a staircase, whose ripples can pass for calm spots on a line
+// beside it. So unless a detail is given, such a layout gets finer cells.
+pub fn choose(layout: Layout, detail: Detail?) -> Grid {
+  claim if succeeds { result.fits(layout.tank) }
+
+  if detail is some(given) { return fit(layout, given) }
+  if not layout.has_line_beside_slant() { return fit(layout, usual_detail) }
+  fit(layout, fine_detail) catch TooFine(_) { fit(layout, usual_detail) }
 }
 
 // Chooses cells small enough to show the shortest wave, the narrowest slit and the tank itself.

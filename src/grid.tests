@@ -32,3 +32,22 @@ test "a point is shared among the cells that it can see" {
   ]
   expect grid.shares(point, _ => true).is_empty()
 }
+
+fn cell_for(lines: Str, detail: Detail? = none) -> Int {
+  choose(layout_file.parse("dripper 1,1\n{lines}"), detail).cell
+}
+
+const beside_slant = "barrier 20,0 22,30\nline 19.9,0 21.9,30"
+
+test "a line beside a slanting barrier gets twice the detail, unless one is given" {
+  expect cell_for("tank 30 by 30\n{beside_slant}") == 50
+  expect cell_for("tank 30 by 30\n{beside_slant}", 20) == 100
+  expect cell_for("tank 30 by 30\n{beside_slant}", 80) == 24
+}
+
+test "a grid that would be too fine falls back to the usual detail, unless more is given" {
+  expect cell_for("tank 198 by 198\n{beside_slant}") == 50
+  expect cell_for("tank 199 by 198\n{beside_slant}") == 100
+  expect cell_for("tank 199 by 198\n{beside_slant}", 40) fails TooFine {}
+  expect cell_for("tank 397 by 396\n{beside_slant}") fails TooFine {}
+}

@@ -57,6 +57,18 @@ pub fn Layout.slowest_speed(self) -> Amount {
 
 pub fn Layout.wavelength(self, speed: Amount) -> F64 { F64(speed) * 1000 / F64(@frequency) }
 
+// More than two wavelengths of the line, in all, lie within half a wavelength of the solid parts of
+// slanting barriers.
+pub fn Layout.has_line_beside_slant(self) -> Bool {
+  line = @line else return false
+  wavelength = @wavelength(@speed)
+  slanting = @barriers.filter(barrier => barrier.wall.is_slanting())
+  beside = line.length_near(slanting.flat_map(barrier => barrier.pieces()), wavelength / 2)
+
+  // Rounding mustn't turn exactly two wavelengths into more.
+  beside > 2 * wavelength + 1e-6
+}
+
 // Returns how many drip periods a wave of this speed takes to go from corner to corner.
 pub fn Layout.periods_to_cross(self, speed: Amount) -> F64 {
   F64(@tank.width).hypot(F64(@tank.height)) / @wavelength(speed)

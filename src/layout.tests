@@ -1,3 +1,5 @@
+import ./layout_file
+
 fn strip(left: Int, right: Int, speed: Amount) -> Shallow {
   corners = [(left, 0), (right, 0), (right, 4000), (left, 4000)].map(((x, y)) => Point { x, y })
   Shallow { corners, speed }
@@ -25,4 +27,44 @@ test "a shallow that reaches the edge goes on beyond it" {
 test "the wavelength is the speed over the frequency" {
   expect stepped().wavelength(20_000) == 2000.0
   expect stepped().periods_to_cross(20_000) == 2.5
+}
+
+// Unless the lines say otherwise, the waves are 2 cm long.
+fn is_beside(lines: Str) -> Bool {
+  layout_file.parse("tank 40 by 40\ndripper 1,30\n{lines}").has_line_beside_slant()
+}
+
+test "a line is beside a slant if over two wavelengths of it are within half of one" {
+  // These lines are exactly 1 cm from the barrier, and the second is exactly 4 cm long.
+  expect is_beside("barrier 2,1 14,17\nline 5.8,4.4 8.203,7.604")
+  expect not is_beside("barrier 2,1 14,17\nline 5.8,4.4 8.2,7.6")
+  expect not is_beside("barrier 2,1 14,17\nline 5.801,4.4 11.801,12.4")
+
+  // The barrier's ends reach as far as its sides do.
+  expect is_beside("barrier 10,10 11.26,11.68\nline 4.008,1.994 16.008,17.994")
+  expect not is_beside("barrier 10,10 11.2,11.6\nline 4.008,1.994 16.008,17.994")
+}
+
+test "only a line, and a barrier that's parallel to neither side, can be beside each other" {
+  expect not is_beside("barrier 20,0 22,30")
+  expect not is_beside("barrier 20,0 20,30 40,30\nline 19.9,0 19.9,30")
+  expect not is_beside("barrier 0,20 30,20 30,0\nline 0,19.9 30,19.5")
+  expect is_beside("barrier 20,0 20.001,30\nline 19.9,0 19.9,30")
+}
+
+test "stretches beside different barriers add up, and one beside two counts once" {
+  expect is_beside("barrier 10,0 20,10 30,0\nline 0,5 40,5")
+  expect not is_beside("barrier 10,0 20,10\nbarrier 20,0 10,10\nline 0,5 40,5")
+}
+
+test "a slit isn't a solid part to be beside" {
+  beside_middle = "barrier 2,1 14,17\nline 6.1,6.2 9.7,11"
+  expect is_beside(beside_middle)
+  expect not is_beside("{beside_middle}\nslit 8,9 width 6")
+}
+
+test "it's the open water's wavelength that counts" {
+  half_cm_away = "barrier 2,1 14,17\nline 5.4,4.7 7.2,7.1"
+  expect is_beside("{half_cm_away}\nspeed 10")
+  expect not is_beside("{half_cm_away}\nshallow 0,0 40,0 40,40 0,40 speed 10")
 }

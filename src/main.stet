@@ -24,7 +24,7 @@ data Options {
   layout: cli.File,       // the file that says what's in the tank
   out: cli.File,          // the folder to save the results in
   max_periods: Periods?,  // stop after this many drip periods, settled or not
-  detail: Detail = 20,    // cells across the shortest wavelength
+  detail: Detail?,        // cells across the shortest wavelength; 20 by default, 40 beside a slant
 }
 
 Options is cli.Cli { layout as "LAYOUT", out as "-o --out FOLDER" }
@@ -33,7 +33,7 @@ data Stop { exit_code: u8, message: Text }
 data File { name: Text, contents: Text }
 data Results { summary: Text, files: List<File> }
 
-fn set_up(text: Str, detail: Detail, max_periods: Periods?) -> Setup {
+fn set_up(text: Str, detail: Detail?, max_periods: Periods?) -> Setup {
   Setup.new(layout_file.parse(text), detail, max_periods)
 }
 

@@ -16,10 +16,10 @@ pub type Setup {
 }
   claim is_built_from(@layout, @still_water.mesh, @still_water.pushes)
 
-pub fn Setup.new(take layout: Layout, detail: Detail, max_periods: Periods?) -> Setup {
+pub fn Setup.new(take layout: Layout, detail: Detail?, max_periods: Periods?) -> Setup {
   claim if succeeds { identical(result.layout, old layout) }
 
-  links = mesh.build(layout, grid.fit(layout, detail))
+  links = mesh.build(layout, grid.choose(layout, detail))
   schedule = experiment.schedule(layout, links, max_periods)
   pushes = motor.pushes(layout, links)
   Setup { layout, still_water: water.at_rest(links, pushes), schedule }
