@@ -170,6 +170,61 @@ test "however a screen is tilted, a line in front of it is calm just where the d
   })
 }
 
+// Runs the layout, and expects this report to be printed and saved.
+fn expect_report(report: Str) {
+  expect run_command("in -o out")
+    == CommandResult { stdout: "{report}\nSaved {names.join(", ")}\n" }
+  expect saved("report.txt") == report
+}
+
+const paddle_tank = "tank 30 by 20\npaddle 2,0 2,20"
+
+test "a gap that's drawn open and acts as closed gets a caution" with scenarios {
+  barriers = "barrier 10,0 10,9.92\nbarrier 10,10.08 10,20"
+  with_layout("{paddle_tank}\n{barriers}\nline 20,0 20,20", () => expect_report("""
+    Ripple tank
+    Settled: each period repeated the pattern to within 0.1%
+
+    Waves      10 Hz, 2 cm long in open water
+    Grid       300 by 200 cells of 0.1 cm
+    Time step  1/32 of a period, for the fastest water's 20 cm/s
+    Average    8 drip periods, from 1.6 s to 2.4 s
+    Caution    the gap at 10,9.92 is too narrow for these cells, and may act as closed
+
+    The water is still all along the line from 20,0 to 20,20
+
+    """))
+}
+
+test "a joint of 0.1 cm gets no caution, nor does a gap of 0.15 cm and two cells" with scenarios {
+  barriers = "barrier 10,0 10,5\nbarrier 10,5.1 10,9.8\nbarrier 10,10.15 10,20"
+  with_layout("{paddle_tank}\n{barriers}", () => expect_report("""
+    Ripple tank
+    Settled: each period repeated the pattern to within 0.4%
+
+    Waves      10 Hz, 2 cm long in open water
+    Grid       300 by 200 cells of 0.1 cm
+    Time step  1/32 of a period, for the fastest water's 20 cm/s
+    Average    8 drip periods, from 2.4 s to 3.2 s
+
+    """))
+}
+
+test "with larger cells, a wider gap at a barrier's side gets the caution" with scenarios {
+  barriers = "barrier 10,0 10,20\nbarrier 30,8 10.5,8"
+  with_layout("tank 30 by 20\nfrequency 5\ndripper 20,15\n{barriers}", () => expect_report("""
+    Ripple tank
+    Settled: each period repeated the pattern to within 0.1%
+
+    Waves      5 Hz, 4 cm long in open water
+    Grid       150 by 100 cells of 0.2 cm
+    Time step  1/32 of a period, for the fastest water's 20 cm/s
+    Average    8 drip periods, from 3.2 s to 4.8 s
+    Caution    the gap at 10.5,8 is too narrow for these cells, and may act as closed
+
+    """))
+}
+
 test "trouble with files has its own exit codes" with scenarios {
   with_layout(drippers, () => {
     expect run_command("x --out out") == refusal(2, "\"x\": no such file or folder")
