@@ -1,6 +1,8 @@
+import arrays
 import ./calm { Reading }
 import ./geometry { Segment }
 import ./helpers { outcome_of }
+import ./layout_file
 
 const pond = "tank 6 by 6\ndripper 3,3"
 
@@ -29,4 +31,55 @@ test "each spot's row has its distance along the line, its place, its energy and
     2,3.50,3.10,3.20,0.5,NOT SETTLED
 
     """
+}
+
+// What's across the gap from a barrier's end.
+type Facing = end | side | corner | slit_edge
+
+type Gap = Int where 103 <= it <= 700
+type Turn = Int where -45 <= it <= 45
+type Nudge = Int where 0 <= it < 200
+
+// Two barriers fence off the right of the tank, but for a gap near its middle. The line is behind.
+fn fence_with_gap(facing: Facing, gap: Gap, turn: Turn, nudge: [Nudge; 2]) -> Text {
+  // Each point is so far across the gap from the first barrier's end, and so far to the right.
+  (sin, cos) = (F64(turn).to_radians().sin(), F64(turn).to_radians().cos())
+  (x, y, far) = (4 + F64(nudge[0]) / 1000, 4 + F64(nudge[1]) / 1000, F64(gap) / 1000)
+  offsets = [
+    (0.0, 0.0),
+    (far, 0.0),
+    (far, -2.0),
+    (far, 2.0),
+    (far + 1, -1.0),
+    (far + 1, 1.0),
+    (far, -0.5),
+  ]
+
+  [end, facing_it, left, right, up_left, up_right, slit] = arrays.map(
+    offsets,
+    ((across, aside)) => "{x + across * sin + aside * cos},{y + across * cos - aside * sin}",
+  )
+
+  other = match facing {
+    :end => "barrier {facing_it} 4,8"
+    :side => "barrier {left} {right} 6,8"
+    :corner => "barrier {up_left} {facing_it} {up_right} 6,8"
+    :slit_edge => "barrier {left} {right} 6,8\nslit {slit} width 1"
+  }
+
+  "tank 8 by 8\ndripper 2,1\nbarrier 4,0 {end}\n{other}\nline 5,1 7,2"
+}
+
+test "a gap of over 0.1 cm either lets waves through, or the report has the caution" (
+  facing: Facing,
+  gap: Gap,
+  turn: Turn,
+  nudge: [Nudge; 2],
+) {
+  set_time_limit(120s)
+
+  text = fence_with_gap(facing, gap, turn, nudge)
+  (layout, outcome) = (layout_file.parse(text), outcome_of(text, 8, each(10, 20)))
+  survey = calm.survey(layout.line else panic("it has a line"), outcome)
+  expect survey.has_waves or summary(layout, outcome, survey).contains("\nCaution ")
 }
