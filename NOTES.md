@@ -12,9 +12,6 @@
 - **How deep is a calm spot?** It's judged against the line's highest energy, so a line that starts
   near a dripper also lists the shallow dips of a weak echo, which a shorter line leaves out. Asking
   for deeper dips between crests would drop those, but also a single slit's first calm lines.
-- **Should a gap between two barriers count as a slit?** It doesn't, so one of 0.16 cm can be drawn
-  open and act as closed, with no warning. Fitting the cells to it would make a carelessly joined
-  corner cost a huge grid.
 - **Should settling be judged apart on each side of a barrier?** It isn't, so a box under a wavelength
   wide can be labeled Settled while faint waves build up in it, if those outside are far higher.
 - **Should a run clear out an earlier one's snapshots?** It removes no files, so a snapshot-3.svg of
@@ -29,6 +26,8 @@
 4. A pattern that hasn't settled says so, on everything that shows it.
 5. Waves that reach the tank's edge don't come back.
 6. A calm spot is reported where the waves really cancel, and nowhere else.
+7. A gap of more than 0.1 cm between a barrier's end and the nearest other barrier either lets waves
+   through, or the report has the caution.
 
 ## Other rules
 - The water has settled when, all through an exposure, it repeats itself each period to within 2% of

@@ -46,6 +46,18 @@ one dripper or paddle are needed.
     line 35,0 35,40                     # where to look for calm spots; not along a barrier
     snapshot 0.8 1.5                    # times in seconds
 
+A gap that's just left between two barriers may be too narrow for the cells, and act as closed although
+it's drawn open. So the first and last point of each `barrier` line are measured to the nearest solid
+part of any other. If that's more than 0.1 cm, and less than 0.15 cm plus two cells, the report has a
+`Caution` line that names the first such point. To open the gap, cut it as a `slit` in one barrier, or
+give more `--detail`. One of 0.15 cm or less keeps its caution at any detail, so make that a slit.
+
+These gaps aren't looked for:
+- One of 0.1 cm or less, which is taken for a joint.
+- One between two parts of the same `barrier` line, or between a barrier and the tank's edge.
+- One between a corner and another barrier's corner or side.
+- One between an end and any barrier but its nearest.
+
 The exit code is 0 whether or not the pattern settled. It's 1 for a mistake in the layout, 2 for a
 wrong option or a layout that can't be read, and 3 if the results can't be saved.
 
@@ -93,6 +105,8 @@ run won't stop with an error, and they stop at the numbers that the pictures are
   sources which balance each other leave the water still.
 - The choice of detail, and that it leaves a line in front of a tilted screen with just its true calm
   spots, in the layouts that were tried.
+- That a gap of more than 0.1 cm, between a barrier's end and the nearest other barrier, either lets
+  waves through or gets the caution.
 - That four looks a period give the average over every step, once the waves are steady.
 - That the time step is no shorter than the fastest water needs, that the motor repeats exactly once
   a period, and that a long run stays bounded, absorbing border and all.

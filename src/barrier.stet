@@ -11,7 +11,8 @@ const slit_slack = 100.0
 // Both are distances along the barrier.
 pub data Slit { start: F64, end: F64 }
 
-pub data Barrier { wall: Segment, slits: List<Slit> = [] }
+// `listed_on` is its line in the layout, which the stretches of a barrier with corners share.
+pub data Barrier { wall: Segment, slits: List<Slit> = [], listed_on: Int? = none }
 
 // The path meets a solid part of the barrier. Slits act to the nearest cell, so it's the path's
 // middle that has to be clear of them.
@@ -58,12 +59,13 @@ pub fn Barrier.cut_slit(edit self, center: Point, width: Int) -> Bool {
   fits
 }
 
-// Returns the stretches of wall that are left between the slits.
+// Returns the stretches of wall that are left between the slits. Where a slit reaches an end, the
+// post is left as a stretch with no length.
 pub fn Barrier.pieces(self) -> List<Segment> {
   length = @wall.length()
   var pieces = List<Segment>(), start = 0.0
   for slit in @slits.sorted_by(slit => slit.start) {
-    if slit.start >= start {
+    if slit.start > start or pieces.is_empty() {
       pieces.push(Segment { from: @wall.at(start / length), to: @wall.at(slit.start / length) })
     }
 

@@ -77,6 +77,12 @@ pub fn Segment.distance_along(self, point: Point) -> F64 {
 // Returns how far the point is from the endless line through the segment.
 pub fn Segment.distance_across(self, point: Point) -> F64 { F64(@side(point).abs()) / @length() }
 
+// Returns how far the point is from the nearest point of the segment, which may have no length.
+pub fn Segment.distance_to(self, point: Point) -> F64 {
+  if @from != @to and 0 < @distance_along(point) < @length() { return @distance_across(point) }
+  min(@from.distance_to(point), @to.distance_to(point))
+}
+
 // A part of a segment, between two distances along it. It's empty unless `start` is below `end`.
 data Span { start: F64, end: F64 }
 

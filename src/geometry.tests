@@ -54,6 +54,11 @@ fn searched_distance(x: F64, y: F64, other: Segment) -> F64 {
   distance
 }
 
+test "a point's distance from a segment matches a search" (ends: [Place; 4], x: Place, y: Place) {
+  other = segment(ends[0], ends[1], ends[2], ends[3])
+  expect other.distance_to(Point { x, y }).is_near(searched_distance(F64(x), F64(y), other), 1e-6)
+}
+
 test "the length that's near other segments matches a count of points along it" (
   ends: [Place; 4],
   other_ends: [[Place; 4]; 3],

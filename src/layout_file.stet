@@ -121,6 +121,7 @@ fn read_barriers(edit words: Statement, tank: Tank) -> List<Barrier> {
   points = words.all_points(tank, 2)
   List.filled_by(points.size - 1, i => Barrier {
     wall: Segment { from: points[i], to: points[i + 1] },
+    listed_on: words.line,
   })
 }
 

@@ -34,8 +34,9 @@ test "every kind of line is read, and settings may come last" {
       Barrier {
         wall: Segment { from: point(10, 0), to: point(10, 15) },
         slits: layout.barriers[0].slits,
+        listed_on: 4,
       },
-      Barrier { wall: Segment { from: point(10, 15), to: point(12, 20) } },
+      Barrier { wall: Segment { from: point(10, 15), to: point(12, 20) }, listed_on: 4 },
     ],
     shallows: [Shallow { corners: [point(20, 0), point(30, 0), point(30, 20)], speed: 22_000 }],
     line: Segment { from: point(25, 0), to: point(25, 20) },

@@ -5,6 +5,7 @@ import ./exposure { Periods }
 import ./geometry { Point, to_cm, units_per_cm }
 import ./layout { Layout, from_thousandths }
 import ./mesh { Mesh }
+import ./gap
 import ./grid
 
 // Everything that shows a pattern carries this label.
@@ -53,6 +54,12 @@ fn verdict(outcome: Outcome) -> Text {
   "after {run}, parts of the pattern still changed by {drift}"
 }
 
+// This is a whole line, or nothing.
+fn caution(layout: Layout, mesh: Mesh) -> Text {
+  end = gap.first_narrow(layout.barriers, mesh.grid.cell) else return ""
+  "Caution    the gap at {position(end)} is too narrow for these cells, and may act as closed\n"
+}
+
 pub fn summary(layout: Layout, outcome: Outcome, survey: Survey?) -> Text {
   // The label comes straight after the title.
   claim result.starts_with("{layout.title}\n{label(outcome.is_settled())}: ")
@@ -67,7 +74,7 @@ pub fn summary(layout: Layout, outcome: Outcome, survey: Survey?) -> Text {
     Grid       {columns} by {rows} cells of {to_cm(mesh.grid.cell)} cm
     Time step  1/{mesh.time_step.steps_per_period()} of a period, for the fastest water's {from_thousandths(mesh.fastest)} cm/s
     Average    {averaged_time(outcome)}
-
+    {caution(layout, mesh)}
     """
 
   if survey is some(found) { "{facts}\n{spot_list(found)}" } else { facts }

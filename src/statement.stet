@@ -6,7 +6,7 @@ import ./layout { Amount, Tank }
 // A mistake in a layout. It has no line if it's about the file as a whole.
 pub data Mistake { line: Int?, message: Text }
 
-pub type Statement { line: Int, pub readonly keyword: Text, words: List<Text> }
+pub type Statement { pub readonly line: Int, pub readonly keyword: Text, words: List<Text> }
 
 // Returns the lines that hold more than a comment.
 pub fn split(text: Str) -> List<Statement> {
