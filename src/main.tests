@@ -243,6 +243,41 @@ test "the layout is never overwritten" with scenarios {
   })
 }
 
+test "an earlier run's extra snapshots are removed, but not by a run that's refused"
+    with scenarios {
+  with_layout("tank 16 by 12\ndripper 8,6\nsnapshot 0.5\n", () => {
+    others = ["snapshot-03.svg", "snapshot-best.svg", "snapshot-4.svg/notes.txt"]
+    earlier = ["snapshot-1.svg", "snapshot-2.svg", "snapshot-10.svg"]
+    for name in earlier { write_file("out/{name}", "old\n") }
+    for name in others { write_file("out/{name}", "old\n") }
+
+    write_file("bad", "tank 16 by 12\n")
+    expect run_command("bad -o out")
+      == refusal(1, "the layout needs a dripper or a paddle to make waves")
+    expect earlier.all(name => saved(name) == "old\n")
+
+    report = """
+      Ripple tank
+      Settled: each period repeated the pattern to within 0.1%
+
+      Waves      10 Hz, 2 cm long in open water
+      Grid       160 by 120 cells of 0.1 cm
+      Time step  1/32 of a period, for the fastest water's 20 cm/s
+      Average    8 drip periods, from 1.6 s to 2.4 s
+
+      """
+
+    printed = "{report}\nSaved snapshot-1.svg, {names[2..].join(", ")}\n"
+    expect run_command("in -o out")
+      == CommandResult { stdout: "{printed}Removed snapshot-2.svg, snapshot-10.svg\n" }
+    expect saved("report.txt") == report
+    expect earlier.map(name => read_file("out/{name}") is not none) == [true, false, false]
+    expect others.all(name => saved(name) == "old\n")
+
+    expect run_command("in -o out") == CommandResult { stdout: printed }
+  })
+}
+
 test "a run that could be long says so first" with scenarios {
   with_layout(drippers, () => {
     expect run_command("in --out out --max-periods 100000").stderr
