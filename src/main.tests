@@ -278,6 +278,60 @@ test "an earlier run's extra snapshots are removed, but not by a run that's refu
   })
 }
 
+// These are in order of number, which may be too large for an Int.
+const numbered: List<Text> = [
+  "snapshot-1.svg", "snapshot-2.svg", "snapshot-3.svg", "snapshot-9.svg", "snapshot-10.svg",
+  "snapshot-100.svg", "snapshot-20000000000000000000.svg", "snapshot-100000000000000000000.svg",
+]
+
+const lookalikes: List<Text> = [
+  "snapshot-0.svg", "snapshot-04.svg", "snapshot-.svg", "snapshot--4.svg", "snapshot-+4.svg",
+  "snapshot-4a.svg", "snapshot-4.5.svg", "snapshot-1_0.svg", "snapshot- 4.svg", "snapshot-٤.svg",
+  "snapshot-4.svg.bak", "snapshot-4.SVG", "Snapshot-4.svg", "my-snapshot-4.svg", "snapshot-4",
+  "4.svg", "older/snapshot-4.svg", "../snapshot-4.svg",
+]
+
+type Earlier = nothing | file | folder
+type SnapshotCount = Int where 1 <= it <= 3
+type NumberedIndex = Int where 3 <= it < 8
+
+test "whatever was in the folder, a run removes all of the leftover snapshots, and nothing else" (
+  earlier: [Earlier; 8],
+  count: SnapshotCount,
+  layout_index: NumberedIndex?,
+) with scenarios {
+  layout = "tank 4 by 4\ndripper 1,1\nsnapshot {["0.02", "0.04", "0.06"][..count].join(" ")}"
+  with_layout(layout, () => {
+    var layout_path = "in", kept = lookalikes, leftovers = List<Text>()
+    for index, name in numbered {
+      if layout_index == index {
+        layout_path = "out/{name}"
+        write_file(layout_path, layout)
+      } else if earlier[index] is :file {
+        write_file("out/{name}", "old")
+        if index >= count { leftovers.push(name) }
+      } else if earlier[index] is :folder and index >= count {
+        kept.push("{name}/snapshot-5.svg")
+      }
+    }
+
+    for name in kept { write_file("out/{name}", "old") }
+    result = run_command("{layout_path} -o out --max-periods 1")
+    expect result.exit_code == 0 and result.stderr == ""
+    expect leftovers.all(name => read_file("out/{name}") is none)
+    expect result.stdout.ends_with(
+      if leftovers.is_empty() {
+        ", report.txt\n"
+      } else {
+        ", report.txt\nRemoved {leftovers.join(", ")}\n"
+      }
+    )
+
+    expect kept.all(name => saved(name) == "old") and read_file(layout_path) == layout
+    expect numbered[..count].all(name => saved(name).contains("<svg"))
+  })
+}
+
 test "a run that could be long says so first" with scenarios {
   with_layout(drippers, () => {
     expect run_command("in --out out --max-periods 100000").stderr
