@@ -14,8 +14,6 @@
   for deeper dips between crests would drop those, but also a single slit's first calm lines.
 - **Should settling be judged apart on each side of a barrier?** It isn't, so a box under a wavelength
   wide can be labeled Settled while faint waves build up in it, if those outside are far higher.
-- **Should a run clear out an earlier one's snapshots?** It removes no files, so a snapshot-3.svg of
-  another layout can be left among the new pictures.
 - **Should calm-spots.csv have a label when it has no spots?** It has only its header, even if the run
   ended before the waves reached the line. A row for the label would be read as a spot.
 
@@ -28,6 +26,7 @@
 6. A calm spot is reported where the waves really cancel, and nowhere else.
 7. A gap of more than 0.1 cm between a barrier's end and the nearest other barrier either lets waves
    through, or the report has the caution.
+8. A run removes nothing but leftover numbered snapshots in its own folder.
 
 ## Other rules
 - The water has settled when, all through an exposure, it repeats itself each period to within 2% of
@@ -72,4 +71,7 @@
   more says so on standard error before it starts.
 - Colors follow a partly logarithmic scale, which is the same for all of a run's pictures. The highest
   half percent of waves are off its top.
-- A run replaces the files that it writes, and removes none.
+- A run replaces the files that it writes. If an old snapshot can't be removed, the others still are,
+  and the report and the `Removed` line are printed before it exits with 3.
+- A hard link to the layout counts as the layout, and is never removed. A symbolic link only counts
+  if it's the name that the command was given.

@@ -18,6 +18,11 @@ layouts: one slit, two drippers, refraction, a lens and a curved mirror.
 | calm-spots.csv | Each calm spot's position |
 | report.txt | What was printed: whether the pattern settled, the grid, the time step and the calm spots |
 
+Once all of these are saved, any other snapshot-N.svg in the folder is removed, and a `Removed` line
+lists them. N is a whole number from 1, with no leading zero, so rename a snapshot to keep it. Folders
+and the layout itself are left alone, and of a link only the link is removed. A run that's refused, or
+that can't save, removes nothing.
+
 Everything that shows a pattern is labeled **Settled** or **NOT SETTLED**. The tank has no friction,
 so waves in a closed box seldom settle, and those between two facing barriers can take very long.
 `--max-periods N` sets how many drip periods to wait. `--detail N` sets how many cells span the
@@ -59,7 +64,8 @@ These gaps aren't looked for:
 - One between an end and any barrier but its nearest.
 
 The exit code is 0 whether or not the pattern settled. It's 1 for a mistake in the layout, 2 for a
-wrong option or a layout that can't be read, and 3 if the results can't be saved.
+wrong option or a layout that can't be read, and 3 if the results can't be saved or an old snapshot
+can't be removed.
 
 ## What's proved, and what's tested
 The proofs cover every layout, from after it's been read to the end of a run. They don't say that a
@@ -93,6 +99,9 @@ run won't stop with an error, and they stop at the numbers that the pictures are
   on both sides and to a quarter of the line's highest, and there are no others. Still water doesn't
   count as a crest, and no dip spans a solid part of a barrier. Taking the readings between the
   cells, placing a spot between two of them and writing out its figures are only tested.
+- **Removing files.** Nothing is removed until every file has been saved. What's then removed is in
+  the `--out` folder, is named snapshot-N.svg, and isn't one that this run saved. That folders, the
+  layout and what a link leads to are spared, and that every leftover goes, is only tested.
 
 **Only tested:**
 - That drippers and paddles make waves at all, and that a slit which fits its barrier is accepted.

@@ -1,8 +1,10 @@
 // ripple LAYOUT --out FOLDER
 //
 // Exits with 1 for a mistake in the layout, 2 for a bad command line or a layout that can't be
-// read, and 3 if the results couldn't be written. A pattern that hasn't settled is still a result.
+// read, and 3 if the results couldn't be written or an old snapshot couldn't be removed. A pattern
+// that hasn't settled is still a result.
 import cli
+import file_details
 import io
 import system
 import ./calm { Survey }
@@ -11,6 +13,7 @@ import ./exposure { Periods }
 import ./grid { Detail, TooFine }
 import ./layout { Layout }
 import ./layout_file
+import ./leftovers { Identity }
 import ./motor { Stranded }
 import ./pictures
 import ./report
@@ -32,6 +35,7 @@ Options is cli.Cli { layout as "LAYOUT", out as "-o --out FOLDER" }
 data Stop { exit_code: u8, message: Text }
 data File { name: Text, contents: Text }
 data Results { summary: Text, files: List<File> }
+data Cleanup { removed: List<Text> = [], problems: List<Text> = [] }
 
 fn set_up(text: Str, detail: Detail?, max_periods: Periods?) -> Setup {
   Setup.new(layout_file.parse(text), detail, max_periods)
@@ -83,6 +87,12 @@ fn files_of(layout: Layout, outcome: Outcome, survey: Survey?) -> List<File> {
 }
 
 fn save(files: [File], folder: Path, layout_path: Path) {
+  claim if succeeds {
+    every file in files {
+      any io.save(_, contents) returned _ { file.contents.bytes == contents }
+    }
+  }
+
   for file in files {
     if io.is_same_file("{folder}/{file.name}", layout_path) {
       fail Stop { exit_code: 2, message: "saving {file.name} there would overwrite the layout" }
@@ -90,6 +100,33 @@ fn save(files: [File], folder: Path, layout_path: Path) {
   }
 
   for file in files { io.save("{folder}/{file.name}", file.contents) }
+}
+
+// Returns the layout's file, and the link too if the path names one.
+fn identities_of(layout_path: Path) -> List<Identity> {
+  [true, false]
+    .filter_map(follow => file_details.metadata(layout_path, follow))
+    .map(found => Identity { device: found.device, inode: found.inode })
+}
+
+// One that can't be removed doesn't stop the others. A Folder follows no link that's in it.
+fn remove_leftovers(saved: [Text], folder_path: Path, layout_path: Path) -> Cleanup {
+  var cleanup = Cleanup {}
+  {
+    folder = io.Folder.open_to_edit(folder_path)
+    for name in leftovers.among(folder.list(), saved, identities_of(layout_path)) {
+      folder.remove(name) catch e {
+        cleanup.problems.push("couldn't remove {e}")
+        continue
+      }
+
+      cleanup.removed.push(name)
+    }
+  } catch e {
+    cleanup.problems.push("couldn't look for old snapshots to remove: {e}")
+  }
+
+  cleanup
 }
 
 fn run(options: Options) {
@@ -100,7 +137,30 @@ fn run(options: Options) {
     }
   }
 
-  claim never uses files except [io.read_text, io.make_folders, io.is_same_file, io.save]
+  // Nothing is removed until all of them are saved, and then only other numbered snapshots.
+  claim before io.Folder.remove(_, name, _) {
+    leftovers.is_numbered(name.bytes) and any save(files, _, _) returned _ {
+      every file in files { file.name != name }
+    }
+  }
+
+  // It's one that was picked as neither a folder nor the layout, and it's in the run's own folder.
+  claim before io.Folder.remove(_, name, _) {
+    any leftovers.among returned names { names.has(name) }
+  }
+
+  claim before io.Folder.open_to_edit(path) { identical(path, options.out.path()) }
+
+  claim never uses files except [
+    io.read_text,
+    io.make_folders,
+    io.is_same_file,
+    io.save,
+    file_details.metadata,
+    io.Folder.open_to_edit,
+    io.Folder.list,
+    io.Folder.remove,
+  ]
 
   text = io.read_text(options.layout.path()) catch e { fail Stop { exit_code: 2, message: "{e}" } }
   setup = set_up(text, options.detail, options.max_periods) catch e {
@@ -124,7 +184,13 @@ fn run(options: Options) {
     io.make_folders(options.out.path())
     results = results_of(setup)
     save(results.files, options.out.path(), options.layout.path())
-    Console.print("{results.summary}\nSaved {results.files.map(file => file.name).join(", ")}")
+    saved = results.files.map(file => file.name)
+    cleanup = remove_leftovers(saved, options.out.path(), options.layout.path())
+    Console.print("{results.summary}\nSaved {saved.join(", ")}")
+    if not cleanup.removed.is_empty() { Console.print("Removed {cleanup.removed.join(", ")}") }
+    if not cleanup.problems.is_empty() {
+      fail Stop { exit_code: 3, message: cleanup.problems.join("; ") }
+    }
   } catch io.Error(e) {
     fail Stop { exit_code: 3, message: "{e}" }
   }

@@ -1,5 +1,5 @@
 // These tests run the real main on a simulated machine.
-import server/scenarios { CommandResult, read_file, run_command, write_file }
+import server/scenarios { CommandResult, main_host, read_file, run_command, write_file }
 
 const drippers = "title Two drippers\ntank 8 by 10\ndripper 1,3\ndripper 1,7\nline 7,0 7,10\n"
 
@@ -329,6 +329,35 @@ test "whatever was in the folder, a run removes all of the leftover snapshots, a
 
     expect kept.all(name => saved(name) == "old") and read_file(layout_path) == layout
     expect numbered[..count].all(name => saved(name).contains("<svg"))
+  })
+}
+
+test "a run that can't save removes nothing, and one that can't remove says so" with scenarios {
+  with_layout("tank 4 by 4\ndripper 1,1\nsnapshot 0.05", () => {
+    earlier = ["snapshot-2.svg", "snapshot-3.svg"]
+    var endings = List<Text>()
+
+    // Each run gets one change further before the disk fails it.
+    for changes in 0..100 {
+      for name in earlier { write_file("out/{name}", "old") }
+      main_host().edit_disk(disk => { disk.failing_changes = [changes] })
+      result = run_command("in -o out --max-periods 1")
+      left = earlier.filter(name => read_file("out/{name}") is not none)
+      if result.exit_code == 0 and left.is_empty() { break }
+
+      expect result.exit_code == 3
+      if result.stdout == "" {
+        expect left == earlier
+      } else if not left.is_empty() {
+        endings.push("{result.stdout.cut_text("report.txt\n").1 else ""}{result.stderr}")
+      }
+    }
+
+    reason = "the system reported an error"
+    expect endings == [
+      "Removed snapshot-3.svg\nripple: couldn't remove \"out/snapshot-2.svg\": {reason}\n",
+      "Removed snapshot-2.svg\nripple: couldn't remove \"out/snapshot-3.svg\": {reason}\n",
+    ]
   })
 }
 
