@@ -1,21 +1,7 @@
 # Notes
 
 ## Open questions about the spec
-- **Which energy is "average wave energy"?** The map shows the energy of the surface's rise and
-  fall, which goes as its height squared. Adding the energy of the sideways flow would fill in the
-  calm lines of a standing wave, which the map is meant to reveal.
-- **May drippers have different periods?** No. One motor drives every dripper and paddle, as in a
-  school's tank, so that "a whole number of drip periods" has one meaning. Each may have its own
-  phase and strength.
-- **Should the water have friction?** The spec names none, so there's none. A real tank would settle
-  where this one, with waves trapped between barriers, is labeled NOT SETTLED.
-- **How deep is a calm spot?** It's judged against the line's highest energy, so a line that starts
-  near a dripper also lists the shallow dips of a weak echo, which a shorter line leaves out. Asking
-  for deeper dips between crests would drop those, but also a single slit's first calm lines.
-- **Should settling be judged apart on each side of a barrier?** It isn't, so a box under a wavelength
-  wide can be labeled Settled while faint waves build up in it, if those outside are far higher.
-- **Should calm-spots.csv have a label when it has no spots?** It has only its header, even if the run
-  ended before the waves reached the line. A row for the label would be read as a spot.
+None.
 
 ## Rules that must always hold
 1. No wave passes through an unbroken barrier, or slips round one that reaches the tank's edge.
@@ -29,9 +15,16 @@
 8. A run removes nothing but leftover numbered snapshots in its own folder.
 
 ## Other rules
+- Energy is that of the surface's rise and fall, which goes as its height squared. The sideways flow's
+  is left out, since it would fill in the calm lines of a standing wave.
+- One motor drives every dripper and paddle, so they share a period. Each may have its own phase and
+  strength.
+- The water has no friction, so waves that are trapped between barriers may never settle.
 - The water has settled when, all through an exposure, it repeats itself each period to within 2% of
   the highest waves nearby (in the same square, one wavelength wide). Waves under a thousandth of the
   tank's highest count as still, and are only held to 2% of that thousandth.
+- The waves nearby include those across a barrier. So a box under a wavelength wide can be labeled
+  Settled while faint waves build up in it, if those outside are far higher.
 - Exposures follow one another, and each lasts 8 periods or a quarter of the run so far, whichever is
   more. The last is stretched to the limit, and the map shows the last. A snapshot from before the
   water was seen to be steady is labeled NOT SETTLED.
@@ -42,6 +35,8 @@
   the line's highest, or less. The line's ends are never listed, nor is the drop into shadow where it
   crosses a barrier. Within a shadow, waves that come round a barrier's two ends can cancel, and
   those spots are listed.
+- Since a spot's depth is judged against the line's highest energy, a line that starts near a dripper
+  also lists the shallow dips of a weak echo, which a shorter line leaves out.
 - The line is read about once a cell, from the water's height at each point, so it can find a calm
   line that runs between cells.
 - Waves go a little faster along the grid's diagonals. That can turn a calm line by a quarter of a
@@ -49,7 +44,8 @@
 - A line may cross a barrier or end on one. One that runs along a solid part of a barrier, to within
   0.001 cm, is refused, since it doesn't say which side's water to read.
 - A line that follows a calm line has no dips, so it's reported as still or as having no calm spots.
-- calm-spots.csv has the label on each spot's row.
+- calm-spots.csv has the label on each spot's row. With no spots it has only its header, even if the
+  run ended before the waves reached the line.
 - The motor takes 6 periods to reach its full stroke. At strength 1, a paddle's waves have height 1
   and energy 1, and so do a dripper's at one wavelength from it.
 - Waves pass through drippers and paddles, and a paddle sends waves both ways. A dripper on a barrier,
