@@ -1,4 +1,3 @@
-import arrays
 import ./calm { Reading }
 import ./geometry { Segment }
 import ./helpers { outcome_of }
@@ -55,10 +54,9 @@ fn fence_with_gap(facing: Facing, gap: Gap, turn: Turn, nudge: [Nudge; 2]) -> Te
     (far, -0.5),
   ]
 
-  [end, facing_it, left, right, up_left, up_right, slit] = arrays.map(
-    offsets,
-    ((across, aside)) => "{x + across * sin + aside * cos},{y + across * cos - aside * sin}",
-  )
+  [end, facing_it, left, right, up_left, up_right, slit] = offsets.map(
+    ((across, aside)) => "{x + across * sin + aside * cos},{y + across * cos - aside * sin}"
+  ) else panic("there's a point for each offset")
 
   other = match facing {
     :end => "barrier {facing_it} 4,8"
