@@ -140,7 +140,8 @@ fn run(options: Options) {
   // Nothing is removed until all of them are saved, and then only other numbered snapshots.
   claim before io.Folder.remove(_, name, _) {
     leftovers.is_numbered(name.bytes) and any save(files, _, _) returned _ {
-      every file in files { file.name != name }
+      (any files_of returned made { identical(made, files) })
+        and every file in files { file.name != name }
     }
   }
 
