@@ -4,8 +4,10 @@
 None.
 
 ## Rules that must always hold
-1. No wave passes through an unbroken barrier, or slips round one that reaches the tank's edge.
-2. The time step is short enough for the fastest water, so the calculation never blows up.
+1. No wave passes through an unbroken barrier, soft or not, or slips round one that reaches the
+   tank's edge.
+2. The time step is short enough for the fastest water, so the calculation never blows up. Nor does
+   softness or friction ever make it.
 3. An average covers a whole number of drip periods.
 4. A pattern that hasn't settled says so, on everything that shows it.
 5. Waves that reach the tank's edge don't come back.
@@ -13,13 +15,19 @@ None.
 7. A gap of more than 0.1 cm between a barrier's end and the nearest other barrier either lets waves
    through, or the report has the caution.
 8. A run removes nothing but leftover numbered snapshots in its own folder.
+9. With friction and no `--max-periods`, every layout settles.
+10. A layout with no friction and no soft barrier pays nothing for them, in its results or its speed.
 
 ## Other rules
 - Energy is that of the surface's rise and fall, which goes as its height squared. The sideways flow's
   is left out, since it would fill in the calm lines of a standing wave.
 - One motor drives every dripper and paddle, so they share a period. Each may have its own phase and
   strength.
-- The water has no friction, so waves that are trapped between barriers may never settle.
+- Friction takes the same share of a wave's height in each period, in open water and shallows alike,
+  and leaves its speed and length alone. A source's strength is its waves' height before that loss.
+- The friction's range is checked before it's rounded, so 0.4999 and 0.0001 are both mistakes.
+- Neither friction nor softness changes the grid, the time step, the lengths of exposures, or how
+  settling and calm spots are judged.
 - The water has settled when, all through an exposure, it repeats itself each period to within 2% of
   the highest waves nearby (in the same square, one wavelength wide). Waves under a thousandth of the
   tank's highest count as still, and are only held to 2% of that thousandth.
@@ -29,8 +37,8 @@ None.
   more. The last is stretched to the limit, and the map shows the last. A snapshot from before the
   water was seen to be steady is labeled NOT SETTLED.
 - With no `--max-periods`, the limit is 300 periods, or ten crossings of the tank's diagonal by its
-  slowest wave if that's more. A run goes on until its last snapshot, and one that's after a given
-  `--max-periods` is refused.
+  slowest wave if that's more. Friction may raise it, and never lowers it. A run goes on until its
+  last snapshot, and one that's after a given `--max-periods` is refused.
 - A calm spot is a dip to half the energy of the crests on both sides, or less, and to a quarter of
   the line's highest, or less. The line's ends are never listed, nor is the drop into shadow where it
   crosses a barrier. Within a shadow, waves that come round a barrier's two ends can cancel, and
@@ -51,10 +59,14 @@ None.
 - Waves pass through drippers and paddles, and a paddle sends waves both ways. A dripper on a barrier,
   or a paddle that lies wholly along one, is refused. Where a slanting paddle is within about
   0.001 cm of a barrier, that part of it is on the barrier and pushes nothing.
-- Barriers reflect fully and have no thickness, but each end is a post 1 mm wide, which seals a joint
-  whose coordinates were rounded.
-- Barriers and shallows that reach the tank's edge carry on straight out beyond it. So does a paddle
-  that meets the edge squarely.
+- Ordinary barriers reflect fully. No barrier has any thickness, but each end is a post 1 mm wide,
+  which seals a joint whose coordinates were rounded.
+- At detail 20 or more, either face of a soft barrier sends back at most a tenth of a wave that meets
+  it head on, and a quarter at 45 degrees. Each face suits the water on its own side.
+- An ordinary barrier is soft wherever it's within 0.05 cm of a solid part of a soft one, so rounded
+  coordinates still count as laid along it. Further apart, each is just what its own line says.
+- Barriers and shallows that reach the tank's edge carry on straight out beyond it, and a soft barrier
+  stays soft there. So does a paddle carry on, if it meets the edge squarely.
 - Cells are small enough for 4 to span each slit and 40 to span the tank. Barriers and slits act to
   the nearest cell, so a slit can be half a cell out of place, or up to a cell too wide or narrow. A
   gap that's just left between two barriers loses 1 mm to their posts, and may act as closed if
