@@ -8,6 +8,9 @@ pub type Amount = Int where 1 <= it <= 10_000_000
 
 pub fn from_thousandths(amount: Amount) -> F64 { F64(amount) / 1000 }
 
+// The share of their height that waves lose in each drip period, in thousandths of a percent.
+pub type Friction = Int where 500 <= it <= 20_000
+
 pub data Tank { width: Amount, height: Amount }
 
 // At strength 1, a paddle's waves have height 1, and so do a dripper's at one wavelength from it.
@@ -23,6 +26,7 @@ pub data Layout {
   tank: Tank,
   frequency: Amount = 10_000,
   speed: Amount = 20_000,  // This is the speed of waves in open water.
+  friction: Friction? = none,
   drippers: List<Dripper> = [],
   paddles: List<Paddle> = [],
   barriers: List<Barrier> = [],

@@ -1,7 +1,7 @@
 // Reads a layout file. README.md describes its lines.
 import ./barrier { Barrier }
 import ./geometry { Segment }
-import ./layout { Drive, Dripper, Layout, Paddle, Shallow, Tank, from_thousandths }
+import ./layout { Drive, Dripper, Friction, Layout, Paddle, Shallow, Tank, from_thousandths }
 import ./statement { Mistake, Statement, split }
 
 // The lines are read in order of `round`, so that each can be checked against what it depends on.
@@ -10,6 +10,7 @@ table Keyword | round: Int | may_repeat: Bool {
   tank        | 0          | false
   frequency   | 0          | false
   speed       | 0          | false
+  friction    | 0          | false
   dripper     | 1          | true
   paddle      | 1          | true
   barrier     | 1          | true
@@ -63,6 +64,7 @@ fn apply(keyword: Keyword, edit words: Statement, edit layout: Layout) {
     :tank => layout.tank = read_tank(edit words)
     :frequency => layout.frequency = words.amount("a frequency in Hz")
     :speed => layout.speed = words.amount("a speed in cm/s")
+    :friction => layout.friction = read_friction(edit words)
     :dripper => {
       at = words.points(layout.tank, 1)[0]
       layout.drippers.push(Dripper { at, drive: read_drive(edit words) })
@@ -86,6 +88,12 @@ fn read_tank(edit words: Statement) -> Tank {
   width = words.amount("a width in cm")
   words.expect_word("by")
   Tank { width, height: words.amount("a height in cm") }
+}
+
+fn read_friction(edit words: Statement) -> Friction? {
+  if words.accept_zero() { return none }
+  percent = words.number("a friction of 0, or a percentage", 0.5, 20)
+  some((percent * 1000).round().to_int() else panic("its range was checked"))
 }
 
 fn read_segment(edit words: Statement, tank: Tank) -> Segment {

@@ -65,6 +65,24 @@ test "a mistake is explained, with its line" {
     == "4: the whole slit has to be on a straight stretch of a barrier above this line"
 }
 
+test "friction is 0, or from 0.5 to 20, and is rounded to thousandths" {
+  pond = "tank 30 by 20\ndripper 5,5"
+  for (written, thousandths) in [("0.5", 500), ("2.50", 2500), ("3.0006", 3001), ("20", 20_000)] {
+    expect parse("friction {written}\n{pond}").friction == thousandths
+  }
+
+  for zero in ["0", "0.000"] { expect parse("{pond}\nfriction {zero}") == parse(pond) }
+
+  expected = "3: expected a friction of 0, or a percentage from 0.5 to 20"
+  for wrong in ["0.2", "0.4999", "0.0001", "20.0001", "-3", "3%", "NaN", "inf"] {
+    expect mistake_in("friction {wrong}") == "{expected}, but found \"{wrong}\""
+  }
+
+  expect mistake_in("friction") == "{expected} at the end of the line"
+  expect mistake_in("friction 0 3") == "3: expected nothing more, but found \"3\""
+  expect mistake_in("friction 0\nfriction 3") == "4: there can only be one \"friction\" line"
+}
+
 const vocabulary: List<Text> = [
   "1,1", "1,9", "30,20", "0,0", "2", "0", "-1", "1e99", "by", "width", "speed", "phase", ",", "é",
 ]

@@ -106,6 +106,10 @@ test "a layout that can't be run is refused, and nothing is saved" with scenario
     for (text, message) in [
       ("", "the layout needs the tank's size, as in \"tank 60 by 40\""),
       ("tank 5 by 5\ndripper 6,1", "line 2: the point 6,1 is outside the tank"),
+      (
+        "tank 30 by 20\ndripper 10,8\nfriction 0.2\n",
+        "line 3: expected a friction of 0, or a percentage from 0.5 to 20, but found \"0.2\"",
+      ),
       ("tank 5 by 5\ndripper 2,1\nbarrier 2,0 2,5", "the dripper at 2,1 is on a barrier"),
       (
         "tank 5 by 5\ndripper 2,1\nsnapshot 2",

@@ -2,7 +2,7 @@
 import ./barrier { Barrier, is_at_post, is_blocked, post_reach }
 import ./geometry { Point, Segment }
 import ./grid { Cell, Grid, Share }
-import ./layout { Amount, Layout, Tank }
+import ./layout { Amount, Friction, Layout, Tank }
 import ./time_step { TimeStep }
 
 // A value for each cell of the grid, as `field[row][column]`.
@@ -16,6 +16,7 @@ pub type Mesh {
   pub readonly grid: Grid,
   pub readonly time_step: TimeStep,
   pub readonly fastest: Amount,
+  pub readonly friction: Friction?,
   pub readonly barriers: List<Barrier>,
   pub readonly east: Field,
   pub readonly north: Field,
@@ -64,6 +65,7 @@ pub fn build(layout: Layout, grid: Grid) -> Mesh {
     grid,
     time_step: step,
     fastest,
+    friction: layout.friction,
     barriers,
     east: couplings(east, step),
     north: couplings(north, step),

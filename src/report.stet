@@ -3,7 +3,7 @@ import ./calm { Survey }
 import ./experiment { Outcome, tolerance }
 import ./exposure { Periods }
 import ./geometry { Point, to_cm, units_per_cm }
-import ./layout { Layout, from_thousandths }
+import ./layout { Friction, Layout, from_thousandths }
 import ./mesh { Mesh }
 import ./gap
 import ./grid
@@ -28,6 +28,10 @@ pub fn seconds_at(step: Int, outcome: Outcome) -> Text {
 pub fn waves(layout: Layout) -> Text {
   wavelength = number(layout.wavelength(layout.speed) / units_per_cm, 3)
   "{from_thousandths(layout.frequency)} Hz, {wavelength} cm long in open water"
+}
+
+pub fn loss(friction: Friction) -> Text {
+  "waves lose {from_thousandths(friction)}% of their height each period"
 }
 
 pub fn averaged_time(outcome: Outcome) -> Text {
@@ -55,6 +59,12 @@ fn verdict(outcome: Outcome) -> Text {
 }
 
 // This is a whole line, or nothing.
+fn friction_line(layout: Layout) -> Text {
+  friction = layout.friction else return ""
+  "Friction   {loss(friction)}\n"
+}
+
+// This is a whole line, or nothing.
 fn caution(layout: Layout, mesh: Mesh) -> Text {
   end = gap.first_narrow(layout.barriers, mesh.grid.cell) else return ""
   "Caution    the gap at {position(end)} is too narrow for these cells, and may act as closed\n"
@@ -71,7 +81,7 @@ pub fn summary(layout: Layout, outcome: Outcome, survey: Survey?) -> Text {
     {label(outcome.is_settled())}: {verdict(outcome)}
 
     Waves      {waves(layout)}
-    Grid       {columns} by {rows} cells of {to_cm(mesh.grid.cell)} cm
+    {friction_line(layout)}Grid       {columns} by {rows} cells of {to_cm(mesh.grid.cell)} cm
     Time step  1/{mesh.time_step.steps_per_period()} of a period, for the fastest water's {from_thousandths(mesh.fastest)} cm/s
     Average    {averaged_time(outcome)}
     {caution(layout, mesh)}

@@ -44,6 +44,13 @@ pub fn Statement.accept(edit self, word: Str) -> Bool {
   is_next
 }
 
+// Takes the next word if it's 0, however that's written.
+pub fn Statement.accept_zero(edit self) -> Bool {
+  is_next = @words.first() is some(next) and next.to_float() == 0.0
+  if is_next { _ = @words.remove(0) }
+  is_next
+}
+
 pub fn Statement.expect_word(edit self, word: Str) {
   if not @accept(word) { fail @expected("\"{word}\"") }
 }

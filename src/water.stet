@@ -4,7 +4,11 @@
 // The border is a perfectly matched layer. It damps only the motion across it, so a wave enters it
 // at any angle without an echo, and a wave that runs along it is left alone. That only works if
 // it's about a wavelength thick, so where waves are many cells long, its cells are stretched.
+//
+// Friction shrinks everything that moves by the same share. Slowing the flows alone would change
+// the waves' length, and make the border echo.
 import ./grid { border }
+import ./layout { Friction }
 import ./mesh { Field, Mesh, covers, is_stable }
 import ./motor { Push, Swing }
 import ./reach { can_reach, is_cut_off, is_pushed, is_zero }
@@ -16,6 +20,10 @@ const peak_damping = 6.0
 
 // The border's first cells keep their size, since drippers and gauges at the tank's edge use them.
 const unstretched_cells = 2.0
+
+// Friction is taken at each step, but no more often than this. With very short steps, each one's
+// loss would be too small for an F32 to show.
+const max_rubs_per_period = 256
 
 // What the border does across itself, at each cell's center and on the link that follows it.
 type Fading { centers: Profile, links: Profile }
@@ -126,6 +134,14 @@ pub fn Water.step(edit self) {
   gather_east(edit @heights, edit @east_losses, @east_flows, @by_column.centers)
   gather_north(edit @heights, edit @north_losses, @north_flows, @by_row.centers)
   period = @mesh.time_step.steps_per_period()
+  if @mesh.friction is some(friction) and left_by(friction, @steps, period) is some(left) {
+    shrink(edit @heights, left)
+    shrink(edit @east_flows, left)
+    shrink(edit @north_flows, left)
+    shrink(edit @east_losses, left)
+    shrink(edit @north_losses, left)
+  }
+
   drip(edit @heights, @pushes, motor.position(@steps, period), motor.position(@steps + 1, period))
   @steps += 1
   @history = proof_only(@history + [@heights])
@@ -149,6 +165,25 @@ pub spec fn Water.is_sheltered(self, column: Int, row: Int) -> Bool {
     and (is_zero(@mesh.east, column - 1, row) or is_zero(@heights, column - 1, row))
     and (is_zero(@mesh.north, column, row) or is_zero(@heights, column, row + 1))
     and (is_zero(@mesh.north, column, row - 1) or is_zero(@heights, column, row - 1))
+}
+
+// Returns what friction leaves of a motion at this step, or none if it isn't taken at this one.
+fn left_by(friction: Friction, step: Int, steps_per_period: Int) -> Fraction? {
+  rubs = min(steps_per_period, max_rubs_per_period)
+  if step % steps_per_period * rubs % steps_per_period >= rubs { return none }
+  some(F32((1 - F64(friction) / 100_000).pow(1 / F64(rubs))))
+}
+
+fn shrink(edit field: Field, left: Fraction) {
+  claim every row: Int, column: Int {
+    if is_zero(old field, column, row) { is_zero(field, column, row) }
+  }
+
+  for row in 0..field.size { shrink_row(edit field[row], left) }
+}
+
+simd fn shrink_row(edit values: [F32], left: Fraction) {
+  for i in 0..values.size { values[i] *= left }
 }
 
 fn drip(edit heights: Field, pushes: [Push], from: Swing, to: Swing) {
