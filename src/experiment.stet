@@ -1,7 +1,7 @@
 // Runs the tank, one exposure after another, until its pattern settles or the time is up.
 import ./exposure { Exposure, Periods, expose }
 import ./gauge { Gauge }
-import ./layout { Amount, Layout, from_thousandths }
+import ./layout { Amount, Friction, Layout, from_thousandths }
 import ./mesh { Field, Mesh }
 import ./reach { is_cut_off, is_zero }
 import ./water { Water, is_always_flat }
@@ -86,13 +86,30 @@ SnapshotTooLate is Shown {
   }
 }
 
-// With no limit given, there's time for the slowest wave to cross the tank ten times, and at least
-// 300 periods. With no snapshots asked for, two are taken as the first waves cross the tank.
+// Whatever the layout, the ringing from the motor's start dies away as fast as friction fades a
+// wave. The last exposure begins at least 64% of the way to this limit, when under a ten-billionth
+// of it is left. That's 100,000 times less than the faintest water is held to.
+fn periods_to_die_away(friction: Friction) -> Periods { 4_000_000.ceil_div(friction) }
+
+// There's time for the slowest wave to cross the tank ten times, and at least 300 periods.
+fn default_limit(layout: Layout) -> Periods {
+  limit = max(whole_periods(10 * layout.periods_to_cross(layout.slowest_speed())), 300)
+  friction = layout.friction else return limit
+  max(limit, periods_to_die_away(friction))
+}
+
+// With no snapshots asked for, two are taken as the first waves cross the tank.
 pub fn schedule(layout: Layout, mesh: Mesh, max_periods: Periods?) -> Schedule {
+  // A limit that's given is obeyed. Otherwise it's at least 4,000 over the friction's percentage.
+  claim if succeeds and max_periods is some(given) { result.max_periods == given }
+  claim if max_periods is none { succeeds and result.max_periods >= 300 }
+  claim if succeeds and max_periods is none and layout.friction is some(friction) {
+    result.max_periods * friction >= 4000 * 1000
+  }
+
   period = mesh.time_step.steps_per_period()
   var steps = layout.snapshot_times.map(time => mesh.time_step.step_at(time))
-  var limit =
-    max_periods else max(whole_periods(10 * layout.periods_to_cross(layout.slowest_speed())), 300)
+  var limit = max_periods else default_limit(layout)
   for index, step in steps {
     if step <= limit * period { continue }
     if max_periods is not none {

@@ -1,5 +1,6 @@
 import ./grid { border }
 import ./helpers { outcome_of }
+import ./layout_file
 
 // Unless a layout says otherwise, a period is 0.1 s and 32 steps.
 const pond = "tank 6 by 6\ndripper 3,3"
@@ -35,6 +36,36 @@ test "a pattern isn't settled until its waves have reached the far end" {
 test "waves shut in a resonant box never settle, however long the run" {
   box = "tank 4 by 4\nbarrier 1,1 3,1 3,3 1,3 1,1\npaddle 2,1 2,3"
   expect not outcome_of(box, each(100, 1000)).is_settled()
+}
+
+test "with even the least friction, that box settles, unless it's given too little time" {
+  set_time_limit(120s)
+
+  box = "tank 4 by 4\nbarrier 1,1 3,1 3,3 1,3 1,1\npaddle 2,1 2,3\nfriction 0.5"
+  outcome = outcome_of(box)
+  expect outcome.is_settled() and outcome.last_snapshot.step > 300 * 32
+  cut_short = outcome_of(box, 300)
+  expect not cut_short.is_settled() and cut_short.last_snapshot.step == 300 * 32
+}
+
+test "friction raises the default limit, and never lowers it" {
+  long = "tank 200 by 1\ndripper 1,1\nfrequency 20"
+  for (text, limit) in [
+    (pond, 300),
+    ("{pond}\nfriction 20", 300),
+    ("{pond}\nfriction 3", 1334),
+    ("{pond}\nfriction 0.5", 8000),
+    ("{pond}\nfriction 3\nsnapshot 200", 2000),
+    (long, 2001),
+    ("{long}\nfriction 3", 2001),
+  ] {
+    expect default_limit_of(text) == limit
+  }
+}
+
+fn default_limit_of(text: Str) -> Periods {
+  layout = layout_file.parse(text)
+  schedule(layout, mesh.build(layout, grid.fit(layout, 8)), none).max_periods
 }
 
 test "snapshots are taken when they're asked for, in order and once each" {

@@ -1,5 +1,6 @@
 // These tests run the real main on a simulated machine.
 import server/scenarios { CommandResult, main_host, read_file, run_command, write_file }
+import ./layout { Friction }
 
 const drippers = "title Two drippers\ntank 8 by 10\ndripper 1,3\ndripper 1,7\nline 7,0 7,10\n"
 
@@ -398,6 +399,18 @@ fn Thing.written(self) -> Text {
   }
 }
 
+// A thing that the command refuses, such as a barrier over a dripper, is left out.
+fn with_things(start: Str, things: [Thing]) -> Text {
+  var text: Text = start
+  for thing in things {
+    longer = "{text}{thing.written()}\n"
+    _ = set_up(longer, 8, 30) catch _ { continue }
+    text = longer
+  }
+
+  text
+}
+
 test "whatever is on one side of a barrier stays bounded, and never stirs the other side" (
   things: [Thing; 4],
   top: Place,
@@ -405,15 +418,8 @@ test "whatever is on one side of a barrier stays bounded, and never stirs the ot
   set_time_limit(120s)
 
   // The things are all left of x = 4, and the barrier leans between x = 4.5 and x = 5.5.
-  var text = "tank 6 by 4\ndripper 0.2,0.3\nbarrier 5,0 {4.5 + F64(top) / 8},4\nline 0,4 6,0\n"
-  for thing in things {
-    // A thing that the command refuses, such as a barrier over a dripper, is left out.
-    longer = "{text}{thing.written()}\n"
-    _ = set_up(longer, 8, 30) catch _ { continue }
-    text = longer
-  }
-
-  setup = set_up(text, 8, 30)
+  start = "tank 6 by 4\ndripper 0.2,0.3\nbarrier 5,0 {4.5 + F64(top) / 8},4\nline 0,4 6,0\n"
+  setup = set_up(with_things(start, things), 8, 30)
   outcome = setup.run()
   expect outcome.exposure.peak_energy(outcome.mesh.grid) < 1e6
   for row, heights in outcome.last_snapshot.heights {
@@ -424,4 +430,16 @@ test "whatever is on one side of a barrier stays bounded, and never stirs the ot
 
   expect results_of(setup).files
     .all(file => not file.contents.contains("NaN\"") and not file.contents.contains(",NaN"))
+}
+
+test "with friction, whatever is in the tank settles, even in a closed box" (
+  things: [Thing; 4],
+  friction: Friction,
+  is_closed: Bool,
+) {
+  set_time_limit(120s)
+
+  box = if is_closed { "barrier 0,0 4,0 4,4 0,4 0,0\n" } else { "" }
+  start = "tank 4 by 4\nfriction {F64(friction) / 1000}\ndripper 0.2,0.3\n{box}"
+  expect set_up(with_things(start, things), 8, none).run().is_settled()
 }
