@@ -86,6 +86,17 @@ test "each snapshot is labeled by its own time, and the map by the end of the ru
   })
 }
 
+test "every picture gives the friction, if there is any" with scenarios {
+  percent = each(0.0, 2.5)
+  with_layout("{drippers}friction {percent}", () => {
+    expect run_command("in --out out --max-periods 8").exit_code == 0
+    for name in names[..4] {
+      expect saved(name).contains(">Friction<") == (percent > 0)
+      expect saved(name).contains(">waves lose 2.5% of their height each period<") == (percent > 0)
+    }
+  })
+}
+
 test "opposite drippers at one place leave the water still" with scenarios {
   with_layout("tank 6 by 6\ndripper 3,3\ndripper 3,3 phase 180\nline 0,5 6,5", () => {
     expect run_command("in --out out").exit_code == 0

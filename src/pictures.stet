@@ -10,9 +10,11 @@ import ./report { number }
 import ./tones { Scale }
 
 const key_width = 420.0
+const key_left = left + (max_width - key_width) / 2
 
-// The key takes this much room below the tank.
+// The key to the colors takes this much room below the tank, and each note under it takes more.
 const key_room = 104.0
+const note_room = 26.0
 
 spec fn is_labeled(picture: Str, is_settled: Bool) -> Bool {
   any page(_, _, shown, _, _) returned text { text == picture and shown == is_settled }
@@ -24,13 +26,15 @@ pub fn snapshot(layout: Layout, outcome: Outcome, shot: Snapshot, scale: Scale) 
   view = view_of(layout.tank)
   water = tones.snapshot_png(shot.heights, outcome.mesh.grid, scale)
   labels = [-1.0, -0.5, 0.0, 0.5, 1.0].map(level => two_figures(scale.height_at(level)))
+  (noted, height) = notes(view, layout)
   page(
     layout,
     "Snapshot at {report.seconds_at(shot.step, outcome)}",
     outcome.was_settled_at(shot.step),
-    view.bottom() + key_room,
+    height,
     tank(view, water, layout, outcome)
-      + key(view, "Height of the water", tones.water_colors, labels),
+      + key(view, "Height of the water", tones.water_colors, labels)
+      + noted,
   )
 }
 
@@ -41,7 +45,9 @@ pub fn energy_map(layout: Layout, outcome: Outcome, survey: Survey?, scale: Scal
   labels = [0.0, 0.25, 0.5, 0.75, 1.0].map(level => two_figures(scale.height_at(level).powi(2)))
   var parts = tank(view, tones.energy_png(outcome, scale), layout, outcome)
   parts.append(key(view, "Average wave energy", tones.energy_colors, labels))
-  var height = view.bottom() + key_room
+  (noted, bottom) = notes(view, layout)
+  parts.append(noted)
+  var height = bottom
   if survey is some(found) {
     parts.append(line_graph.on_map(found, view))
     parts.append(line_graph.below(found, height))
@@ -66,7 +72,7 @@ fn tank(view: View, water: [u8], layout: Layout, outcome: Outcome) -> List<Html>
 
 // The labels are spread evenly along a bar of all the colors.
 fn key(view: View, title: Str, colors: [Color], labels: [Text]) -> List<Html> {
-  (x, y) = (left + (max_width - key_width) / 2, view.bottom() + 50)
+  (x, y) = (key_left, view.bottom() + 50)
   bar = drawing.picture_url(png.encode([List.filled_by(256, tone => u8(tone))], colors))
   var parts: List<Html> = [
     """
@@ -82,6 +88,23 @@ fn key(view: View, title: Str, colors: [Color], labels: [Text]) -> List<Html> {
   }
 
   parts
+}
+
+// Says why waves fade, if they do. Also returns how far down the page the key and these notes
+// reach.
+fn notes(view: View, layout: Layout) -> (List<Html>, F64) {
+  var parts = List<Html>(), y = view.bottom() + key_room
+  if layout.friction is some(friction) {
+    parts.push("""
+      <text x="{px(key_left - 14)}" y="{px(y + 6)}" text-anchor="end">Friction</text>
+      <text x="{px(key_left)}" y="{px(y + 6)}">{report.loss(friction)}</text>
+
+      """)
+
+    y += note_room
+  }
+
+  (parts, y)
 }
 
 fn two_figures(value: F64) -> Text {
