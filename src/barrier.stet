@@ -12,7 +12,12 @@ const slit_slack = 100.0
 pub data Slit { start: F64, end: F64 }
 
 // `listed_on` is its line in the layout, which the stretches of a barrier with corners share.
-pub data Barrier { wall: Segment, slits: List<Slit> = [], listed_on: Int? = none }
+pub data Barrier {
+  wall: Segment,
+  slits: List<Slit> = [],
+  listed_on: Int? = none,
+  is_soft: Bool = false,
+}
 
 // The path meets a solid part of the barrier. Slits act to the nearest cell, so it's the path's
 // middle that has to be clear of them.

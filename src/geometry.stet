@@ -31,6 +31,11 @@ pub fn Segment.length(self) -> F64 { @from.distance_to(@to) }
 
 pub fn Segment.is_slanting(self) -> Bool { @from.x != @to.x and @from.y != @to.y }
 
+// Returns the sine of the angle between the two, which is 0 if they're parallel and 1 if square.
+pub fn Segment.sine_to(self, other: Segment) -> F64 {
+  F64((@side(other.to) - @side(other.from)).abs()) / (@length() * other.length())
+}
+
 pub fn Segment.middle(self) -> Point {
   Point { x: (@from.x + @to.x) / 2, y: (@from.y + @to.y) / 2 }
 }

@@ -127,9 +127,11 @@ fn read_drive(edit words: Statement) -> Drive {
 // A barrier with corners is a straight one from each point to the next.
 fn read_barriers(edit words: Statement, tank: Tank) -> List<Barrier> {
   points = words.all_points(tank, 2)
+  is_soft = words.accept("soft")
   List.filled_by(points.size - 1, i => Barrier {
     wall: Segment { from: points[i], to: points[i + 1] },
     listed_on: words.line,
+    is_soft,
   })
 }
 

@@ -83,8 +83,22 @@ test "friction is 0, or from 0.5 to 20, and is rounded to thousandths" {
   expect mistake_in("friction 0\nfriction 3") == "4: there can only be one \"friction\" line"
 }
 
+test "a barrier that ends with soft is soft all along, and is a barrier in all else" {
+  layout =
+    parse("tank 30 by 20\ndripper 5,5\nbarrier 8,0 8,9 9,9 soft\nbarrier 1,1 2,2\nslit 8,4 width 1")
+
+  expect layout.barriers.map(barrier => (barrier.is_soft, barrier.slits.size))
+    == [(true, 1), (true, 0), (false, 0)]
+  expect mistake_in("barrier 8,0 8,9 soft 9,9") == "3: expected nothing more, but found \"9,9\""
+  expect mistake_in("barrier 8,0 8,9 soft soft") == "3: expected nothing more, but found \"soft\""
+  expect mistake_in("paddle 8,0 8,9 soft") == "3: expected nothing more, but found \"soft\""
+  expect mistake_in("barrier 8,0 8,9 soft\nline 8,1 8,5")
+    == "4: the line runs along a barrier, so move it a little to one side"
+}
+
 const vocabulary: List<Text> = [
   "1,1", "1,9", "30,20", "0,0", "2", "0", "-1", "1e99", "by", "width", "speed", "phase", ",", "é",
+  "soft",
 ]
 
 test "any jumble of words is read or refused" (lines: List<(Keyword, List<u8>)>) {

@@ -123,6 +123,11 @@ test "a layout that can't be run is refused, and nothing is saved" with scenario
         "line 3: expected a friction of 0, or a percentage from 0.5 to 20, but found \"0.2\"",
       ),
       ("tank 5 by 5\ndripper 2,1\nbarrier 2,0 2,5", "the dripper at 2,1 is on a barrier"),
+      ("tank 5 by 5\ndripper 2,1\nbarrier 2,0 2,5 soft", "the dripper at 2,1 is on a barrier"),
+      (
+        "tank 5 by 5\npaddle 2,1 2,3\nbarrier 2,0 2,5 soft",
+        "the paddle from 2,1 lies along a barrier",
+      ),
       (
         "tank 5 by 5\ndripper 2,1\nsnapshot 2",
         "--max-periods ends the run before the snapshot at 2 s",
@@ -239,6 +244,29 @@ test "with larger cells, a wider gap at a barrier's side gets the caution" with 
     Caution    the gap at 10.5,8 is too narrow for these cells, and may act as closed
 
     """))
+}
+
+test "a gap beside a soft barrier gets the caution, and a limit is obeyed with friction"
+    with scenarios {
+  barriers = "barrier 10,0 10,9.92 soft\nbarrier 10,10.08 10,20"
+  with_layout("tank 30 by 20\nfriction 20\npaddle 2,0 2,20\n{barriers}\n", () => {
+    expect run_command("in -o out --max-periods 1") == CommandResult {
+      stdout: """
+        Ripple tank
+        NOT SETTLED: a run of 1 drip period is too short to tell
+
+        Waves      10 Hz, 2 cm long in open water
+        Friction   waves lose 20% of their height each period
+        Grid       300 by 200 cells of 0.1 cm
+        Time step  1/32 of a period, for the fastest water's 20 cm/s
+        Average    1 drip period, from 0 s to 0.1 s
+        Caution    the gap at 10,9.92 is too narrow for these cells, and may act as closed
+
+        Saved snapshot-last.svg, energy.svg, calm-spots.csv, report.txt
+
+        """,
+    }
+  })
 }
 
 test "trouble with files has its own exit codes" with scenarios {
@@ -392,6 +420,7 @@ type Thing =
   | dripper(Spot)
   | paddle(Spot, Spot)
   | barrier(Spot, Spot)
+  | soft_barrier(Spot, Spot)
   | slit(Spot, Spot)
   | shallow(Spot, Spot, Spot)
 
@@ -402,6 +431,7 @@ fn Thing.written(self) -> Text {
     :dripper(at) => "dripper {at.written()}"
     :paddle(from, to) => "paddle {from.written()} {to.written()}"
     :barrier(from, to) => "barrier {from.written()} {to.written()}"
+    :soft_barrier(from, to) => "barrier {from.written()} {to.written()} soft"
     :slit(from, to) => {
       middle = "{F64(from.x + to.x) / 4},{F64(from.y + to.y) / 4}"
       "barrier {from.written()} {to.written()}\nslit {middle} width 0.4"
@@ -425,11 +455,21 @@ fn with_things(start: Str, things: [Thing]) -> Text {
 test "whatever is on one side of a barrier stays bounded, and never stirs the other side" (
   things: [Thing; 4],
   top: Place,
+  is_soft: Bool,
+  friction: Friction?,
 ) {
   set_time_limit(120s)
 
   // The things are all left of x = 4, and the barrier leans between x = 4.5 and x = 5.5.
-  start = "tank 6 by 4\ndripper 0.2,0.3\nbarrier 5,0 {4.5 + F64(top) / 8},4\nline 0,4 6,0\n"
+  start = """
+    tank 6 by 4
+    friction {F64(friction else 0) / 1000}
+    dripper 0.2,0.3
+    barrier 5,0 {4.5 + F64(top) / 8},4 {if is_soft { "soft" } else { "" }}
+    line 0,4 6,0
+
+    """
+
   setup = set_up(with_things(start, things), 8, 30)
   outcome = setup.run()
   expect outcome.exposure.peak_energy(outcome.mesh.grid) < 1e6

@@ -104,15 +104,15 @@ fn edge_extensions(layout: Layout) -> List<Barrier> {
   }
 
   layout.barriers.flat_map(
-    barrier => extensions_from(barrier.wall.from, layout.tank)
-      + extensions_from(barrier.wall.to, layout.tank)
+    barrier => extensions_from(barrier.wall.from, layout.tank, barrier.is_soft)
+      + extensions_from(barrier.wall.to, layout.tank, barrier.is_soft)
   )
 }
 
-fn extensions_from(end: Point, tank: Tank) -> List<Barrier> {
+fn extensions_from(end: Point, tank: Tank, is_soft: Bool) -> List<Barrier> {
   claim extends(result, end, tank)
 
-  ways_out(end, tank).map(outside => Barrier { wall: Segment { from: end, to: outside } })
+  ways_out(end, tank).map(outside => Barrier { wall: Segment { from: end, to: outside }, is_soft })
 }
 
 spec fn extends(barriers: [Barrier], end: Point, tank: Tank) -> Bool {

@@ -7,6 +7,7 @@
 //
 // Friction shrinks everything that moves by the same share. Slowing the flows alone would change
 // the waves' length, and make the border echo.
+import ./foam { Face, is_idle }
 import ./grid { border }
 import ./layout { Friction }
 import ./mesh { Field, Mesh, covers, is_stable }
@@ -46,6 +47,7 @@ pub type Water {
   by_row: Fading,
   east_flows: Field,
   north_flows: Field,
+  soft_faces: List<Face>,
 
   // These hold what the border has taken out of each cell's inflow. Inside the tank, they're 0.
   east_losses: Field,
@@ -83,6 +85,7 @@ pub fn at_rest(take mesh: Mesh, take pushes: List<Push>) -> Water {
     by_row: fading(mesh.grid.rows, mesh),
     east_flows: zeros,
     north_flows: zeros,
+    soft_faces: foam.faces_in(mesh),
     east_losses: zeros,
     north_losses: zeros,
     mesh,
@@ -131,6 +134,7 @@ pub fn Water.step(edit self) {
 
   flow_east(edit @east_flows, @heights, @mesh.east, @by_column.links)
   flow_north(edit @north_flows, @heights, @mesh.north, @by_row.links)
+  foam.soak(edit @soft_faces, edit @heights)
   gather_east(edit @heights, edit @east_losses, @east_flows, @by_column.centers)
   gather_north(edit @heights, edit @north_losses, @north_flows, @by_row.centers)
   period = @mesh.time_step.steps_per_period()
@@ -140,6 +144,7 @@ pub fn Water.step(edit self) {
     shrink(edit @north_flows, left)
     shrink(edit @east_losses, left)
     shrink(edit @north_losses, left)
+    foam.shrink(edit @soft_faces, left)
   }
 
   drip(edit @heights, @pushes, motor.position(@steps, period), motor.position(@steps + 1, period))
@@ -156,6 +161,7 @@ pub spec fn Water.is_still(self, column: Int, row: Int) -> Bool {
     and is_zero(@east_flows, column - 1, row)
     and is_zero(@north_flows, column, row)
     and is_zero(@north_flows, column, row - 1)
+    and is_idle(@soft_faces, column, row)
 }
 
 // Nothing pushes on the cell, and each of its neighbors is either flat or uncoupled from it.
