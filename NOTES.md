@@ -63,7 +63,7 @@ None.
   which seals a joint whose coordinates were rounded.
 - At detail 20 or more, either face of a soft barrier sends back at most a tenth of a wave that meets
   it head on, and a quarter at 45 degrees. Each face suits the water on its own side.
-- An ordinary barrier is soft wherever it's within 0.05 cm of a solid part of a soft one, so rounded
+- An ordinary barrier is soft wherever it's under 0.05 cm from a solid part of a soft one, so rounded
   coordinates still count as laid along it. Further apart, each is just what its own line says.
 - Barriers and shallows that reach the tank's edge carry on straight out beyond it, and a soft barrier
   stays soft there. So does a paddle carry on, if it meets the edge squarely.

@@ -43,7 +43,7 @@ pub fn is_at_post(path: Segment, post: Point) -> Bool {
   path.is_box_within(Segment { from: post, to: post }, post_reach)
 }
 
-fn Barrier.is_open_at(self, point: Point) -> Bool {
+pub fn Barrier.is_open_at(self, point: Point) -> Bool {
   distance = @wall.distance_along(point)
   @slits.any(slit => slit.start <= distance < slit.end)
 }

@@ -1,7 +1,7 @@
 // Soft barriers soak up waves. A link that one blocks stays uncoupled, so nothing gets through. But
 // the cell on each side drains into the barrier, at about the rate that a passing wave would flow.
-import ./barrier { Barrier }
-import ./geometry { Segment }
+import ./barrier { Barrier, post_reach }
+import ./geometry { Point, Segment }
 import ./grid { Cell }
 import ./mesh { Field, Mesh }
 import ./reach { is_zero }
@@ -53,7 +53,7 @@ fn faces_of(cell: Cell, mesh: Mesh) -> List<Face> {
     // A barrier may have a shallow on just one side. So a face is matched to the link that brings
     // waves to it, which is the opposite one if that's open.
     coupling = others.first_where(other => other != 0) else continue
-    share = soft_share(link, mesh.barriers)
+    share = soft_share(link, mesh.grid.center(column, row), mesh.barriers)
     if share > 0 {
       faces.push(face_at(cell, F64(coupling).sqrt(), intake * share))
     }
@@ -62,12 +62,24 @@ fn faces_of(cell: Cell, mesh: Mesh) -> List<Face> {
   faces
 }
 
-// Returns how much soft barrier a blocked link stands for, in widths of a cell. On the grid a
-// slanting barrier is a staircase, which is longer than the barrier and would soak up too much.
-fn soft_share(link: Segment, barriers: [Barrier]) -> F64 {
+// Returns how much soft barrier the cell at `center` meets along a blocked link, in widths of a
+// cell. On the grid a slanting barrier is a staircase, which is longer than the barrier and would
+// otherwise soak up too much.
+fn soft_share(link: Segment, center: Point, barriers: [Barrier]) -> F64 {
+  first = barriers
+      .filter(barrier => barrier.blocks(link))
+      .min_by(barrier => barrier.wall.distance_to(center))
+    else panic("the link is blocked")
+
+  // A soft barrier that's laid along the first may be just behind it, if its ends were rounded.
+  met = first.wall.nearest_to(center)
   var share = 0.0
   for barrier in barriers {
-    if barrier.is_soft and barrier.blocks(link) { share = max(share, barrier.wall.sine_to(link)) }
+    if barrier.is_soft
+        and barrier.wall.distance_to(met) < post_reach
+        and (barrier.blocks(link) or not barrier.is_open_at(link.middle())) {
+      share = max(share, barrier.wall.sine_to(link))
+    }
   }
 
   share

@@ -88,6 +88,11 @@ pub fn Segment.distance_to(self, point: Point) -> F64 {
   min(@from.distance_to(point), @to.distance_to(point))
 }
 
+// Returns the point of the segment that's nearest to this one.
+pub fn Segment.nearest_to(self, point: Point) -> Point {
+  @at((@distance_along(point) / @length()).clamp(0, 1))
+}
+
 // A part of a segment, between two distances along it. It's empty unless `start` is below `end`.
 data Span { start: F64, end: F64 }
 

@@ -90,3 +90,19 @@ The water is still all along the line from 12.5,18 to 20.5,10
 
 Saved snapshot-1.svg, snapshot-last.svg, energy.svg, calm-spots.csv, report.txt
 REPORT
+
+# A soft barrier along an ordinary one leaves no standing wave.
+expect_report 'tank 30 by 10' 'paddle 2,0 2,10' 'barrier 20,0 20,10 soft' 'barrier 20,0 20,10' \
+  'line 5,5 30,5' 'snapshot 14' <<'REPORT'
+Ripple tank
+Settled: each period repeated the pattern to within 0.1%
+
+Waves      10 Hz, 2 cm long in open water
+Grid       300 by 100 cells of 0.1 cm
+Time step  1/32 of a period, for the fastest water's 20 cm/s
+Average    30 drip periods, from 12 s to 15 s
+
+No calm spots along the line from 5,5 to 30,5
+
+Saved snapshot-1.svg, snapshot-last.svg, energy.svg, calm-spots.csv, report.txt
+REPORT
