@@ -58,7 +58,10 @@ pub fn View.apparatus(self, layout: Layout) -> List<Html> {
   for shallow in layout.shallows { parts.push(dashed("M{@points(shallow.corners)}Z", "#fff")) }
 
   parts.push(outlined(@path(layout.paddles.map(paddle => paddle.bar)), "#4ade80"))
-  parts.push(outlined(@path(layout.barriers.flat_map(barrier => barrier.pieces())), "#f4f1e8"))
+  parts.push(ordinary_wall(@path(layout.pieces(is_soft: false))))
+
+  // Soft barriers go on top, since a stretch that's both is soft.
+  if layout.has_soft_barrier() { parts.push(soft_wall(@path(layout.pieces(is_soft: true)))) }
   for dripper in layout.drippers {
     parts.push("""
       <circle cx="{px(@x(dripper.at.x))}" cy="{px(@y(dripper.at.y))}" r="5" fill="#4ade80"
@@ -68,6 +71,17 @@ pub fn View.apparatus(self, layout: Layout) -> List<Html> {
   }
 
   parts
+}
+
+pub fn ordinary_wall(path: Str) -> Html { outlined(path, "#f4f1e8") }
+
+// It's wider and has stripes across it, so it can be told apart without color.
+pub fn soft_wall(path: Str) -> Html {
+  """
+    <path d="{path}" fill="none" stroke="#111" stroke-width="11"/>
+    <path d="{path}" fill="none" stroke="#fff" stroke-width="8" stroke-dasharray="3 3"/>
+
+    """
 }
 
 fn outlined(path: Str, color: Str) -> Html {

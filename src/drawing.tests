@@ -19,6 +19,17 @@ test "a barrier is drawn with a gap at each slit" {
   expect drawn.contains(`<circle cx="74" cy="186"`)
 }
 
+test "a soft barrier is drawn striped, and over an ordinary one that's listed after it" {
+  barriers = "barrier 5,0 5,10 soft\nslit 5,4 width 2\nbarrier 5,0 5,2"
+  layout = layout_file.parse("tank 90 by 10\ndripper 1,1\n{barriers}")
+  drawn = view_of(layout.tank).apparatus(layout).map(part => part.text()).join("")
+  (ordinary, soft) =
+    (ordinary_wall("M114,196 114,176"), soft_wall("M114,196 114,166 M114,146 114,96"))
+  expect drawn.contains("{ordinary.text()}{soft.text()}")
+  expect soft.text().contains("stroke-dasharray")
+    and not ordinary.text().contains("stroke-dasharray")
+}
+
 test "the water's picture is held in the SVG itself" {
   layout = layout_file.parse("tank 90 by 10\ndripper 1,1")
   drawn = view_of(layout.tank).water([251, 255, 0], grid.fit(layout, 20))

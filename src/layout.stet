@@ -61,6 +61,13 @@ pub fn Layout.slowest_speed(self) -> Amount {
 
 pub fn Layout.wavelength(self, speed: Amount) -> F64 { F64(speed) * 1000 / F64(@frequency) }
 
+pub fn Layout.has_soft_barrier(self) -> Bool { @barriers.any(barrier => barrier.is_soft) }
+
+// Returns the solid parts of the soft barriers, or of the ordinary ones.
+pub fn Layout.pieces(self, is_soft: Bool) -> List<Segment> {
+  @barriers.filter(barrier => barrier.is_soft == is_soft).flat_map(barrier => barrier.pieces())
+}
+
 // More than two wavelengths of the line, in all, lie within half a wavelength of the solid parts of
 // slanting barriers.
 pub fn Layout.has_line_beside_slant(self) -> Bool {

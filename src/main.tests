@@ -97,6 +97,17 @@ test "every picture gives the friction, if there is any" with scenarios {
   })
 }
 
+test "every picture shows a soft barrier and has a key for it, if there is one" with scenarios {
+  word = each("", "soft")
+  with_layout("{drippers}barrier 4,0 4,2 {word}", () => {
+    expect run_command("in --out out --max-periods 8").exit_code == 0
+    for name in names[..4] {
+      expect saved(name).count(`stroke-dasharray="3 3"`) == if word == "soft" { 2 } else { 0 }
+      expect saved(name).contains(">soft, which soaks up waves<") == (word == "soft")
+    }
+  })
+}
+
 test "opposite drippers at one place leave the water still" with scenarios {
   with_layout("tank 6 by 6\ndripper 3,3\ndripper 3,3 phase 180\nline 0,5 6,5", () => {
     expect run_command("in --out out").exit_code == 0

@@ -104,6 +104,20 @@ fn notes(view: View, layout: Layout) -> (List<Html>, F64) {
     y += note_room
   }
 
+  if layout.has_soft_barrier() {
+    (soft, ordinary) = (key_left, key_left + 260)
+    parts.push("""
+      <text x="{px(key_left - 14)}" y="{px(y + 6)}" text-anchor="end">Barriers</text>
+      {drawing.soft_wall("M{px(soft)},{px(y + 2)} h39")}
+      <text x="{px(soft + 47)}" y="{px(y + 6)}">soft, which soaks up waves</text>
+      {drawing.ordinary_wall("M{px(ordinary)},{px(y + 2)} h39")}
+      <text x="{px(ordinary + 47)}" y="{px(y + 6)}">ordinary, which reflects them</text>
+
+      """)
+
+    y += note_room
+  }
+
   (parts, y)
 }
 
