@@ -13,3 +13,8 @@ expect_settled_within() {
 }
 
 expect_settled_within glass-block 250
+expect_settled_within young 100
+
+# Paths from the two slits differ by a half and one and a half wavelengths at these heights.
+heights=$(tail -n +2 young/calm-spots.csv | awk -F, '{ printf "%.0f ", $4 }')
+[ "$heights" = '1 14 26 39 ' ] || { echo "young: got calm spots at y = $heights"; exit 1; }
