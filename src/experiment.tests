@@ -86,3 +86,25 @@ test "drift is judged in patches as wide as the longest wave" {
   expect outcome_of(pond, 1).patch == 20
   expect outcome_of("{pond}\nshallow 0,0 2,0 2,2 speed 10", 1).patch == 40
 }
+
+// Waves that swing across this bay are trapped in its shallow, and only their fringe reaches the
+// border. The plain border feeds those, by about 2% a period.
+const bay = """
+  tank 3 by 15
+  barrier 0,0.5 1.1,0.5 1.1,14.5 0,14.5
+  shallow 0.1,0.5 1.1,0.5 1.1,14.5 0.1,14.5 speed 10
+  dripper 0.6,1
+  """
+
+test "with the least friction, waves that are trapped beside the tank's edge settle" {
+  set_time_limit(120s)
+
+  expect outcome_of("{bay}\nfriction 0.5", detail: 8).is_settled()
+}
+
+test "with a soft barrier and no friction, they don't blow up" {
+  set_time_limit(120s)
+
+  outcome = outcome_of("{bay}\nbarrier 2,1 2,14 soft", 1000, 8)
+  expect outcome.exposure.peak_energy(outcome.mesh.grid) < 1e4
+}

@@ -7,6 +7,9 @@
 //
 // Friction shrinks everything that moves by the same share. Slowing the flows alone would change
 // the waves' length, and make the border echo.
+part shifted_border
+
+import math { tau }
 import ./foam { Face, is_idle }
 import ./grid { border }
 import ./layout { Friction }
@@ -52,6 +55,10 @@ pub type Water {
   // These hold what the border has taken out of each cell's inflow. Inside the tank, they're 0.
   east_losses: Field,
   north_losses: Field,
+
+  // A shifted border also keeps the recent mean of each flow. With a plain one, these are empty.
+  east_means: Field,
+  north_means: Field,
 }
   claim @steps >= 0 and covers(@heights, @mesh.grid)
   claim @history.size == @steps + 1 and identical(@history[@steps], @heights)
@@ -76,6 +83,7 @@ pub fn at_rest(take mesh: Mesh, take pushes: List<Push>) -> Water {
   claim every row: Int, column: Int { result.is_still(column, row) }
 
   zeros = List.filled(mesh.grid.rows, List.filled(mesh.grid.columns, F32(0)))
+  means: Field = if has_shifted_border(mesh) { zeros } else { [] }
   Water {
     steps: 0,
     heights: zeros,
@@ -88,6 +96,8 @@ pub fn at_rest(take mesh: Mesh, take pushes: List<Push>) -> Water {
     soft_faces: foam.faces_in(mesh),
     east_losses: zeros,
     north_losses: zeros,
+    east_means: means,
+    north_means: means,
     mesh,
   }
 }
@@ -99,17 +109,30 @@ fn fading(cells: Size, mesh: Mesh) -> Fading {
 // `offset` is how far across each cell to look.
 fn profile(cells: Size, offset: F64, mesh: Mesh) -> Profile {
   courant = mesh.time_step.courant_number(mesh.fastest)
-  longest_wave = courant * F64(mesh.time_step.steps_per_period())
+  period = mesh.time_step.steps_per_period()
+  longest_wave = courant * F64(period)
+  is_shifted = has_shifted_border(mesh)
   var fades = List<Fraction>(), slowings = List<Fraction>()
   for index in 0..cells {
     position = F64(index) + offset
     depth = max(max(border - position, position - F64(cells - border)), 0.0)
-    width = stretched_width(depth, longest_wave)
-    fades.push(F32((-peak_damping * courant / width * (depth / border).powi(3)).exp()))
+    (width, fade) = if is_shifted {
+      shifted_layer(depth, longest_wave, period)
+    } else {
+      plain_layer(depth, longest_wave, courant)
+    }
+
+    fades.push(F32(fade))
     slowings.push(F32(1 / width))
   }
 
   Profile { fades, slowings }
+}
+
+// Returns a cell's width in plain cells, and its fade.
+fn plain_layer(depth: F64, longest_wave: F64, courant: F64) -> (F64, F64) {
+  width = stretched_width(depth, longest_wave)
+  (width, (-peak_damping * courant / width * (depth / border).powi(3)).exp())
 }
 
 // Cells widen as the square of their depth, by enough to make the border as thick as the longest
@@ -132,18 +155,37 @@ pub fn Water.step(edit self) {
     }
   }
 
+  period = @mesh.time_step.steps_per_period()
+  rubbed = left_by(@mesh.friction, @steps, period)
   flow_east(edit @east_flows, @heights, @mesh.east, @by_column.links)
   flow_north(edit @north_flows, @heights, @mesh.north, @by_row.links)
+  if not @east_means.is_empty() {
+    (kept, left) = (memory_kept(period), rubbed else 1)
+    shift_east(
+      edit @east_flows,
+      edit @east_means,
+      edit @east_losses,
+      @by_column.links.fades,
+      kept,
+      left,
+    )
+    shift_north(
+      edit @north_flows,
+      edit @north_means,
+      edit @north_losses,
+      @by_row.links.fades,
+      kept,
+      left,
+    )
+  }
+
   foam.soak(edit @soft_faces, edit @heights)
   gather_east(edit @heights, edit @east_losses, @east_flows, @by_column.centers)
   gather_north(edit @heights, edit @north_losses, @north_flows, @by_row.centers)
-  period = @mesh.time_step.steps_per_period()
-  if @mesh.friction is some(friction) and left_by(friction, @steps, period) is some(left) {
+  if rubbed is some(left) {
     shrink(edit @heights, left)
     shrink(edit @east_flows, left)
     shrink(edit @north_flows, left)
-    shrink(edit @east_losses, left)
-    shrink(edit @north_losses, left)
     foam.shrink(edit @soft_faces, left)
   }
 
@@ -161,6 +203,10 @@ pub spec fn Water.is_still(self, column: Int, row: Int) -> Bool {
     and is_zero(@east_flows, column - 1, row)
     and is_zero(@north_flows, column, row)
     and is_zero(@north_flows, column, row - 1)
+    and is_zero(@east_means, column, row)
+    and is_zero(@east_means, column - 1, row)
+    and is_zero(@north_means, column, row)
+    and is_zero(@north_means, column, row - 1)
     and is_idle(@soft_faces, column, row)
 }
 
@@ -174,10 +220,11 @@ pub spec fn Water.is_sheltered(self, column: Int, row: Int) -> Bool {
 }
 
 // Returns what friction leaves of a motion at this step, or none if it isn't taken at this one.
-fn left_by(friction: Friction, step: Int, steps_per_period: Int) -> Fraction? {
+fn left_by(friction: Friction?, step: Int, steps_per_period: Int) -> Fraction? {
+  lost = F64(try friction) / 100_000
   rubs = min(steps_per_period, max_rubs_per_period)
   if step % steps_per_period * rubs % steps_per_period >= rubs { return none }
-  some(F32((1 - F64(friction) / 100_000).pow(1 / F64(rubs))))
+  some(F32((1 - lost).pow(1 / F64(rubs))))
 }
 
 fn shrink(edit field: Field, left: Fraction) {

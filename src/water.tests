@@ -385,3 +385,27 @@ test "a long run with soft walls in the border stays bounded, and their box stay
   expect water.heights.all(row => row.all(height => height.abs() < 20))
   expect water.height_at(3, 2) == 0 and water.height_at(2.3, 1.3) != 0
 }
+
+test "with friction, the edges give no echo however many cells a wave spans" (
+  cm: Wavelength,
+  is_upright: Bool,
+) {
+  set_time_limit(120s)
+
+  wavelength = F64(cm)
+  tank = if is_upright { "1 by 12" } else { "12 by 1" }
+  waves = steady(10 + 12 / cm, "speed {10 * cm}\ntank {tank}\ndripper 0,0\nfriction 2")
+  for along in 5..=12 {
+    for side in [0.0, 0.5, 1.0] {
+      (x, y) = if is_upright { (side, F64(along)) } else { (F64(along), side) }
+      wavelengths = x.hypot(y) / wavelength
+      expect (waves.amplitude(x, y) * wavelengths.sqrt() / 0.98.pow(wavelengths)).is_near(1, 0.015)
+    }
+  }
+}
+
+test "with a soft barrier, slow water makes no echo from the border either" {
+  shallow = "shallow 1,0 3,0 3,0.8 1,0.8 speed 4"
+  waves = steady(24, "tank 3 by 0.8\npaddle 0.2,0 0.2,0.8\n{shallow}\nbarrier 0.1,0 0.1,0.8 soft")
+  expect waves.echo_between(2, 3, 0.4) < 0.005
+}
