@@ -95,6 +95,14 @@ simd fn shift_row_east(
   require means.size == flows.size, losses.size == flows.size, fades.size == flows.size
   require start + border <= flows.size
 
+  claim every i in 0..flows.size {
+    if (old flows)[i] == 0 and (old means)[i] == 0 { flows[i] == 0 and means[i] == 0 }
+  }
+
+  claim every i in 0..flows.size {
+    if (old losses)[i] == 0 { losses[i] == 0 }
+  }
+
   for i in start..start + border {
     flows[i] += (1 - fades[i]) * means[i]
     means[i] = left * (flows[i] + kept * (means[i] - flows[i]))

@@ -191,6 +191,18 @@ pub fn Water.step(edit self) {
 
   drip(edit @heights, @pushes, motor.position(@steps, period), motor.position(@steps + 1, period))
   @steps += 1
+  prove every row: Int, column: Int {
+    if (old self).is_still(column, row) and (old self).is_sheltered(column, row) {
+      is_zero(@heights, column, row)
+    }
+  }
+
+  prove every row: Int, column: Int {
+    if is_cut_off(@mesh, @pushes, column, row) { is_zero(@heights, column, row) }
+  } by {
+    prove not can_reach(@mesh, @pushes, column, row, @steps)
+  }
+
   @history = proof_only(@history + [@heights])
 }
 
