@@ -7,8 +7,9 @@ exposure that shows the calm lines, and the positions of the calm spots along a 
     stet release -o out/ripple
     out/ripple examples/two-slits.tank --out out/two-slits
 
-That takes about a second. Open the pictures in a web browser. [examples/](examples) has five more
-layouts: one slit, two drippers, refraction, a lens and a curved mirror.
+That takes about a second. Open the pictures in a web browser. [examples/](examples) has seven more
+layouts: one slit, two drippers, refraction, a lens, a curved mirror, a glass block with friction,
+and Young's experiment with soft barriers.
 
 | File | What's in it |
 |-|-|
@@ -23,11 +24,18 @@ lists them. N is a whole number from 1, with no leading zero, so rename a snapsh
 and the layout itself are left alone, and of a link only the link is removed. A run that's refused, or
 that can't save, removes nothing.
 
-Everything that shows a pattern is labeled **Settled** or **NOT SETTLED**. The tank has no friction,
-so waves in a closed box seldom settle, and those between two facing barriers can take very long.
-`--max-periods N` sets how many drip periods to wait. `--detail N` sets how many cells span the
-shortest wavelength.
+Everything that shows a pattern is labeled **Settled** or **NOT SETTLED**. With no friction and no
+soft barriers, waves in a closed box seldom settle, and those between two facing barriers can take
+very long.
 
+`--max-periods N` sets how many drip periods to wait. Without it, the limit is the most of these:
+- 300 periods.
+- The time for the slowest wave to cross the tank's diagonal ten times.
+- With friction, 4,000 periods divided by its percentage, which is long enough to settle even in a
+  closed box. That's 1,334 for `friction 3`, and 8,000 for `friction 0.5`.
+- The time of your last snapshot.
+
+`--detail N` sets how many cells span the shortest wavelength.
 With no `--detail` it's 20, or 40 if your line runs beside slanting barriers, since on the grid those
 are staircases whose ripples can pass for calm spots. "Beside" means that more than two wavelengths of
 the line, in all, lie within half a wavelength of their solid parts, by the open water's wavelength.
@@ -43,13 +51,26 @@ one dripper or paddle are needed.
     tank 60 by 40
     frequency 10                        # drips a second; 10 unless you say
     speed 20                            # cm/s in open water; 20 unless you say
+    friction 3                          # % of height lost each period; 0 unless you say
     paddle 2,0 2,40                     # a straight bar, from one point to another
     dripper 30,5 phase 180 strength 0.5 # both are optional, and a paddle can have them too
     barrier 12,0 12,40                  # more points make a barrier with corners
     slit 12,20 width 2                  # a gap centered here, in a barrier listed above
+    barrier 20,0 20,10 soft             # this one soaks up waves
     shallow 40,0 60,0 60,30 speed 14    # three or more corners, and its slower speed
     line 35,0 35,40                     # where to look for calm spots; not along a barrier
     snapshot 0.8 1.5                    # times in seconds
+
+Friction is 0, or from 0.5 to 20. Waves lose that percentage of their height in each drip period of
+travel, in open water and shallows alike, and keep their speed and wavelength. So with `friction 5`,
+a paddle's waves of height 1 are down to 0.60 after ten wavelengths. The report and every picture
+give the friction.
+
+A soft barrier soaks up waves on both faces. At detail 20 or more, a wave that meets it head on comes
+back with at most a tenth of its height, and one at 45 degrees with at most a quarter. A wave that
+grazes it may reflect more, and one that runs along it may fade. In all else it's a barrier. Laid
+along an ordinary one, it makes their shared stretch soft, and a slit through both needs a `slit` line
+after each. Pictures show it wide and striped, with a key.
 
 A gap that's just left between two barriers may be too narrow for the cells, and act as closed although
 it's drawn open. So the first and last point of each `barrier` line are measured to the nearest solid
@@ -76,7 +97,7 @@ run won't stop with an error, and they stop at the numbers that the pictures are
   side is exactly flat at every step and in every snapshot, and has no energy on the map. A fence can
   be made of stretches of unbroken barriers, the posts at their ends and their extensions beyond the
   tank's edge, and can be closed out beyond the border. Here a slanting paddle counts as the whole
-  upright box around it.
+  upright box around it. This holds for soft barriers too, and with any friction.
 - **Slits.** Two neighboring cells are never coupled if the line between their centers meets a
   barrier's extension, or meets a barrier and has its middle clear of the slits. A cell only ever
   moves if coupled cells lead to it from one that's pushed on. Measuring a distance along a barrier
@@ -91,6 +112,8 @@ run won't stop with an error, and they stop at the numbers that the pictures are
   thousandth of the tank's highest. A snapshot only counts as settled if it was taken during such an
   exposure, in a run that ended settled. A run never passes its limit, and only gives up when it gets
   there. "Nearby" takes in the far side of a barrier, and that it's one wavelength is only tested.
+- **The limit.** A `--max-periods` that you give is the run's limit. Otherwise it's at least 300
+  periods, and at least 4,000 divided by the friction. That this is long enough is only tested.
 - **Labels.** The report's second line has the run's label, and so does the last row of
   calm-spots.csv if there are any spots. The map is drawn with the run's label, and each snapshot with
   its own. No other files are saved. That the label then shows in a picture, and on each other row,
@@ -118,7 +141,13 @@ run won't stop with an error, and they stop at the numbers that the pictures are
   waves through or gets the caution.
 - That four looks a period give the average over every step, once the waves are steady.
 - That the time step is no shorter than the fastest water needs, that the motor repeats exactly once
-  a period, and that a long run stays bounded, absorbing border and all.
+  a period, and that a long run stays bounded, with friction and soft barriers too. With neither,
+  there's a known exception: waves that are trapped in a shallow beside the tank's edge can grow
+  without end, and are labeled NOT SETTLED. Any friction stops that.
+- That friction takes its share and leaves the wavelength alone, that the edges still give no echo,
+  and that with friction every layout settles. The border was also analyzed for that, with waves up to
+  4,000 cells long. Longer ones, trapped beside the edge, might need more than the least friction.
+- How little a soft barrier reflects, at any slant and in a shallow, and which stretches are soft.
 - Reading a layout, and drawing the pictures.
 
 **Checked as it runs:** each index and sum that the compiler hasn't proved safe. A slip there stops
