@@ -154,4 +154,5 @@ run won't stop with an error, and they stop at the numbers that the pictures are
 the program, and doesn't give a wrong picture.
 
 The largest grid, of 16 million cells, takes 3 to 8 minutes and 1.1 GB (slow/largest.sh).
+With friction and soft barriers, a run of the same length takes about a third longer.
 [NOTES.md](NOTES.md) has the finer rules.
