@@ -1,10 +1,7 @@
 # Notes
 
 ## Open questions about the spec
-- Should every layout get the border that friction and soft barriers use? The older one can feed
-  waves that are trapped in a shallow beside the tank's edge, which breaks rule 2. In `bay`, in
-  src/experiment.tests, they grow by about 2% a period, and the run is labeled NOT SETTLED. Mending
-  that would slightly change every saved picture, which rule 10 forbids, so it's left as it was.
+None.
 
 ## Rules that must always hold
 1. No wave passes through an unbroken barrier, soft or not, or slips round one that reaches the
@@ -19,8 +16,6 @@
    through, or the report has the caution.
 8. A run removes nothing but leftover numbered snapshots in its own folder.
 9. With friction and no `--max-periods`, every layout settles.
-10. A layout with no friction and no soft barrier saves the same files as it did before those were
-    added, and as fast.
 
 ## Other rules
 - Energy is that of the surface's rise and fall, which goes as its height squared. The sideways flow's

@@ -5,7 +5,7 @@
 // percent a period, which is more than friction may take. This one is a frequency-shifted layer,
 // whose cells also grow very wide, so a fringe dies out in it just as a traveling wave does.
 //
-// Other layouts keep the plain border, since their files have to stay the same to the byte.
+// Other layouts still have the plain border, and its fault, which README.md describes.
 part of water
 
 // These were chosen from the layer's response to waves and fringes of every length, with from 8 to
