@@ -1,7 +1,10 @@
 # Notes
 
 ## Open questions about the spec
-None.
+- What should an `exposure` that isn't a whole number of drip periods do? The ticket opens the shutter
+  for just that long, but rule 3 forbids it. So it's taken to the nearest whole number, and the report
+  gives the time that was really averaged: at 10 Hz, `exposure 0.25` lasts 0.3 s. It could be refused
+  instead.
 
 ## Rules that must always hold
 1. No wave passes through an unbroken barrier, soft or not, or slips round one that reaches the
@@ -16,6 +19,8 @@ None.
    through, or the report has the caution.
 8. A run removes nothing but leftover numbered snapshots in its own folder.
 9. With friction and no `--max-periods`, every layout settles.
+10. The map and the calm spots are averaged over the very time that the report gives.
+11. Asking for an exposure never turns NOT SETTLED into Settled.
 
 ## Other rules
 - Energy is that of the surface's rise and fall, which goes as its height squared. The sideways flow's
@@ -32,9 +37,14 @@ None.
   tank's highest count as still, and are only held to 2% of that thousandth.
 - The waves nearby include those across a barrier. So a box under a wavelength wide can be labeled
   Settled while faint waves build up in it, if those outside are far higher.
-- Exposures follow one another, and each lasts 8 periods or a quarter of the run so far, whichever is
-  more. The last is stretched to the limit, and the map shows the last. A snapshot from before the
-  water was seen to be steady is labeled NOT SETTLED.
+- While a run waits for the water to settle, exposures follow one another, and each lasts 8 periods or
+  a quarter of the run so far, whichever is more. The last is stretched to the limit. The map shows
+  that one, unless an `exposure` line adds a timed one after it. A snapshot from before the water was
+  seen to be steady is labeled NOT SETTLED.
+- A timed exposure lasts the nearest whole number of periods, and at least one. A half rounds up. Its
+  change is measured from its own first period, so one of a single period never changes the label.
+- If settled water changes by more than 2% during a timed exposure, every file is labeled NOT SETTLED,
+  even a numbered snapshot that would have been Settled without it.
 - With no `--max-periods`, the limit is 300 periods, or ten crossings of the tank's diagonal by its
   slowest wave if that's more. Friction may raise it, and never lowers it. A run goes on until its
   last snapshot, and one that's after a given `--max-periods` is refused.
@@ -75,9 +85,10 @@ None.
 - A shallow has to be slower than open water. Where shallows overlap, the slowest wins.
 - Sizes, speeds, frequencies and times are rounded to thousandths, and go from 0.001 to 10,000. A grid
   of over 16 million cells, or with cells under 0.002 cm, is refused. A run that may take a minute or
-  more says so on standard error before it starts.
+  more, with its timed exposure, says so on standard error before it starts.
 - Colors follow a partly logarithmic scale, which is the same for all of a run's pictures. The highest
-  half percent of waves are off its top.
+  half percent of waves are off its top. But with an `exposure` line, the numbered snapshots keep the
+  scale that they'd have had without it, while the map and the last snapshot get that exposure's.
 - A run replaces the files that it writes. If an old snapshot can't be removed, the others still are,
   and the report and the `Removed` line are printed before it exits with 3.
 - A hard link to the layout counts as the layout, and is never removed. A symbolic link only counts
