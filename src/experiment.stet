@@ -10,8 +10,11 @@ import ./motor
 // The water is steady if it repeats itself each period to within this share of its waves' height.
 pub const tolerance = 0.02
 
-// `snapshot_steps` are in order.
-pub data Schedule { max_periods: Periods, snapshot_steps: List<Int> }
+pub data Schedule {
+  max_periods: Periods,       // This only limits the wait for the water to settle.
+  snapshot_steps: List<Int>,  // These are in order.
+  timed_periods: Periods?,    // An exposure of this length follows the wait.
+}
 
 pub data Snapshot { step: Int, heights: Field }
 
@@ -98,6 +101,11 @@ fn default_limit(layout: Layout) -> Periods {
   max(limit, periods_to_die_away(friction))
 }
 
+// An average has to cover whole periods, so the time that's asked for is rounded.
+fn nearest_periods(milliseconds: Amount, frequency: Amount) -> Periods {
+  max((milliseconds * frequency + 500_000) / 1_000_000, 1)
+}
+
 // With no snapshots asked for, two are taken as the first waves cross the tank.
 pub fn schedule(layout: Layout, mesh: Mesh, max_periods: Periods?) -> Schedule {
   // A limit that's given is obeyed. Otherwise it's at least 4,000 over the friction's percentage.
@@ -129,7 +137,8 @@ pub fn schedule(layout: Layout, mesh: Mesh, max_periods: Periods?) -> Schedule {
 
   steps.sort()
   steps.dedup()
-  Schedule { max_periods: limit, snapshot_steps: steps }
+  timed_periods = layout.exposure_time.map(time => nearest_periods(time, layout.frequency))
+  Schedule { max_periods: limit, snapshot_steps: steps, timed_periods }
 }
 
 fn whole_periods(periods: F64) -> Periods {

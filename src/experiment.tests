@@ -59,13 +59,31 @@ test "friction raises the default limit, and never lowers it" {
     (long, 2001),
     ("{long}\nfriction 3", 2001),
   ] {
-    expect default_limit_of(text) == limit
+    expect default_schedule_of(text).max_periods == limit
   }
 }
 
-fn default_limit_of(text: Str) -> Periods {
+fn default_schedule_of(text: Str) -> Schedule {
   layout = layout_file.parse(text)
-  schedule(layout, mesh.build(layout, grid.fit(layout, 8)), none).max_periods
+  schedule(layout, mesh.build(layout, grid.fit(layout, 8)), none)
+}
+
+test "an exposure's time is rounded to whole periods, and the rest of the plan stays" {
+  for (hertz, seconds, periods) in [
+    ("10", "2", 20),
+    ("12.5", "0.8", 10),
+    ("10", "0.249", 2),
+    ("10", "0.25", 3),
+    ("3", "0.667", 2),
+    ("10", "0.001", 1),
+    ("0.001", "0.001", 1),
+    ("10000\nspeed 10000", "10000", 100_000_000),
+  ] {
+    text = "{pond}\nfrequency {hertz}"
+    expect default_schedule_of(text).timed_periods is none
+    expect default_schedule_of("{text}\nexposure {seconds}")
+      == Schedule { ..default_schedule_of(text), timed_periods: periods }
+  }
 }
 
 test "snapshots are taken when they're asked for, in order and once each" {

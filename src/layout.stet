@@ -33,6 +33,7 @@ pub data Layout {
   shallows: List<Shallow> = [],
   line: Segment? = none,  // Calm spots are looked for along this line.
   snapshot_times: List<Amount> = [],
+  exposure_time: Amount? = none,
 }
 
 pub fn Tank.has(self, point: Point) -> Bool { 0 <= point.x <= @width and 0 <= point.y <= @height }

@@ -18,6 +18,7 @@ table Keyword | round: Int | may_repeat: Bool {
   shallow     | 1          | true
   line        | 2          | false
   snapshot    | 1          | true
+  exposure    | 0          | false
 }
 
 pub fn parse(text: Str) -> Layout {
@@ -81,6 +82,7 @@ fn apply(keyword: Keyword, edit words: Statement, edit layout: Layout) {
       layout.snapshot_times.push(words.amount("a time in seconds"))
       if words.is_finished() { break }
     }
+    :exposure => layout.exposure_time = words.amount("a time in seconds")
   }
 }
 

@@ -18,6 +18,7 @@ test "every kind of line is read, and settings may come last" {
     shallow 20,0 30,0 30,20 speed 22
     line 25,0 25,20
     snapshot 0.5 1.25
+    exposure 2
     tank 30 by 20
     frequency 12.5
     speed 25
@@ -41,6 +42,7 @@ test "every kind of line is read, and settings may come last" {
     shallows: [Shallow { corners: [point(20, 0), point(30, 0), point(30, 20)], speed: 22_000 }],
     line: Segment { from: point(25, 0), to: point(25, 20) },
     snapshot_times: [500, 1250],
+    exposure_time: 2000,
   }
 
   expect layout.barriers[0].slits.map(slit => (slit.start, slit.end)) == [(7500.0, 8500.0)]
@@ -81,6 +83,28 @@ test "friction is 0, or from 0.5 to 20, and is rounded to thousandths" {
   expect mistake_in("friction") == "{expected} at the end of the line"
   expect mistake_in("friction 0 3") == "3: expected nothing more, but found \"3\""
   expect mistake_in("friction 0\nfriction 3") == "4: there can only be one \"friction\" line"
+}
+
+test "an exposure is from 0.001 to 10,000 seconds, and is rounded to thousandths" {
+  pond = "tank 30 by 20\ndripper 5,5"
+  expect parse(pond).exposure_time is none
+  for (written, thousandths) in [
+    ("0.001", 1),
+    ("0.80", 800),
+    ("2.0006", 2001),
+    ("10000", 10_000_000),
+  ] {
+    expect parse("exposure {written}\n{pond}").exposure_time == thousandths
+  }
+
+  expected = "3: expected a time in seconds from 0.001 to 10000"
+  for wrong in ["0", "0.0009", "10000.0001", "-2", "2s", "NaN", "inf"] {
+    expect mistake_in("exposure {wrong}") == "{expected}, but found \"{wrong}\""
+  }
+
+  expect mistake_in("exposure") == "{expected} at the end of the line"
+  expect mistake_in("exposure 2 3") == "3: expected nothing more, but found \"3\""
+  expect mistake_in("exposure 2\nexposure 2") == "4: there can only be one \"exposure\" line"
 }
 
 test "a barrier that ends with soft is soft all along, and is a barrier in all else" {
