@@ -1,4 +1,6 @@
-// Runs the tank, one exposure after another, until its pattern settles or the time is up.
+// Runs the tank, one exposure after another, until its pattern settles or the time is up. That's
+// the wait. If the layout gives an exposure time, one more exposure follows, which is the timed
+// one.
 import ./exposure { Exposure, Periods, expose }
 import ./gauge { Gauge }
 import ./layout { Amount, Friction, Layout, from_thousandths }
@@ -22,12 +24,22 @@ spec fn Snapshot.is_from(self, history: [Field]) -> Bool {
   0 <= @step < history.size and identical(@heights, history[@step])
 }
 
+// How the wait ended. With no timed exposure, that's how the run ends.
+pub data Wait {
+  last_step: Int,
+  last_length: Periods,  // This is the length of its last exposure.
+  drift: F64,            // This is that exposure's.
+  steady_since: Int?,    // From this step on, every exposure of the wait was steady.
+}
+
+pub fn Wait.is_settled(self) -> Bool { @steady_since is not none }
+
 pub type Outcome {
   pub readonly mesh: Mesh,
+  pub readonly wait: Wait,
   pub readonly exposure: Exposure,  // This is the last one, which ends the run.
   pub readonly drift: F64,
-  pub readonly patch: Size,         // Drift was judged in squares of this many cells a side.
-  pub readonly steady_since: Int?,  // From this step on, every exposure was steady.
+  pub readonly patch: Size,  // Drift was judged in squares of this many cells a side.
   pub readonly early_snapshots: List<Snapshot>,
   pub readonly last_snapshot: Snapshot,
   history: ProofOnly<List<Field>>,  // These are the heights at the start and after each step.
@@ -42,17 +54,28 @@ pub type Outcome {
   claim @last_snapshot.step - @exposure.first_step
     == @exposure.periods * @mesh.time_step.steps_per_period()
 
-  // It's only called settled if it drifted by at most 2% over at least 8 periods.
-  claim if @steady_since is some(since) {
-    @drift <= 0.02 and @exposure.periods >= 8 and since <= @exposure.first_step
+  // It's the wait's last, unless it's a timed one.
+  claim @is_timed()
+    or (@last_snapshot.step == @wait.last_step
+      and @exposure.periods == @wait.last_length
+      and identical(@drift, @wait.drift))
+
+  // If it drifted by at most 2%, every cell of the tank really did repeat itself.
+  claim if @drift <= 0.02 { @exposure.repeats(@mesh.grid, @patch, 0.02) }
+
+  // The wait is only called settled if it drifted by at most 2% over at least 8 periods.
+  claim if @wait.steady_since is some(since) {
+    @wait.drift <= 0.02 and @wait.last_length >= 8 and since <= @exposure.first_step
   }
 
-  // Then every cell of the tank really did repeat itself, and had done ever since that step.
-  claim if @steady_since is some(since) {
-    @exposure.repeats(@mesh.grid, @patch, 0.02)
-      and (every taken in @steady_exposures { shows_steady(taken, @history, @mesh, @patch) })
-      and every step in since..=@last_snapshot.step { is_during(step, @steady_exposures, @mesh) }
+  // Then every cell had repeated itself ever since that step.
+  claim if @wait.steady_since is some(since) {
+    (every taken in @steady_exposures { shows_steady(taken, @history, @mesh, @patch) })
+      and every step in since..=@wait.last_step { is_during(step, @steady_exposures, @mesh) }
   }
+
+// The exposure began just as the wait ended.
+pub spec fn Outcome.is_timed(self) -> Bool { @exposure.first_step == @wait.last_step }
 
 spec fn shows_steady(taken: Exposure, history: [Field], mesh: Mesh, patch: Int) -> Bool {
   taken.is_from(history, mesh.time_step.steps_per_quarter)
@@ -177,18 +200,24 @@ fn patch_size(layout: Layout, mesh: Mesh) -> Size {
 }
 
 pub fn run(layout: Layout, take water: Water, plan: Schedule) -> Outcome {
-  // A run never passes its limit, and only gives up when it gets there.
-  spec limit = old water.steps + plan.max_periods * (old water).mesh.time_step.steps_per_period()
-  claim result.last_snapshot.step <= limit
-  claim result.is_settled() or result.last_snapshot.step == limit
+  spec period = (old water).mesh.time_step.steps_per_period()
+
+  // The wait never passes its limit, and only gives up when it gets there.
+  spec limit = old water.steps + plan.max_periods * period
+  claim result.wait.last_step <= limit
+  claim result.wait.is_settled() or result.wait.last_step == limit
 
   // It's settled just when its last exposure was steady and long enough, which is 8 periods and a
   // quarter of the run before it. Waves that build up slowly could pass a shorter one.
-  claim result.is_settled()
-    == (result.drift <= 0.02
-      and result.exposure.periods >= 8
-      and 4 * (result.exposure.periods + 1) * result.mesh.time_step.steps_per_period()
-        > result.exposure.first_step - old water.steps)
+  claim result.wait.is_settled()
+    == (result.wait.drift <= 0.02
+      and result.wait.last_length >= 8
+      and 4 * (result.wait.last_length + 1) * period
+        > result.wait.last_step - result.wait.last_length * period - old water.steps)
+
+  // The run ends there, or else after a timed exposure of just the length that was planned.
+  claim result.is_timed() == (plan.timed_periods is not none)
+  claim if plan.timed_periods is some(periods) { result.exposure.periods == periods }
 
   claim result.patch == patch_size(layout, old water.mesh)
 
@@ -216,13 +245,13 @@ pub fn run(layout: Layout, take water: Water, plan: Schedule) -> Outcome {
     }
 
     length = next_length(periods_run, plan.max_periods)
-    taken = expose(edit water, length, gauges, now => {
+    var taken = expose(edit water, length, gauges, now => {
       if plan.snapshot_steps.get(snapshots.size) == now.steps {
         snapshots.push(Snapshot { step: now.steps, heights: now.heights })
       }
     })
 
-    drift = taken.drift(water.mesh.grid, patch)
+    var drift = taken.drift(water.mesh.grid, patch)
     steady_since = if is_steady(periods_run, length, drift) {
       steady_since else taken.first_step
     } else {
@@ -232,38 +261,45 @@ pub fn run(layout: Layout, take water: Water, plan: Schedule) -> Outcome {
     if steady_since is not none { steady_exposures = proof_only(steady_exposures + [taken]) }
     periods_run += length
     is_done = steady_since is not none and snapshots.size == plan.snapshot_steps.size
-    if is_done or periods_run == plan.max_periods {
-      prove every row: Int, column: Int {
-        if is_always_flat(water.history, column, row) { taken.energy_at(column, row) == 0 }
-      } by {
-        taken.flat_is_dark(water.history, water.mesh.time_step.steps_per_quarter, column, row)
-      }
+    if not is_done and periods_run < plan.max_periods { continue }
 
-      return Outcome {
-        mesh: water.mesh,
-        exposure: taken,
-        drift,
-        patch,
-        steady_since,
-        early_snapshots: snapshots,
-        last_snapshot: Snapshot { step: water.steps, heights: water.heights },
-        history: water.history,
-        steady_exposures,
-      }
+    wait = Wait { last_step: water.steps, last_length: length, drift, steady_since }
+    if plan.timed_periods is some(periods) {
+      _ = take taken  // This frees its memory for the next.
+      taken = expose(edit water, periods, gauges, _ => {})
+      drift = taken.drift(water.mesh.grid, patch)
+    }
+
+    prove every row: Int, column: Int {
+      if is_always_flat(water.history, column, row) { taken.energy_at(column, row) == 0 }
+    } by {
+      taken.flat_is_dark(water.history, water.mesh.time_step.steps_per_quarter, column, row)
+    }
+
+    return Outcome {
+      mesh: water.mesh,
+      wait,
+      exposure: taken,
+      drift,
+      patch,
+      early_snapshots: snapshots,
+      last_snapshot: Snapshot { step: water.steps, heights: water.heights },
+      history: water.history,
+      steady_exposures,
     }
   }
 }
 
 pub fn Outcome.is_settled(self) -> Bool {
   claim if result {
-    @exposure.periods >= 8 and @exposure.repeats(@mesh.grid, @patch, 0.02)
+    (@exposure.periods >= 8 or @is_timed()) and @exposure.repeats(@mesh.grid, @patch, 0.02)
   }
 
-  @steady_since is not none
+  @wait.is_settled() and @drift <= tolerance
 }
 
 pub fn Outcome.was_settled_at(self, step: Int) -> Bool {
-  claim if result and step <= @last_snapshot.step { @is_settled() and @was_steady_at(step) }
+  claim if result { @is_settled() and @was_steady_at(min(step, @wait.last_step)) }
 
-  @steady_since is some(since) and step >= since
+  @is_settled() and @wait.steady_since is some(since) and step >= since
 }

@@ -9,7 +9,7 @@ test "open water settles soon, and then a longer run changes nothing" {
   soon = outcome_of(pond)
   expect soon.is_settled() and soon.last_snapshot.step <= 32 * 32
   late = outcome_of("{pond}\nsnapshot 15")
-  expect late.steady_since == soon.steady_since and late.last_snapshot.step >= 150 * 32
+  expect late.wait.steady_since == soon.wait.steady_since and late.last_snapshot.step >= 150 * 32
   for cell in border..border + 60 {
     expect (soon.exposure.energy(cell, cell) / late.exposure.energy(cell, cell)).is_near(1, 0.01)
   }

@@ -1,6 +1,7 @@
 // These tests run the real main on a simulated machine.
 import server/scenarios { CommandResult, main_host, read_file, run_command, write_file }
 import ./layout { Friction }
+import ./mesh { Field }
 
 const drippers = "title Two drippers\ntank 8 by 10\ndripper 1,3\ndripper 1,7\nline 7,0 7,10\n"
 
@@ -86,6 +87,62 @@ test "each snapshot is labeled by its own time, and the map by the end of the ru
   })
 }
 
+test "the report and the pictures give the time that a timed exposure really took" with scenarios {
+  (seconds, averaged, end) = each(
+    ("2", "20 drip periods, from 2.4 s to 4.4 s", "4.4"),
+    ("0.25", "3 drip periods, from 2.4 s to 2.7 s", "2.7"),
+    ("0.001", "1 drip period, from 2.4 s to 2.5 s", "2.5"),
+  )
+
+  with_layout("{drippers}exposure {seconds}", () => {
+    expect run_command("in --out out").stdout.contains("\nAverage    {averaged}\n")
+    expect saved("energy.svg").contains(">Long exposure of {averaged}. ")
+    expect saved("snapshot-last.svg").contains(">Snapshot at {end} s. ")
+    expect names[2..].all(name => saved(name).contains("Settled"))
+  })
+}
+
+test "water that only settles during a timed exposure keeps its label and its reason"
+    with scenarios {
+  limit = each(1, 12, 15)
+  with_layout(drippers, () => {
+    reason = run_command("in --out out --max-periods {limit}").stdout.lines()[1]
+    write_file("in", "{drippers}exposure {each("0.1", "3")}")
+    expect run_command("in --out out --max-periods {limit}").stdout.lines()[1] == reason
+    for name in ["snapshot-last.svg", "energy.svg", "report.txt"] {
+      expect saved(name).contains("NOT SETTLED") and not saved(name).contains("Settled")
+    }
+  })
+}
+
+// Faint waves build up in this box, too slowly for the wait to notice.
+const ringing_box = """
+  tank 6 by 6
+  dripper 1,1 strength 10
+  barrier 3,3 5,3 5,5 3,5 3,3
+  paddle 4,3 4,5 strength 0.003
+  line 3.1,4 4.9,4
+  snapshot 0.5 2
+  """
+
+test "settled water that changes during a timed exposure is labeled in every file" with scenarios {
+  with_layout("{ringing_box}\nexposure 1.7", () => {
+    expect run_command("in --out out").stdout
+      .contains("\nSettled: each period repeated the pattern to within 1.0%\n")
+    expect names[1..].all(name => saved(name).contains("Settled"))
+
+    write_file("in", "{ringing_box}\nexposure 2")
+    printed = run_command("in --out out").stdout
+    expect printed.contains(
+      "\nNOT SETTLED: after 44 drip periods, parts of the pattern still changed by 2.3%\n"
+    )
+    expect printed.contains("\nAverage    20 drip periods, from 2.4 s to 4.4 s\n")
+    for name in names {
+      expect saved(name).contains("NOT SETTLED") and not saved(name).contains("Settled")
+    }
+  })
+}
+
 test "every picture gives the friction, if there is any" with scenarios {
   percent = each(0.0, 2.5)
   with_layout("{drippers}friction {percent}", () => {
@@ -132,6 +189,18 @@ test "a layout that can't be run is refused, and nothing is saved" with scenario
       (
         "tank 30 by 20\ndripper 10,8\nfriction 0.2\n",
         "line 3: expected a friction of 0, or a percentage from 0.5 to 20, but found \"0.2\"",
+      ),
+      (
+        "tank 30 by 20\nexposure 2\ndripper 10,8\nexposure 2\n",
+        "line 4: there can only be one \"exposure\" line",
+      ),
+      (
+        "tank 30 by 20\ndripper 10,8\nexposure 0\n",
+        "line 3: expected a time in seconds from 0.001 to 10000, but found \"0\"",
+      ),
+      (
+        "tank 5 by 5\ndripper 2,1\nsnapshot 2\nexposure 5",
+        "--max-periods ends the run before the snapshot at 2 s",
       ),
       ("tank 5 by 5\ndripper 2,1\nbarrier 2,0 2,5", "the dripper at 2,1 is on a barrier"),
       ("tank 5 by 5\ndripper 2,1\nbarrier 2,0 2,5 soft", "the dripper at 2,1 is on a barrier"),
@@ -504,4 +573,54 @@ test "with friction, whatever is in the tank settles, even in a closed box" (
   box = if is_closed { "barrier 0,0 4,0 4,4 0,4 0,0\n" } else { "" }
   start = "tank 4 by 4\nfriction {F64(friction) / 1000}\ndripper 0.2,0.3\n{box}"
   expect set_up(with_things(start, things), 8, none).run().is_settled()
+}
+
+type ShortLimit = Int where 1 <= it <= 30
+type Milliseconds = Int where 1 <= it <= 1500
+
+test "whatever is in the tank, a timed exposure follows the same wait, and averages what it says" (
+  things: [Thing; 3],
+  limit: ShortLimit,
+  time: Milliseconds,
+) {
+  set_time_limit(120s)
+
+  text = with_things("tank 4 by 4\ndripper 0.2,0.3\nline 0.1,3.8 3.9,0.7\n", things)
+  plain = set_up(text, 8, limit).run()
+  setup = set_up("{text}exposure {F64(time) / 1000}", 8, limit)
+  timed = setup.run()
+  expect timed.wait == plain.wait and timed.early_snapshots == plain.early_snapshots
+  expect timed.is_settled() == (plain.is_settled() and timed.drift <= 0.02)
+
+  // A period is 0.1 s.
+  [count, from, to] = report.averaged_time(timed).words().filter_map(word => word.to_float())
+    else panic("it has three figures")
+
+  period = timed.mesh.time_step.steps_per_period()
+  expect (10 * from * F64(period)).round() == F64(plain.last_snapshot.step)
+  expect (to - from).is_near(count / 10, 1e-9)
+  expect count == max((F64(time) / 100).round(), 1.0)
+
+  // Step the water afresh, and look at it between those two times.
+  var ripples = setup.still_water, looks = List<Field>()
+  while F64(ripples.steps) < (10 * to * F64(period)).round() {
+    ripples.step()
+    if ripples.steps > plain.last_snapshot.step and ripples.steps % (period / 4) == 0 {
+      looks.push(ripples.heights)
+    }
+  }
+
+  expect timed.last_snapshot.heights == ripples.heights
+  for row, heights in ripples.heights {
+    for column in 0..heights.size {
+      squares = looks.sum(look => F64(look[row][column]).powi(2))
+      expect timed.exposure.energy(column, row) == 2 * squares / F64(looks.size)
+    }
+  }
+
+  readings = calm.survey(setup.layout.line else panic("it has a line"), timed).stretches.join([])
+  expect readings.map(reading => reading.energy)
+    == timed.exposure.gauges
+      .filter(standing => not standing.shares.is_empty())
+      .map(standing => 2 * looks.sum(look => standing.height(look).powi(2)) / F64(looks.size))
 }

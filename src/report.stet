@@ -50,12 +50,19 @@ pub fn long_run_warning(mesh: Mesh, max_periods: Periods) -> Text? {
   "this may take a while: up to {steps.with_commas()} steps of {cells.with_commas()} cells"
 }
 
+// This tells how the wait ended, unless a timed exposure then showed that its label was wrong.
 fn verdict(outcome: Outcome) -> Text {
-  drift = "{((1000 * outcome.drift).ceil() / 10).to_fixed(1)}%"
-  if outcome.is_settled() { return "each period repeated the pattern to within {drift}" }
-  run = periods(outcome.last_snapshot.step / outcome.mesh.time_step.steps_per_period())
-  if outcome.drift <= tolerance { return "a run of {run} is too short to tell" }
-  "after {run}, parts of the pattern still changed by {drift}"
+  (last_step, drift) = if outcome.is_settled() == outcome.wait.is_settled() {
+    (outcome.wait.last_step, outcome.wait.drift)
+  } else {
+    (outcome.last_snapshot.step, outcome.drift)
+  }
+
+  change = "{((1000 * drift).ceil() / 10).to_fixed(1)}%"
+  if outcome.is_settled() { return "each period repeated the pattern to within {change}" }
+  run = periods(last_step / outcome.mesh.time_step.steps_per_period())
+  if drift <= tolerance { return "a run of {run} is too short to tell" }
+  "after {run}, parts of the pattern still changed by {change}"
 }
 
 // This is a whole line, or nothing.
