@@ -6,6 +6,7 @@ import ./gauge { Gauge }
 import ./layout { Amount, Friction, Layout, from_thousandths }
 import ./mesh { Field, Mesh }
 import ./reach { is_cut_off, is_zero }
+import ./tones { Scale }
 import ./water { Water, is_always_flat }
 import ./motor
 
@@ -41,6 +42,8 @@ pub type Outcome {
   pub readonly drift: F64,
   pub readonly patch: Size,  // Drift was judged in squares of this many cells a side.
   pub readonly early_snapshots: List<Snapshot>,
+  // This suits the wait's last exposure, if a timed one followed.
+  pub readonly early_scale: Scale?,
   pub readonly last_snapshot: Snapshot,
   history: ProofOnly<List<Field>>,  // These are the heights at the start and after each step.
   steady_exposures: ProofOnly<List<Exposure>>,
@@ -264,7 +267,9 @@ pub fn run(layout: Layout, take water: Water, plan: Schedule) -> Outcome {
     if not is_done and periods_run < plan.max_periods { continue }
 
     wait = Wait { last_step: water.steps, last_length: length, drift, steady_since }
+    var early_scale: Scale? = none
     if plan.timed_periods is some(periods) {
+      early_scale = tones.scale_for(taken, water.mesh.grid)
       _ = take taken  // This frees its memory for the next.
       taken = expose(edit water, periods, gauges, _ => {})
       drift = taken.drift(water.mesh.grid, patch)
@@ -283,6 +288,7 @@ pub fn run(layout: Layout, take water: Water, plan: Schedule) -> Outcome {
       drift,
       patch,
       early_snapshots: snapshots,
+      early_scale,
       last_snapshot: Snapshot { step: water.steps, heights: water.heights },
       history: water.history,
       steady_exposures,

@@ -67,10 +67,12 @@ fn files_of(layout: Layout, outcome: Outcome, survey: Survey?) -> List<File> {
   claim result.size == outcome.early_snapshots.size + 4
   claim every file in result { is_labeled(file.contents, outcome) }
 
-  scale = tones.scale_for(outcome)
+  // One scale serves all of a run's pictures, so that they can be compared. But a timed exposure
+  // mustn't change the numbered snapshots, and its waves may be far higher than the wait's.
+  scale = tones.scale_for(outcome.exposure, outcome.mesh.grid)
   var files = List<File>()
   for index, shot in outcome.early_snapshots {
-    contents = pictures.snapshot(layout, outcome, shot, scale)
+    contents = pictures.snapshot(layout, outcome, shot, outcome.early_scale else scale)
     files.push(File { name: "snapshot-{index + 1}.svg", contents })
   }
 

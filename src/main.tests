@@ -115,6 +115,28 @@ test "water that only settles during a timed exposure keeps its label and its re
   })
 }
 
+test "a timed exposure leaves the numbered snapshots just as they were" with scenarios {
+  command = "in --out out{each("", " --max-periods 7")}"
+  with_layout(drippers, () => {
+    expect run_command(command).exit_code == 0
+    before = names[..2].map(name => saved(name))
+    write_file("in", "{drippers}exposure 3")
+    expect run_command(command).stdout.ends_with("\nSaved {names.join(", ")}\n")
+    expect names[..2].map(name => saved(name)) == before
+  })
+}
+
+test "a timed exposure is drawn just as an untimed one of the same periods is" with scenarios {
+  // Neither settles, and the waves are far fainter in the first 8 periods than in the next.
+  with_layout(drippers, () => {
+    expect run_command("in --out out --max-periods 16").exit_code == 0
+    untimed = names[2..5].map(name => saved(name))
+    write_file("in", "{drippers}exposure 0.8")
+    expect run_command("in --out out --max-periods 8").exit_code == 0
+    expect names[2..5].map(name => saved(name)) == untimed
+  })
+}
+
 // Faint waves build up in this box, too slowly for the wait to notice.
 const ringing_box = """
   tank 6 by 6

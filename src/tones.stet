@@ -1,6 +1,6 @@
 // Turns heights and energies into colors.
 import ./experiment { Outcome }
-import ./exposure { still_share }
+import ./exposure { Exposure, still_share }
 import ./grid { Grid, border }
 import ./mesh { Field }
 import ./png { Color }
@@ -29,15 +29,13 @@ fn blend(stops: [Int]) -> List<Color> {
 // behind a slit can be seen in the same picture as the bright ones in front.
 pub data Scale { knee: F64, top: F64 }
 
-// One scale serves all of a run's pictures, so that they can be compared. The highest few waves are
-// off the top, or the spike under a dripper would dim the rest.
-pub fn scale_for(outcome: Outcome) -> Scale {
-  grid = outcome.mesh.grid
-  still_height = still_share * outcome.exposure.peak_energy(grid).sqrt()
+// The highest few waves are off the top, or the spike under a dripper would dim the rest.
+pub fn scale_for(exposure: Exposure, grid: Grid) -> Scale {
+  still_height = still_share * exposure.peak_energy(grid).sqrt()
   var heights = List<F64>()
   for row in border..grid.rows - border {
     for column in border..grid.columns - border {
-      height = outcome.exposure.energy(column, row).sqrt()
+      height = exposure.energy(column, row).sqrt()
       if height > still_height { heights.push(height) }
     }
   }
