@@ -178,7 +178,7 @@ fn run(options: Options) {
     fail Stop { exit_code: 1, message }
   }
 
-  if report.long_run_warning(setup.still_water.mesh, setup.schedule.max_periods) is some(warning) {
+  if report.long_run_warning(setup.still_water.mesh, setup.schedule) is some(warning) {
     io.print_error("ripple: {warning}")
   }
 

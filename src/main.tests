@@ -514,6 +514,15 @@ test "a run that could be long says so first" with scenarios {
   })
 }
 
+test "so does one whose timed exposure is long" with scenarios {
+  with_layout("{drippers}exposure 10000", () => {
+    // The folder can't be made, so the run never starts.
+    write_file("taken", "")
+    expect run_command("in --out taken").stderr
+      .starts_with("ripple: this may take a while: up to 3,209,600 steps of 16,800 cells\n")
+  })
+}
+
 // These are in half centimeters, so that things often line up with each other and with the edges.
 type Place = Int where 0 <= it <= 8
 data Spot { x: Place, y: Place }

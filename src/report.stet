@@ -1,7 +1,6 @@
 // Puts an experiment's results in words and figures.
 import ./calm { Survey }
-import ./experiment { Outcome, tolerance }
-import ./exposure { Periods }
+import ./experiment { Outcome, Schedule, tolerance }
 import ./geometry { Point, to_cm, units_per_cm }
 import ./layout { Friction, Layout, from_thousandths }
 import ./mesh { Mesh }
@@ -43,9 +42,9 @@ pub fn averaged_time(outcome: Outcome) -> Text {
 const long_run_updates = 5e10
 
 // A slip of the decimal point can turn seconds into hours, so a long run says so before it starts.
-pub fn long_run_warning(mesh: Mesh, max_periods: Periods) -> Text? {
+pub fn long_run_warning(mesh: Mesh, plan: Schedule) -> Text? {
   cells = mesh.grid.columns * mesh.grid.rows
-  steps = max_periods * mesh.time_step.steps_per_period()
+  steps = (plan.max_periods + (plan.timed_periods else 0)) * mesh.time_step.steps_per_period()
   if F64(cells) * F64(steps) < long_run_updates { return none }
   "this may take a while: up to {steps.with_commas()} steps of {cells.with_commas()} cells"
 }
