@@ -1,6 +1,5 @@
 // Runs the tank, one exposure after another, until its pattern settles or the time is up. That's
-// the wait. If the layout gives an exposure time, one more exposure follows, which is the timed
-// one.
+// the wait. If the layout gives an exposure time, a timed exposure follows.
 import ./exposure { Exposure, Periods, expose }
 import ./gauge { Gauge }
 import ./layout { Amount, Friction, Layout, from_thousandths }
@@ -132,6 +131,15 @@ fn nearest_periods(milliseconds: Amount, frequency: Amount) -> Periods {
   max((milliseconds * frequency + 500_000) / 1_000_000, 1)
 }
 
+// There's a timed exposure just when the layout asks for one. It's within half a period of that
+// time, or else the time is too short and it's one period.
+pub spec fn is_as_asked(timed_periods: Periods?, layout: Layout) -> Bool {
+  time = layout.exposure_time else return timed_periods is none
+  periods = timed_periods else return false
+  extra_millionths = periods * 1_000_000 - time * layout.frequency
+  -500_000 < extra_millionths and (extra_millionths <= 500_000 or periods == 1)
+}
+
 // With no snapshots asked for, two are taken as the first waves cross the tank.
 pub fn schedule(layout: Layout, mesh: Mesh, max_periods: Periods?) -> Schedule {
   // A limit that's given is obeyed. Otherwise it's at least 4,000 over the friction's percentage.
@@ -140,6 +148,8 @@ pub fn schedule(layout: Layout, mesh: Mesh, max_periods: Periods?) -> Schedule {
   claim if succeeds and max_periods is none and layout.friction is some(friction) {
     result.max_periods * friction >= 4000 * 1000
   }
+
+  claim if succeeds { is_as_asked(result.timed_periods, layout) }
 
   period = mesh.time_step.steps_per_period()
   var steps = layout.snapshot_times.map(time => mesh.time_step.step_at(time))
@@ -300,6 +310,10 @@ pub fn Outcome.is_settled(self) -> Bool {
   claim if result {
     (@exposure.periods >= 8 or @is_timed()) and @exposure.repeats(@mesh.grid, @patch, 0.02)
   }
+
+  // A timed exposure can take the label away, by changing over 2%, and can never earn it.
+  claim if result { @wait.is_settled() and @was_steady_at(@wait.last_step) }
+  claim if @wait.is_settled() and not result { @is_timed() and not @drift <= 0.02 }
 
   @wait.is_settled() and @drift <= tolerance
 }

@@ -1,5 +1,5 @@
 // A layout that's been made ready to run.
-import ./experiment { Outcome, Schedule }
+import ./experiment { Outcome, Schedule, is_as_asked }
 import ./exposure { Periods }
 import ./grid { Detail }
 import ./layout { Layout }
@@ -15,6 +15,7 @@ pub type Setup {
   pub readonly schedule: Schedule,
 }
   claim is_built_from(@layout, @still_water.mesh, @still_water.pushes)
+  claim is_as_asked(@schedule.timed_periods, @layout)
 
 pub fn Setup.new(take layout: Layout, detail: Detail?, max_periods: Periods?) -> Setup {
   claim if succeeds { identical(result.layout, old layout) }
@@ -27,6 +28,10 @@ pub fn Setup.new(take layout: Layout, detail: Detail?, max_periods: Periods?) ->
 
 pub fn Setup.run(take self) -> Outcome {
   claim result.mesh.grid.fits((old self).layout.tank)
+
+  // If the layout gives an exposure time, the run ends with that exposure.
+  claim result.is_timed() == ((old self).layout.exposure_time is not none)
+  claim if result.is_timed() { is_as_asked(result.exposure.periods, (old self).layout) }
 
   // No wave passes through a barrier: walled-off water stays exactly still for the whole run.
   claim every row: Int, column: Int {
