@@ -60,6 +60,21 @@ one dripper or paddle are needed.
     shallow 40,0 60,0 60,30 speed 14    # three or more corners, and its slower speed
     line 35,0 35,40                     # where to look for calm spots; not along a barrier
     snapshot 0.8 1.5                    # times in seconds
+    exposure 2                          # seconds that the map averages; the run chooses unless you say
+
+One `exposure` line sets the exposure time, as on a camera, from 0.001 to 10,000 seconds. The run first
+waits for the pattern to settle just as it would without the line, with the same numbered snapshots.
+Where it would have ended, settled or not, the shutter opens. `--max-periods` and the default limit
+count only the wait. The map, its graph and the calm spots come from this exposure, and
+snapshot-last.svg shows the water at its end.
+
+An average always covers whole drip periods, so the time is rounded to the nearest whole number of them,
+and to at least one. At 10 Hz, `exposure 0.25` lasts 0.3 s. The report's `Average` line and the map's
+caption give the time that was really averaged.
+
+The label and the report's second line are the wait's, so an exposure never turns NOT SETTLED into
+Settled. But if settled water changes by more than 2% during it, the run and all of its pictures are
+NOT SETTLED, and that line gives the whole run's length and that change.
 
 Friction is 0, or from 0.5 to 20. Waves lose that percentage of their height in each drip period of
 travel, in open water and shallows alike, and keep their speed and wavelength. So with `friction 5`,
@@ -107,12 +122,18 @@ run won't stop with an error, and they stop at the numbers that the pictures are
 - **Averages.** An exposure lasts a whole number of drip periods, and at least one. A cell's energy
   is twice the mean of its height squared, at the end of each quarter of those periods, each counted
   once. So is the energy at each point of the line.
+- **Exposure time.** With an `exposure` line, the run's last exposure begins just as the wait ends,
+  and lasts the whole number of periods that's nearest to your time, or one if that's none. The last
+  snapshot is at its end. That the wait and its snapshots are the same as without the line, and that
+  the report and the caption give that exposure's times, is only tested.
 - **Settling.** A run only counts as settled if, for at least 8 periods, every cell of the tank
   repeated itself at each quarter period. That's to within 2% of the waves' height nearby, or 2% of a
-  thousandth of the tank's highest. A snapshot only counts as settled if it was taken during such an
-  exposure, in a run that ended settled. A run never passes its limit, and only gives up when it gets
-  there. "Nearby" takes in the far side of a barrier, and that it's one wavelength is only tested.
-- **The limit.** A `--max-periods` that you give is the run's limit. Otherwise it's at least 300
+  thousandth of the tank's highest. With an `exposure` line, that has to be so before the shutter
+  opens, and every cell has to repeat itself as closely while it's open. A snapshot only counts as
+  settled if it was taken during such an exposure, in a run that ended settled. The wait never passes
+  its limit, and only gives up when it gets there. "Nearby" takes in the far side of a barrier, and
+  that it's one wavelength is only tested.
+- **The limit.** A `--max-periods` that you give is the wait's limit. Otherwise it's at least 300
   periods, and at least 4,000 divided by the friction. That this is long enough is only tested.
 - **Labels.** The report's second line has the run's label, and so does the last row of
   calm-spots.csv if there are any spots. The map is drawn with the run's label, and each snapshot with
@@ -153,6 +174,7 @@ run won't stop with an error, and they stop at the numbers that the pictures are
 **Checked as it runs:** each index and sum that the compiler hasn't proved safe. A slip there stops
 the program, and doesn't give a wrong picture.
 
-The largest grid, of 16 million cells, takes 3 to 8 minutes and 1.1 GB (slow/largest.sh).
+The largest grid, of 16 million cells, takes 3 to 8 minutes and 1.1 GB, or 1.3 GB with an `exposure`
+line (slow/largest.sh).
 With friction and soft barriers, a run of the same length takes about a third longer.
 [NOTES.md](NOTES.md) has the finer rules.

@@ -26,7 +26,7 @@ import ./tones
 data Options {
   layout: cli.File,       // the file that says what's in the tank
   out: cli.File,          // the folder to save the results in
-  max_periods: Periods?,  // stop after this many drip periods, settled or not
+  max_periods: Periods?,  // stop waiting after this many drip periods, settled or not
   detail: Detail?,        // cells across the shortest wavelength; 20 by default, 40 beside a slant
 }
 
