@@ -72,6 +72,8 @@ fn files_of(layout: Layout, outcome: Outcome, survey: Survey?) -> List<File> {
   scale = tones.scale_for(outcome.exposure, outcome.mesh.grid)
   var files = List<File>()
   for index, shot in outcome.early_snapshots {
+    invariant every file in files { is_labeled(file.contents, outcome) }
+
     contents = pictures.snapshot(layout, outcome, shot, outcome.early_scale else scale)
     files.push(File { name: "snapshot-{index + 1}.svg", contents })
   }
