@@ -137,6 +137,7 @@ pub proof fn edge_to_edge(
   prove every i in 1..7 {
     is_solid(Segment { from: fence[i - 1], to: fence[i] }, layout, grid.cell)
   } by {
+    // Each of those kinds of side is solid.
     makes_a_fence(Segment { from: fence[i - 1], to: fence[i] }, layout, grid.cell)
   }
 

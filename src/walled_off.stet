@@ -118,6 +118,7 @@ proof fn never_reached(
       is_blocked(Segment { from: source, to: center }, mesh.barriers)
     }
   } by {
+    // A short path that changes sides meets a barrier.
     crossing_is_blocked(layout, mesh, pushes, fence, Segment { from: source, to: center })
   }
 
