@@ -104,45 +104,42 @@ wrong option or a layout that can't be read, and 3 if the results can't be saved
 can't be removed.
 
 ## What's proved, and what's tested
-The proofs cover every layout, from after it's been read to the end of a run. They don't say that a
-run won't stop with an error, and they stop at the numbers that the pictures are drawn from.
+The proofs hold for every layout, and are about the numbers that a run works out. Reading your layout,
+handing your options to the run, drawing the pictures, and each file's name and folder are only tested.
+Nor is it proved that a run won't stop with an error.
 
 **Proved:**
-- **Barriers.** Take a closed fence with every dripper and paddle on one side. Each cell on the other
-  side is exactly flat at every step and in every snapshot, and has no energy on the map. A fence can
-  be made of stretches of unbroken barriers, the posts at their ends and their extensions beyond the
-  tank's edge, and can be closed out beyond the border. Here a slanting paddle counts as the whole
-  upright box around it. This holds for soft barriers too, and with any friction.
-- **Slits.** Two neighboring cells are never coupled if the line between their centers meets a
-  barrier's extension, or meets a barrier and has its middle clear of the slits. A cell only ever
-  moves if coupled cells lead to it from one that's pushed on. Measuring a distance along a barrier
-  is only tested.
-- **The time step.** It's short enough for the Courant condition, which keeps the calculation
-  stable, to hold between every two neighboring cells.
-- **Averages.** An exposure lasts a whole number of drip periods, and at least one. A cell's energy
-  is twice the mean of its height squared, at the end of each quarter of those periods, each counted
-  once. So is the energy at each point of the line.
-- **Exposure time.** With an `exposure` line, the run's last exposure begins just as the wait ends,
-  and lasts the whole number of periods that's nearest to your time, or one if that's none. The last
-  snapshot is at its end. That the wait and its snapshots are the same as without the line, and that
-  the report and the caption give that exposure's times, is only tested.
-- **Settling.** A run only counts as settled if, for at least 8 periods, every cell of the tank
-  repeated itself at each quarter period. That's to within 2% of the waves' height nearby, or 2% of a
-  thousandth of the tank's highest. With an `exposure` line, that has to be so before the shutter
-  opens, and every cell has to repeat itself as closely while it's open. A snapshot only counts as
-  settled if it was taken during such an exposure, in a run that ended settled. The wait never passes
-  its limit, and only gives up when it gets there. "Nearby" takes in the far side of a barrier, and
-  that it's one wavelength is only tested.
-- **The limit.** A `--max-periods` that you give is the wait's limit. Otherwise it's at least 300
-  periods, and at least 4,000 divided by the friction. That this is long enough is only tested.
-- **Labels.** The report's second line has the run's label, and so does the last row of
-  calm-spots.csv if there are any spots. The map is drawn with the run's label, and each snapshot with
-  its own. No other files are saved. That the label then shows in a picture, and on each other row,
-  is only tested.
-- **Calm spots.** There's one for each dip in the line's readings that goes down to half the crests
-  on both sides and to a quarter of the line's highest, and there are no others. Still water doesn't
-  count as a crest, and no dip spans a solid part of a barrier. Taking the readings between the
-  cells, placing a spot between two of them and writing out its figures are only tested.
+- **Barriers.** Water that's fenced off from every dripper and paddle stays exactly flat, in every
+  snapshot, and has no energy on the map. The fence can be made of unbroken barriers, soft or not, and
+  their posts. It can be a closed loop, or run from edge to edge of the tank. Here a slanting paddle
+  counts as the whole upright box around it.
+- **Slits.** Waves only spread from a cell to its neighbors, and never across a solid part of a
+  barrier, to the nearest cell. Finding a slit's place along its barrier is only tested.
+- **The time step.** It's short enough for the fastest water in the tank (the Courant condition). That
+  alone doesn't stop waves from growing without end, and some do: see the known faults below.
+- **Averages.** An exposure lasts a whole number of drip periods, and at least one. It looks at the
+  water four times in each period, and counts each look once. A cell's energy is twice the mean of its
+  height squared.
+- **Exposure time.** With an `exposure` line, the shutter opens just as the wait ends. It stays open for
+  your time, rounded to the nearest whole number of periods and to at least one, and the last snapshot
+  is taken as it closes. Two things are only tested: that the line leaves the wait and its snapshots
+  unchanged, and that the report and the caption print the right times.
+- **Settling.** A run is only Settled if every cell repeated itself for at least the last 8 periods of
+  the wait, and all through any timed exposure. A snapshot is only Settled if its run is, and the water
+  was repeating itself when it was taken. "Repeated" means to within 2% of the waves nearby, even those
+  across a barrier, or 2% of a thousandth of the tank's highest. Settled water may still change slowly
+  afterwards. That "nearby" is one wavelength, and that steady water does get the label, are only tested.
+- **The limit.** The wait never passes its limit, and only gives up when it gets there. The limit is
+  your `--max-periods`. Without one, it's at least 300 periods, and at least 4,000 divided by the
+  friction. That this is long enough is only tested.
+- **Labels.** The run's label is on the report's second line, and on the last row of calm-spots.csv if
+  there are any spots. The map is given that label to draw, and each snapshot its own. Nothing else is
+  saved. That the label then shows in a picture, and on each other row, is only tested.
+- **Calm spots.** The line is read in stretches, none of which crosses a solid part of a barrier. In a
+  stretch, each dip to half the crests on both sides and to a quarter of the line's highest gets one
+  spot, and nothing else does. Still water doesn't count as a crest. The rest is only tested: taking the
+  readings, splitting them only at barriers, placing a spot between two of them, and what the report
+  says of them. So it isn't proved that a dip is real, and some aren't: see the known faults below.
 - **Removing files.** Nothing is removed until every file has been saved. What's then removed is in
   the `--out` folder, is named snapshot-N.svg, and isn't one that this run saved. That folders, the
   layout and what a link leads to are spared, and that every leftover goes, is only tested.
@@ -162,17 +159,23 @@ run won't stop with an error, and they stop at the numbers that the pictures are
   waves through or gets the caution.
 - That four looks a period give the average over every step, once the waves are steady.
 - That the time step is no shorter than the fastest water needs, that the motor repeats exactly once
-  a period, and that a long run stays bounded, with friction and soft barriers too. With neither,
-  there's a known exception: waves that are trapped in a shallow beside the tank's edge can grow
-  without end, and are labeled NOT SETTLED. Any friction stops that.
+  a period, and that a long run stays bounded, apart from the known fault below.
 - That friction takes its share and leaves the wavelength alone, that the edges still give no echo,
-  and that with friction every layout settles. The border was also analyzed for that, with waves up to
-  4,000 cells long. Longer ones, trapped beside the edge, might need more than the least friction.
+  and that with friction every layout settles, though an `exposure` line can then take the label away.
+  The border was also analyzed for that, with waves up to 4,000 cells long. Longer ones, trapped beside
+  the edge, might need more than the least friction.
 - How little a soft barrier reflects, at any slant and in a shallow, and which stretches are soft.
-- Reading a layout, and drawing the pictures.
+- That snapshots are taken at the times that you ask for.
 
-**Checked as it runs:** each index and sum that the compiler hasn't proved safe. A slip there stops
-the program, and doesn't give a wrong picture.
+**Checked as it runs:** each index and whole-number sum that the compiler hasn't proved safe. A slip
+there stops the program, and doesn't give a wrong picture.
+
+**Known faults**, which [REVIEWS.md](REVIEWS.md) has layouts for:
+- With no friction and no soft barrier, waves that are trapped beside the tank's edge, in a shallow or
+  between barriers, can grow without end. The run is then NOT SETTLED, and its map and calm spots mean
+  nothing. It may even call the line still. Any friction stops that.
+- A line that follows a slanting calm line can get a few false calm spots, though it's calm all along.
+  If the map is black all along your line, double the `--detail` and compare.
 
 The largest grid, of 16 million cells, takes 3 to 8 minutes and 1.1 GB, or 1.3 GB with an `exposure`
 line (slow/largest.sh).
