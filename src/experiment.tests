@@ -106,7 +106,7 @@ test "drift is judged in patches as wide as the longest wave" {
 }
 
 // Waves that swing across this bay are trapped in its shallow, and only their fringe reaches the
-// border. The plain border feeds those, by about 2% a period.
+// border.
 const bay = """
   tank 3 by 15
   barrier 0,0.5 1.1,0.5 1.1,14.5 0,14.5
@@ -120,9 +120,19 @@ test "with the least friction, waves that are trapped beside the tank's edge set
   expect outcome_of("{bay}\nfriction 0.5", detail: 8).is_settled()
 }
 
-test "with a soft barrier and no friction, they don't blow up" {
+test "with no friction they don't blow up, whether or not there's a soft barrier" {
   set_time_limit(120s)
 
-  outcome = outcome_of("{bay}\nbarrier 2,1 2,14 soft", 1000, 8)
+  outcome = outcome_of("{bay}\n{each("barrier 2,1 2,14 soft", "")}", 1000, 8)
   expect outcome.exposure.peak_energy(outcome.mesh.grid) < 1e4
+}
+
+test "nor do waves that are trapped by ordinary barriers alone" {
+  set_time_limit(120s)
+
+  walled = "tank 4 by 5\ndripper 0.4,1.2\nbarrier 0,0.5 2,0.5 2,4.5 0,4.5\nbarrier 0.2,3 2,3"
+  (soon, late) = (outcome_of(walled), outcome_of("{walled}\nexposure 100"))
+  grid = soon.mesh.grid
+  expect late.is_settled()
+  expect (late.exposure.peak_energy(grid) / soon.exposure.peak_energy(grid)).is_near(1, 0.02)
 }

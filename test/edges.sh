@@ -1,0 +1,35 @@
+#!/bin/sh
+# Checks the whole report for layouts with barriers at the tank's edge.
+set -eu
+
+# The lines of the layout are the arguments, and what should be printed is on standard input.
+options=
+expect_report() {
+  rm -rf out
+  printf '%s\n' "$@" > in.tank
+  "$PROGRAM" in.tank -o out $options > printed < /dev/null
+  diff - printed
+}
+
+# Waves that are trapped in a bay keep their height, however long the exposure.
+options='--max-periods 1'
+expect_report 'tank 4 by 5' 'dripper 0.4,1.2' 'barrier 0,0.5 2,0.5 2,4.5 0,4.5' \
+  'barrier 0.2,3 2,3' 'line 1,1 1,4' 'exposure 1000' <<'REPORT'
+Ripple tank
+NOT SETTLED: a run of 1 drip period is too short to tell
+
+Waves      10 Hz, 2 cm long in open water
+Grid       40 by 50 cells of 0.1 cm
+Time step  1/32 of a period, for the fastest water's 20 cm/s
+Average    10,000 drip periods, from 0.1 s to 1000.1 s
+
+2 calm spots along the line from 1,1 to 1,4
+  spot  along (cm)    x (cm)    y (cm)  energy (% of the line's highest)
+     1        1.29      1.00      2.29     0.1
+     2        2.78      1.00      3.78     2.3
+
+Saved snapshot-last.svg, energy.svg, calm-spots.csv, report.txt
+REPORT
+
+key_top=$(grep -A 20 'Average wave energy' out/energy.svg | grep '"middle"' | sed -n 5p)
+case $key_top in *'>25<'*) ;; *) echo "the key should go up to 25: $key_top"; exit 1 ;; esac
