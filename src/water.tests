@@ -1,4 +1,5 @@
 import math { tau }
+import random
 import ./geometry { Point }
 import ./layout_file
 
@@ -408,4 +409,83 @@ test "with a soft barrier, slow water makes no echo from the border either" {
   shallow = "shallow 1,0 3,0 3,0.8 1,0.8 speed 4"
   waves = steady(24, "tank 3 by 0.8\npaddle 0.2,0 0.2,0.8\n{shallow}\nbarrier 0.1,0 0.1,0.8 soft")
   expect waves.echo_between(2, 3, 0.4) < 0.005
+}
+
+// Leapfrog keeps this sum exactly in closed water. It covers the tank, and leaves out the border.
+fn Water.energy_in_tank(self) -> F64 {
+  var energy = 0.0
+  for row in border..@mesh.grid.rows - border {
+    for column in border..@mesh.grid.columns - border {
+      height = F64(@heights[row][column])
+      energy += height * height
+      for (flow, coupling, beyond) in [
+        (@east_flows[row][column], @mesh.east[row][column], @heights[row][column + 1]),
+        (@north_flows[row][column], @mesh.north[row][column], @heights[row + 1][column]),
+      ] {
+        if coupling != 0 {
+          energy += F64(flow) * (F64(flow / coupling - beyond) + height)
+        }
+      }
+    }
+  }
+
+  energy
+}
+
+type Edge = west | east | south | north
+
+// These are in tenths of a centimeter.
+type Inward = Int where 1 <= it <= 15
+type Along = Int where 0 <= it <= 40
+
+// The tank is 4 cm each way.
+fn Edge.point(self, inward: Int, along: Int) -> Text {
+  (x, y) = match self {
+    :west => (inward, along)
+    :east => (40 - inward, along)
+    :south => (along, inward)
+    :north => (along, 40 - inward)
+  }
+
+  "{F64(x) / 10},{F64(y) / 10}"
+}
+
+test "whatever traps waves beside an edge, water that's left alone never gains energy" (
+  edge: Edge,
+  back: Inward,
+  partitions: [(Inward, Along); 3],
+  shallow_from: Inward?,
+  seed: u8,
+) {
+  set_time_limit(120s)
+
+  // A bay opens onto the edge. Its partitions and its shallow stop short of there.
+  bay = [(0, 2), (16 + back, 2), (16 + back, 38), (0, 38)].map(at => edge.point(at.0, at.1))
+  var text = "tank 4 by 4\ndripper 0,0\nbarrier {bay.join(" ")}\n"
+  for (inward, along) in partitions {
+    text.add("barrier {edge.point(inward, along)} {edge.point(16 + back, along)}\n")
+  }
+
+  if shallow_from is some(inward) {
+    corners = [(Int(inward), 2), (16, 2), (16, 38), (inward, 38)].map(at => edge.point(at.0, at.1))
+    text.add("shallow {corners.join(" ")} speed 10\n")
+  }
+
+  // Roughening the water at random starts every wave that it can hold. The second round starts
+  // from what the first has left in the tank, which is just the waves that are trapped.
+  layout = layout_file.parse(text)
+  flat = at_rest(mesh.build(layout, grid.fit(layout, 8)), [])
+  var rng = random.new(seed)
+  var left = flat.heights.map(row => row.map(_ => F32(rng.float() - 0.5)))
+  for _ in 0..2 {
+    var water = copy flat
+    for row in border..border + 40 {
+      for column in border..border + 40 { water.heights[row][column] = left[row][column] }
+    }
+
+    start = water.energy_in_tank()
+    for _ in 0..8000 { water.step() }
+    expect water.energy_in_tank() <= start
+    left = water.heights
+  }
 }
