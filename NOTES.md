@@ -9,8 +9,8 @@
 ## Rules that must always hold
 1. No wave passes through an unbroken barrier, soft or not, or slips round one that reaches the
    tank's edge.
-2. The time step is short enough for the fastest water, so the calculation never blows up. Nor does
-   softness or friction ever make it.
+2. The calculation never blows up, whatever the layout and however long the run. The time step is
+   short enough for the fastest water, and nothing but the drippers and paddles gives it energy.
 3. An average covers a whole number of drip periods.
 4. A pattern that hasn't settled says so, on everything that shows it.
 5. Waves that reach the tank's edge don't come back.

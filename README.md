@@ -116,7 +116,7 @@ Nor is it proved that a run won't stop with an error.
 - **Slits.** Waves only spread from a cell to its neighbors, and never across a solid part of a
   barrier, to the nearest cell. Finding a slit's place along its barrier is only tested.
 - **The time step.** It's short enough for the fastest water in the tank (the Courant condition). That
-  alone doesn't stop waves from growing without end, and some do: see the known faults below.
+  alone doesn't stop waves from growing without end, and the rest is only tested.
 - **Averages.** An exposure lasts a whole number of drip periods, and at least one. It looks at the
   water four times in each period, and counts each look once. A cell's energy is twice the mean of its
   height squared.
@@ -158,12 +158,15 @@ Nor is it proved that a run won't stop with an error.
 - That a gap of more than 0.1 cm, between a barrier's end and the nearest other barrier, either lets
   waves through or gets the caution.
 - That four looks a period give the average over every step, once the waves are steady.
-- That the time step is no shorter than the fastest water needs, that the motor repeats exactly once
-  a period, and that a long run stays bounded, apart from the known fault below.
+- That the time step is no shorter than the fastest water needs, and that the motor repeats exactly
+  once a period.
+- That the calculation never blows up. There are 13 absorbing borders, for waves of different lengths,
+  and each is checked to drain trapped waves, over a fine sweep of their frequencies and shapes. That
+  check leaves out the border's corners. Random bays beside each edge are run too, and never gain
+  energy. With no friction, a dripper that's in tune with trapped waves still builds them up steadily,
+  as in a closed box.
 - That friction takes its share and leaves the wavelength alone, that the edges still give no echo,
-  and that with friction every layout settles, though an `exposure` line can then take the label away.
-  The border was also analyzed for that, with waves up to 4,000 cells long. Longer ones, trapped beside
-  the edge, might need more than the least friction.
+  and that with friction every layout settles, unless an `exposure` line then takes the label away.
 - How little a soft barrier reflects, at any slant and in a shallow, and which stretches are soft.
 - That snapshots are taken at the times that you ask for.
 
@@ -171,9 +174,6 @@ Nor is it proved that a run won't stop with an error.
 there stops the program, and doesn't give a wrong picture.
 
 **Known faults**, which [REVIEWS.md](REVIEWS.md) has layouts for:
-- With no friction and no soft barrier, waves that are trapped beside the tank's edge, in a shallow or
-  between barriers, can grow without end. The run is then NOT SETTLED, and its map and calm spots mean
-  nothing. It may even call the line still. Any friction stops that.
 - A line that follows a slanting calm line can get a few false calm spots, though it's calm all along.
   If the map is black all along your line, double the `--detail` and compare.
 

@@ -22,7 +22,7 @@ pub spec fn is_idle(faces: [Face], column: Int, row: Int) -> Bool {
   }
 }
 
-// Nothing flows to the outermost cells, so they need none.
+// The outermost cells don't respond to flows, so they need none.
 pub fn faces_in(mesh: Mesh) -> List<Face> {
   claim every row: Int, column: Int { is_idle(result, column, row) }
 

@@ -5,7 +5,7 @@ import ./layout { Amount, Layout, Tank }
 // The absorbing border is this many cells wide.
 pub const border = 20
 
-// A run takes about 70 bytes of memory for each cell.
+// A run takes about 80 bytes of memory for each cell.
 pub const max_cells = 16_000_000
 
 const cells_across_slit = 4

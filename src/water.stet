@@ -1,10 +1,6 @@
 // Steps the wave equation, ∂²h/∂t² = ∇·(c²∇h), by leapfrog: a slope speeds up the flow along each
 // link, and then the flows raise or lower each cell.
 //
-// The border is a perfectly matched layer. It damps only the motion across it, so a wave enters it
-// at any angle without an echo, and a wave that runs along it is left alone. That only works if
-// it's about a wavelength thick, so where waves are many cells long, its cells are stretched.
-//
 // Friction shrinks everything that moves by the same share. Slowing the flows alone would change
 // the waves' length, and make the border echo.
 part shifted_border
@@ -17,24 +13,10 @@ import ./mesh { Field, Mesh, covers, is_stable }
 import ./motor { Push, Swing }
 import ./reach { can_reach, is_cut_off, is_pushed, is_zero }
 
-// The rate of damping at the border's far side, for each cell that the fastest wave crosses. It
-// grows as the cube of the depth. Far less would stop a wave that goes straight in, but one that
-// grazes the border for 30 wavelengths needs this much. Any more starts to make an echo of its own.
-const peak_damping = 6.0
-
-// The border's first cells keep their size, since drippers and gauges at the tank's edge use them.
-const unstretched_cells = 2.0
-
 // Friction is taken at each step, but no more often than this. With very short steps, each one's
 // loss would be too small for an F32 to show.
 const max_rubs_per_period = 256
 
-// What the border does across itself, at each cell's center and on the link that follows it.
-type Fading { centers: Profile, links: Profile }
-
-// A fade is what's left of a motion after one step. A slowing is a plain cell's width over this
-// one's. Inside the tank, both are 1.
-type Profile { fades: List<Fraction>, slowings: List<Fraction> }
 type Fraction = F32 where 0 <= it <= 1
 
 pub type Water {
@@ -56,7 +38,7 @@ pub type Water {
   east_losses: Field,
   north_losses: Field,
 
-  // A shifted border also keeps the recent mean of each flow. With a plain one, these are empty.
+  // The border also keeps the recent mean of each flow.
   east_means: Field,
   north_means: Field,
 }
@@ -83,67 +65,27 @@ pub fn at_rest(take mesh: Mesh, take pushes: List<Push>) -> Water {
   claim every row: Int, column: Int { result.is_still(column, row) }
 
   zeros = List.filled(mesh.grid.rows, List.filled(mesh.grid.columns, F32(0)))
-  means: Field = if has_shifted_border(mesh) { zeros } else { [] }
+  period = mesh.time_step.steps_per_period()
   Water {
     steps: 0,
     heights: zeros,
     pushes,
     history: proof_only([zeros]),
-    by_column: fading(mesh.grid.columns, mesh),
-    by_row: fading(mesh.grid.rows, mesh),
+    by_column: fading(mesh.grid.columns, period),
+    by_row: fading(mesh.grid.rows, period),
     east_flows: zeros,
     north_flows: zeros,
     soft_faces: foam.faces_in(mesh),
     east_losses: zeros,
     north_losses: zeros,
-    east_means: means,
-    north_means: means,
+    east_means: zeros,
+    north_means: zeros,
     mesh,
   }
 }
 
-fn fading(cells: Size, mesh: Mesh) -> Fading {
-  Fading { centers: profile(cells, 0.5, mesh), links: profile(cells, 1, mesh) }
-}
-
-// `offset` is how far across each cell to look.
-fn profile(cells: Size, offset: F64, mesh: Mesh) -> Profile {
-  courant = mesh.time_step.courant_number(mesh.fastest)
-  period = mesh.time_step.steps_per_period()
-  longest_wave = courant * F64(period)
-  is_shifted = has_shifted_border(mesh)
-  var fades = List<Fraction>(), slowings = List<Fraction>()
-  for index in 0..cells {
-    position = F64(index) + offset
-    depth = max(max(border - position, position - F64(cells - border)), 0.0)
-    (width, fade) = if is_shifted {
-      shifted_layer(depth, longest_wave, period)
-    } else {
-      plain_layer(depth, longest_wave, courant)
-    }
-
-    fades.push(F32(fade))
-    slowings.push(F32(1 / width))
-  }
-
-  Profile { fades, slowings }
-}
-
-// Returns a cell's width in plain cells, and its fade.
-fn plain_layer(depth: F64, longest_wave: F64, courant: F64) -> (F64, F64) {
-  width = stretched_width(depth, longest_wave)
-  (width, (-peak_damping * courant / width * (depth / border).powi(3)).exp())
-}
-
-// Cells widen as the square of their depth, by enough to make the border as thick as the longest
-// wave. All three lengths are in plain cells.
-fn stretched_width(depth: F64, longest_wave: F64) -> F64 {
-  stretched = border - unstretched_cells
-  share = max(depth - unstretched_cells, 0.0) / stretched
-  1 + 3 * max(longest_wave - border, 0.0) / stretched * share * share
-}
-
-// Nothing flows to the outermost cells, so they act as a smooth wall behind the border.
+// The outermost cells don't respond to the flows, so they act as a level sea behind the border. A
+// wall there would feed the longest fringes.
 pub fn Water.step(edit self) {
   claim @steps == old @steps + 1 and identical(@mesh, old @mesh) and identical(@pushes, old @pushes)
   claim identical(@history, old @history + [@heights])
@@ -159,30 +101,27 @@ pub fn Water.step(edit self) {
   rubbed = left_by(@mesh.friction, @steps, period)
   flow_east(edit @east_flows, @heights, @mesh.east, @by_column.links)
   flow_north(edit @north_flows, @heights, @mesh.north, @by_row.links)
-  if not @east_means.is_empty() {
-    (kept, left) = (memory_kept(period), rubbed else 1)
-    shift_east(
-      edit @east_flows,
-      edit @east_means,
-      edit @east_losses,
-      @by_column.links.fades,
-      kept,
-      left,
-    )
-    shift_north(
-      edit @north_flows,
-      edit @north_means,
-      edit @north_losses,
-      @by_row.links.fades,
-      kept,
-      left,
-    )
-  }
-
+  (kept, left) = (memory_kept(period), rubbed else 1)
+  shift_east(
+    edit @east_flows,
+    edit @east_means,
+    edit @east_losses,
+    @by_column.links.fades,
+    kept,
+    left,
+  )
+  shift_north(
+    edit @north_flows,
+    edit @north_means,
+    edit @north_losses,
+    @by_row.links.fades,
+    kept,
+    left,
+  )
   foam.soak(edit @soft_faces, edit @heights)
   gather_east(edit @heights, edit @east_losses, @east_flows, @by_column.centers)
   gather_north(edit @heights, edit @north_losses, @north_flows, @by_row.centers)
-  if rubbed is some(left) {
+  if rubbed is not none {
     shrink(edit @heights, left)
     shrink(edit @east_flows, left)
     shrink(edit @north_flows, left)
@@ -290,7 +229,7 @@ fn flow_north(edit flows: Field, heights: Field, couplings: Field, across: Profi
     }
   }
 
-  for row in 1..flows.size - 2 {
+  for row in 0..flows.size - 1 {
     flow_row_north(
       edit flows[row],
       heights[row],
@@ -353,7 +292,7 @@ simd fn flow_row_east(
   require heights.size == flows.size, couplings.size == flows.size, fades.size == flows.size
   require slowings.size == flows.size
 
-  for i in 1..flows.size - 2 {
+  for i in 0..flows.size - 1 {
     flows[i] = next_flow(flows[i], heights[i] - heights[i + 1], couplings[i], fades[i], slowings[i])
   }
 }

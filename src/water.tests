@@ -489,3 +489,55 @@ test "whatever traps waves beside an edge, water that's left alone never gains e
     left = water.heights
   }
 }
+
+data Complex { re: F64, im: F64 }
+
+fn Complex.plus(self, times: F64, other: Complex) -> Complex {
+  Complex { re: @re + times * other.re, im: @im + times * other.im }
+}
+
+fn Complex.inverse(self) -> Complex {
+  square = @re * @re + @im * @im
+  Complex { re: @re / square, im: -@im / square }
+}
+
+// To a motion that turns `angle` radians in each step, a damped cell or link acts as a plain one of
+// this complex width.
+fn Profile.width_at(self, index: Size, kept: Fraction, angle: F64) -> Complex {
+  memory = Complex { re: 1 - F64(kept) * angle.cos(), im: F64(kept) * angle.sin() }.inverse()
+  width = 1 / F64(@slowings[index])
+  Complex { re: width, im: 0 }.plus(width * (1 / F64(@fades[index]) - 1), memory)
+}
+
+// Any motion of the water beside an edge is a sum of waves that travel into the border, which any
+// damping drains, and fringes that decay into it. This works out the border's answer to the
+// fringes.
+test "no border feeds a fringe, whatever its frequency and however fast it decays" {
+  period = each(List.filled_by(13, power => 16 << power))
+  (across, kept) = (fading(2 * border, period), memory_kept(period))
+  var angle = 0.01 / F64(period)
+  while angle < tau / 2 {
+    links = List.filled_by(border, i => across.links.width_at(i, kept, angle))
+    centers = List.filled_by(border, i => across.centers.width_at(i, kept, angle))
+    var decay = 0.001 * F64(across.centers.slowings[0])
+    while decay < 100 {
+      // This is the outward flow's response to a height, from the outermost link inwards.
+      var response = links[0].inverse()
+      for i in 1..border {
+        response = links[i].plus(1, response.plus(decay * decay, centers[i]).inverse()).inverse()
+      }
+
+      expect response.im > 0
+      decay *= 1.1
+    }
+
+    angle *= 1.2
+  }
+}
+
+test "those are all the borders that there are" (quarter: Quarter) {
+  expect List.filled_by(13, power => F64(16 << power)).has(tuning(4 * quarter))
+}
+
+// A wave spans at least 8 cells, so a period has at least 12 steps.
+type Quarter = Int where 3 <= it <= 10_000_000_000
