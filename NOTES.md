@@ -69,7 +69,7 @@
   or a paddle that lies wholly along one, is refused. Where a slanting paddle is within about
   0.001 cm of a barrier, that part of it is on the barrier and pushes nothing.
 - Ordinary barriers reflect fully. No barrier has any thickness, but each end is a post 1 mm wide,
-  which seals a joint whose coordinates were rounded.
+  which seals a joint whose coordinates were rounded. A post stops a cell beyond the tank's edge.
 - At detail 20 or more, either face of a soft barrier sends back at most a tenth of a wave that meets
   it head on, and a quarter at 45 degrees. Each face suits the water on its own side.
 - An ordinary barrier is soft wherever it's under 0.05 cm from a solid part of a soft one, so rounded

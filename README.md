@@ -111,7 +111,7 @@ Nor is it proved that a run won't stop with an error.
 **Proved:**
 - **Barriers.** Water that's fenced off from every dripper and paddle stays exactly flat, in every
   snapshot, and has no energy on the map. The fence can be made of unbroken barriers, soft or not, and
-  their posts. It can be a closed loop, or run from edge to edge of the tank. Here a slanting paddle
+  their posts in the tank. It can be a closed loop, or run from edge to edge of the tank. Here a slanting paddle
   counts as the whole upright box around it.
 - **Slits.** Waves only spread from a cell to its neighbors, and never across a solid part of a
   barrier, to the nearest cell. Finding a slit's place along its barrier is only tested.

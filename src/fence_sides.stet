@@ -27,9 +27,10 @@ spec fn lies_along(side: Segment, wall: Segment) -> Bool {
     and turn(wall.from, wall.to, side.to) == 0
 }
 
-// It's within the post at a barrier's end, or goes straight out from there past a nearby edge.
+// It's in the tank and within the post at a barrier's end, or goes straight out from there past a
+// nearby edge.
 spec fn is_joined_to(side: Segment, end: Point, tank: Tank) -> Bool {
-  (is_in_post(side.from, end) and is_in_post(side.to, end))
+  (is_in_post(side.from, end, tank) and is_in_post(side.to, end, tank))
     or (end.x <= 50
       and lies_along(side, Segment { from: end, to: Point { ..end, x: -beyond_border } }))
     or (end.y <= 50
@@ -44,8 +45,8 @@ spec fn is_joined_to(side: Segment, end: Point, tank: Tank) -> Bool {
     }))
 }
 
-spec fn is_in_post(point: Point, end: Point) -> Bool {
-  (point.x - end.x).abs() < 50 and (point.y - end.y).abs() < 50
+spec fn is_in_post(point: Point, end: Point, tank: Tank) -> Bool {
+  tank.has(point) and (point.x - end.x).abs() < 50 and (point.y - end.y).abs() < 50
 }
 
 // There's no water out there, so a fence can be closed there for nothing.

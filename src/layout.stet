@@ -38,6 +38,14 @@ pub data Layout {
 
 pub fn Tank.has(self, point: Point) -> Bool { 0 <= point.x <= @width and 0 <= point.y <= @height }
 
+// Returns true if the upright box around the segment is less than `distance` from the tank.
+pub fn Tank.is_within(self, segment: Segment, distance: Amount) -> Bool {
+  segment.is_box_within(
+    Segment { from: Point { x: 0, y: 0 }, to: Point { x: @width, y: @height } },
+    distance,
+  )
+}
+
 // Where patches overlap, the slowest wins. Beyond the tank's edge, the water is as it is just
 // inside.
 pub fn Layout.speed_at(self, point: Point) -> Amount {

@@ -13,6 +13,7 @@ pub const beyond_border = 20_000_000
 
 // A link's coupling is the square of its Courant number, or 0 if a barrier blocks it.
 pub type Mesh {
+  pub readonly tank: Tank,
   pub readonly grid: Grid,
   pub readonly time_step: TimeStep,
   pub readonly fastest: Amount,
@@ -26,13 +27,23 @@ pub type Mesh {
 
   claim covers(@east, @grid) and covers(@north, @grid)
 
-  // A link is uncoupled if it's blocked, and only then.
+  // A link is uncoupled if it's cut, and only then.
   claim every row in 0..@grid.rows {
     every column in 0..@grid.columns {
-      (@east[row][column] == 0) == is_blocked(@grid.east_link(column, row), @barriers)
-        and (@north[row][column] == 0) == is_blocked(@grid.north_link(column, row), @barriers)
+      (@east[row][column] == 0) == is_cut(@grid.east_link(column, row), @barriers, @tank, @grid)
+        and (@north[row][column] == 0)
+          == is_cut(@grid.north_link(column, row), @barriers, @tank, @grid)
     }
   }
+
+// A barrier blocks the link, but a post stops a cell beyond the tank's edge. The border is only
+// sure not to feed waves if what's in it is the same at every depth.
+pub fn is_cut(link: Segment, barriers: [Barrier], tank: Tank, grid: Grid) -> Bool {
+  barriers.any(
+    barrier => barrier.blocks(link)
+      and (tank.is_within(link, grid.cell) or barrier.wall.touches(link))
+  )
+}
 
 pub spec fn covers(field: Field, grid: Grid) -> Bool {
   field.size == grid.rows and every row in field { row.size == grid.columns }
@@ -51,9 +62,9 @@ pub spec fn is_stable(field: Field) -> Bool {
 pub fn build(layout: Layout, grid: Grid) -> Mesh {
   claim result.grid == grid
 
-  // Whatever meets a barrier's solid parts, its posts or its extension beyond the tank is blocked.
+  // Whatever meets a barrier's solid parts, its posts or its extension beyond the tank is cut.
   claim every path: Segment {
-    if is_walled(path, layout) { is_blocked(path, result.barriers) }
+    if is_walled(path, layout) { is_cut(path, result.barriers, result.tank, grid) }
   }
 
   barriers = layout.barriers + edge_extensions(layout)
@@ -62,6 +73,7 @@ pub fn build(layout: Layout, grid: Grid) -> Mesh {
   fastest = max(fastest_of(east), fastest_of(north))
   step = time_step.choose(fastest, layout.frequency, grid.cell)
   Mesh {
+    tank: layout.tank,
     grid,
     time_step: step,
     fastest,
@@ -75,8 +87,8 @@ pub fn build(layout: Layout, grid: Grid) -> Mesh {
 pub spec fn is_walled(path: Segment, layout: Layout) -> Bool {
   any barrier in layout.barriers {
     barrier.stops(path)
-      or is_at_post(path, barrier.wall.from)
-      or is_at_post(path, barrier.wall.to)
+      or (layout.tank.is_within(path, 1)
+        and (is_at_post(path, barrier.wall.from) or is_at_post(path, barrier.wall.to)))
       or meets_extension(path, barrier.wall.from, layout.tank)
       or meets_extension(path, barrier.wall.to, layout.tank)
   }
@@ -154,7 +166,11 @@ fn link_speeds(
       :north => grid.north_link(column, row)
     }
 
-    if is_blocked(link, barriers) { none } else { some(layout.speed_at(link.middle())) }
+    if is_cut(link, barriers, layout.tank, grid) {
+      none
+    } else {
+      some(layout.speed_at(link.middle()))
+    }
   }))
 }
 

@@ -1,4 +1,5 @@
 import ./grid { Cell, border }
+import ./layout { Shallow }
 import ./layout_file
 
 // The cells are 2.5 mm wide, unless a shallow or a slit needs smaller ones.
@@ -80,4 +81,47 @@ test "a point beside a barrier has no share in cells behind it" {
   mesh = mesh_for("barrier 5,0 5,10")
   expect mesh.shares(Point { x: 4999, y: 5000 }).map(share => share.cell.column) == [39, 39]
   expect mesh.shares(Point { x: 5000, y: 5000 }).is_empty()
+}
+
+// These are in hundredths of a centimeter.
+type Tiny = Int where 0 <= it <= 20
+
+test "however fine the cells, whatever is in the border is the same at every depth" (
+  walls: [[Tiny; 4]; 2],
+  corners: [Tiny; 6],
+) {
+  // The cells are 0.004 cm wide, so a post is wider than the border.
+  points = corners.chunks(2).map(at => Point { x: 10 * at[0], y: 10 * at[1] })
+  layout = Layout {
+    tank: Tank { width: 200, height: 200 },
+    shallows: [Shallow { corners: points, speed: 9000 }],
+    barriers: walls.filter(at => at[..2] != at[2..]).map(at => Barrier {
+      wall: Segment {
+        from: Point { x: 10 * at[0], y: 10 * at[1] },
+        to: Point { x: 10 * at[2], y: 10 * at[3] },
+      },
+    }),
+  }
+
+  links = build(layout, grid.fit(layout, 8))
+  size = links.grid.columns
+  for along in 0..size - 1 {
+    for depth in 2..border - 1 {
+      for (deep, shallow) in [
+        (border - 1 - depth, border - 2),
+        (size - border + depth, size - border + 1),
+      ] {
+        expect links.north[along][deep] == links.north[along][shallow]
+        expect links.east[deep][along] == links.east[shallow][along]
+      }
+
+      for (deep, shallow) in [
+        (border - 2 - depth, border - 3),
+        (size - border + depth, size - border + 1),
+      ] {
+        expect links.east[along][deep] == links.east[along][shallow]
+        expect links.north[deep][along] == links.north[shallow][along]
+      }
+    }
+  }
 }

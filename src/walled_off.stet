@@ -7,7 +7,7 @@ import ./fence { is_closed, is_enclosed, misses, same_sign, stays_on_one_side, t
 import ./geometry { Point, Segment }
 import ./grid { Grid }
 import ./layout { Layout, Tank }
-import ./mesh { Mesh, beyond_border, is_walled }
+import ./mesh { Mesh, beyond_border, is_cut, is_walled }
 import ./motor { Push, is_driven, is_source }
 import ./reach { can_reach, is_cut_off }
 
@@ -58,7 +58,7 @@ spec fn has_sources_on_one_side(fence: [Point], is_inside: Bool, layout: Layout)
 pub spec fn is_built_from(layout: Layout, mesh: Mesh, pushes: [Push]) -> Bool {
   mesh.grid.fits(layout.tank)
     and (every path: Segment {
-      if is_walled(path, layout) { is_blocked(path, mesh.barriers) }
+      if is_walled(path, layout) { is_cut(path, mesh.barriers, mesh.tank, mesh.grid) }
     })
     and every push in pushes { is_driven(push.cell, layout, mesh) }
 }
@@ -119,7 +119,7 @@ proof fn never_reached(
     }
   } by {
     // A short path that changes sides meets a barrier.
-    crossing_is_blocked(layout, mesh, pushes, fence, Segment { from: source, to: center })
+    crossing_is_cut(layout, mesh, pushes, fence, Segment { from: source, to: center })
   }
 
   // Each neighbor that it's coupled to is on its side of the fence, so no wave got there first.
@@ -127,25 +127,25 @@ proof fn never_reached(
   if column < grid.columns and row < grid.rows and mesh.east[row][column] != 0 {
     east = Point { ..center, x: center.x + cell }
     prove grid.east_link(column, row) == Segment { from: center, to: east }
-    crossing_is_blocked(layout, mesh, pushes, fence, Segment { from: center, to: east })
+    crossing_is_cut(layout, mesh, pushes, fence, Segment { from: center, to: east })
     never_reached(layout, mesh, pushes, fence, east, column + 1, row, steps - 1)
   }
 
   if column > 0 and row < grid.rows and mesh.east[row][column - 1] != 0 {
     west = Point { ..center, x: center.x - cell }
-    crossing_is_blocked(layout, mesh, pushes, fence, Segment { from: west, to: center })
+    crossing_is_cut(layout, mesh, pushes, fence, Segment { from: west, to: center })
     never_reached(layout, mesh, pushes, fence, west, column - 1, row, steps - 1)
   }
 
   if column < grid.columns and row < grid.rows and mesh.north[row][column] != 0 {
     north = Point { ..center, y: center.y + cell }
-    crossing_is_blocked(layout, mesh, pushes, fence, Segment { from: center, to: north })
+    crossing_is_cut(layout, mesh, pushes, fence, Segment { from: center, to: north })
     never_reached(layout, mesh, pushes, fence, north, column, row + 1, steps - 1)
   }
 
   if column < grid.columns and row > 0 and mesh.north[row - 1][column] != 0 {
     south = Point { ..center, y: center.y - cell }
-    crossing_is_blocked(layout, mesh, pushes, fence, Segment { from: south, to: center })
+    crossing_is_cut(layout, mesh, pushes, fence, Segment { from: south, to: center })
     never_reached(layout, mesh, pushes, fence, south, column, row - 1, steps - 1)
   }
 }
@@ -159,7 +159,7 @@ proof fn center_is_near(grid: Grid, tank: Tank, center: Point, column: Int, row:
   claim -6_000_000 <= center.y <= tank.height + 6_400_000
 }
 
-proof fn crossing_is_blocked(
+proof fn crossing_is_cut(
   layout: Layout,
   mesh: Mesh,
   pushes: [Push],
@@ -170,7 +170,7 @@ proof fn crossing_is_blocked(
   require is_short(path, layout.tank, mesh.grid.cell)
 
   claim is_enclosed(path.from, fence) == is_enclosed(path.to, fence)
-    or is_blocked(path, mesh.barriers)
+    or is_cut(path, mesh.barriers, mesh.tank, mesh.grid)
 
   if misses(path, fence) { stays_on_one_side(path, fence) }
 }
