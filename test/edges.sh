@@ -33,3 +33,36 @@ REPORT
 
 key_top=$(grep -A 20 'Average wave energy' out/energy.svg | grep '"middle"' | sed -n 5p)
 case $key_top in *'>25<'*) ;; *) echo "the key should go up to 25: $key_top"; exit 1 ;; esac
+
+# A barrier that lies along the edge meets these waves edge on, and sends nothing back.
+options=
+expect_report 'tank 40 by 20' 'paddle 2,0 2,20' 'barrier 20,0 40,0' 'line 4,0.5 19,0.5' \
+  'snapshot 14' <<'REPORT'
+Ripple tank
+Settled: each period repeated the pattern to within 0.1%
+
+Waves      10 Hz, 2 cm long in open water
+Grid       400 by 200 cells of 0.1 cm
+Time step  1/32 of a period, for the fastest water's 20 cm/s
+Average    30 drip periods, from 12 s to 15 s
+
+No calm spots along the line from 4,0.5 to 19,0.5
+
+Saved snapshot-1.svg, snapshot-last.svg, energy.svg, calm-spots.csv, report.txt
+REPORT
+
+# One that turns away from the edge still seals there.
+expect_report 'tank 30 by 20' 'dripper 8,6' 'barrier 10,0 20,0 20,20' 'line 25,0 25,20' \
+  'snapshot 14' <<'REPORT'
+Ripple tank
+Settled: each period repeated the pattern to within 0.1%
+
+Waves      10 Hz, 2 cm long in open water
+Grid       300 by 200 cells of 0.1 cm
+Time step  1/32 of a period, for the fastest water's 20 cm/s
+Average    30 drip periods, from 12 s to 15 s
+
+The water is still all along the line from 25,0 to 25,20
+
+Saved snapshot-1.svg, snapshot-last.svg, energy.svg, calm-spots.csv, report.txt
+REPORT
