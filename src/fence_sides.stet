@@ -5,8 +5,8 @@ part of walled_off
 pub proof fn makes_a_fence(side: Segment, layout: Layout, cell: Int) {
   require is_beyond_border(side, layout.tank) or any barrier in layout.barriers {
     (barrier.slits.is_empty() and lies_along(side, barrier.wall))
-      or is_joined_to(side, barrier.wall.from, layout.tank)
-      or is_joined_to(side, barrier.wall.to, layout.tank)
+      or is_joined_to(side, barrier.wall.from, barrier.wall.to, layout.tank)
+      or is_joined_to(side, barrier.wall.to, barrier.wall.from, layout.tank)
   }
 
   claim is_solid(side, layout, cell)
@@ -28,18 +28,18 @@ spec fn lies_along(side: Segment, wall: Segment) -> Bool {
 }
 
 // It's in the tank and within the post at a barrier's end, or goes straight out from there past a
-// nearby edge.
-spec fn is_joined_to(side: Segment, end: Point, tank: Tank) -> Bool {
+// nearby edge that the barrier doesn't lie along.
+spec fn is_joined_to(side: Segment, end: Point, other: Point, tank: Tank) -> Bool {
   (is_in_post(side.from, end, tank) and is_in_post(side.to, end, tank))
-    or (end.x <= 50
+    or (end.x <= 50 < other.x
       and lies_along(side, Segment { from: end, to: Point { ..end, x: -beyond_border } }))
-    or (end.y <= 50
+    or (end.y <= 50 < other.y
       and lies_along(side, Segment { from: end, to: Point { ..end, y: -beyond_border } }))
-    or (tank.width - end.x <= 50 and lies_along(side, Segment {
+    or (tank.width - end.x <= 50 < tank.width - other.x and lies_along(side, Segment {
       from: end,
       to: Point { ..end, x: tank.width + beyond_border },
     }))
-    or (tank.height - end.y <= 50 and lies_along(side, Segment {
+    or (tank.height - end.y <= 50 < tank.height - other.y and lies_along(side, Segment {
       from: end,
       to: Point { ..end, y: tank.height + beyond_border },
     }))
@@ -112,6 +112,7 @@ pub proof fn edge_to_edge(
     layout.tank.has(barrier.wall.from),
     layout.tank.has(barrier.wall.to)
   require barrier.wall.from.y == 0, barrier.wall.to.y == layout.tank.height
+  require layout.tank.height > 50  // A lower tank is refused, as too fine for a grid.
   require every dripper in layout.drippers { is_west_of(dripper.at, barrier.wall) }
   require every paddle in layout.paddles {
     is_west_of(paddle.bar.from, barrier.wall) and is_west_of(paddle.bar.to, barrier.wall)

@@ -67,6 +67,13 @@ pub fn build(layout: Layout, grid: Grid) -> Mesh {
     if is_walled(path, layout) { is_cut(path, result.barriers, result.tank, grid) }
   }
 
+  // There's no other wall, in the tank or beyond it.
+  claim every path: Segment {
+    every barrier in result.barriers {
+      if barrier.stops(path) { is_walled(path, layout) }
+    }
+  }
+
   barriers = layout.barriers + edge_extensions(layout)
   east = link_speeds(layout, grid, barriers, :east)
   north = link_speeds(layout, grid, barriers, :north)
@@ -89,30 +96,30 @@ pub spec fn is_walled(path: Segment, layout: Layout) -> Bool {
     barrier.stops(path)
       or (layout.tank.is_within(path, 1)
         and (is_at_post(path, barrier.wall.from) or is_at_post(path, barrier.wall.to)))
-      or meets_extension(path, barrier.wall.from, layout.tank)
-      or meets_extension(path, barrier.wall.to, layout.tank)
+      or meets_extension(path, barrier.wall.from, barrier.wall.to, layout.tank)
+      or meets_extension(path, barrier.wall.to, barrier.wall.from, layout.tank)
   }
 }
 
-// A barrier's end is within half a millimeter of an edge, and the path meets the line that goes
-// straight out from it.
-pub spec fn meets_extension(path: Segment, end: Point, tank: Tank) -> Bool {
+// A barrier's end is within half a millimeter of an edge that its other end isn't, and the
+// path meets the line that goes straight out from it.
+pub spec fn meets_extension(path: Segment, end: Point, other: Point, tank: Tank) -> Bool {
   west = Segment { from: end, to: Point { x: -beyond_border, y: end.y } }
   south = Segment { from: end, to: Point { x: end.x, y: -beyond_border } }
   east = Segment { from: end, to: Point { x: tank.width + beyond_border, y: end.y } }
   north = Segment { from: end, to: Point { x: end.x, y: tank.height + beyond_border } }
-  (end.x <= 50 and west.touches(path))
-    or (end.y <= 50 and south.touches(path))
-    or (tank.width - end.x <= 50 and east.touches(path))
-    or (tank.height - end.y <= 50 and north.touches(path))
+  (end.x <= 50 < other.x and west.touches(path))
+    or (end.y <= 50 < other.y and south.touches(path))
+    or (tank.width - end.x <= 50 < tank.width - other.x and east.touches(path))
+    or (tank.height - end.y <= 50 < tank.height - other.y and north.touches(path))
 }
 
 // A barrier that reaches the tank's edge carries on straight out through the border. Otherwise
 // waves would slip round its end there.
 fn edge_extensions(layout: Layout) -> List<Barrier> {
   claim every barrier in layout.barriers {
-    extends(result, barrier.wall.from, layout.tank)
-      and extends(result, barrier.wall.to, layout.tank)
+    extends(result, barrier.wall.from, barrier.wall.to, layout.tank)
+      and extends(result, barrier.wall.to, barrier.wall.from, layout.tank)
   }
 
   layout.barriers.flat_map(
@@ -122,14 +129,14 @@ fn edge_extensions(layout: Layout) -> List<Barrier> {
 }
 
 fn extensions_from(end: Point, tank: Tank, is_soft: Bool) -> List<Barrier> {
-  claim extends(result, end, tank)
+  claim every other: Point { extends(result, end, other, tank) }
 
   ways_out(end, tank).map(outside => Barrier { wall: Segment { from: end, to: outside }, is_soft })
 }
 
-spec fn extends(barriers: [Barrier], end: Point, tank: Tank) -> Bool {
+spec fn extends(barriers: [Barrier], end: Point, other: Point, tank: Tank) -> Bool {
   every path: Segment {
-    if meets_extension(path, end, tank) {
+    if meets_extension(path, end, other, tank) {
       any barrier in barriers { barrier.stops(path) }
     }
   }
