@@ -7,7 +7,7 @@
   instead.
 
 ## Rules that must always hold
-1. No wave passes through an unbroken barrier, soft or not, or slips round one that reaches the
+1. No wave passes through an unbroken barrier, soft or not, or slips round one that runs into the
    tank's edge.
 2. The calculation never blows up, whatever the layout and however long the run. The time step is
    short enough for the fastest water, and nothing but the drippers and paddles gives it energy.
@@ -75,7 +75,8 @@
 - An ordinary barrier is soft wherever it's under 0.05 cm from a solid part of a soft one, so rounded
   coordinates still count as laid along it. Further apart, each is just what its own line says.
 - Barriers and shallows that reach the tank's edge carry on straight out beyond it, and a soft barrier
-  stays soft there. So does a paddle carry on, if it meets the edge squarely.
+  stays soft there. So does a paddle carry on, if it meets the edge squarely. A stretch of barrier
+  that lies along one edge still carries on through any other that it reaches.
 - Cells are small enough for 4 to span each slit and 40 to span the tank. Barriers and slits act to
   the nearest cell, so a slit can be half a cell out of place, or up to a cell too wide or narrow. A
   gap that's just left between two barriers loses 1 mm to their posts, and may act as closed if

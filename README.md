@@ -87,6 +87,10 @@ grazes it may reflect more, and one that runs along it may fade. In all else it'
 along an ordinary one, it makes their shared stretch soft, and a slit through both needs a `slit` line
 after each. Pictures show it wide and striped, with a key.
 
+A barrier that comes within 0.05 cm of the tank's edge carries on straight out beyond it, unseen, so
+no wave slips round. But a stretch with both ends within 0.05 cm of one edge lies along that edge, and
+doesn't carry on through it.
+
 A gap that's just left between two barriers may be too narrow for the cells, and act as closed although
 it's drawn open. So the first and last point of each `barrier` line are measured to the nearest solid
 part of any other. If that's more than 0.1 cm, and less than 0.15 cm plus two cells, the report has a
@@ -112,7 +116,8 @@ Nor is it proved that a run won't stop with an error.
 - **Barriers.** Water that's fenced off from every dripper and paddle stays exactly flat, in every
   snapshot, and has no energy on the map. The fence can be made of unbroken barriers, soft or not, and
   their posts in the tank. It can be a closed loop, or run from edge to edge of the tank. Here a slanting paddle
-  counts as the whole upright box around it.
+  counts as the whole upright box around it. And there's no wall but your barriers, and the parts of
+  them that carry on beyond an edge that they run into.
 - **Slits.** Waves only spread from a cell to its neighbors, and never across a solid part of a
   barrier, to the nearest cell. Finding a slit's place along its barrier is only tested.
 - **The time step.** It's short enough for the fastest water in the tank (the Courant condition). That

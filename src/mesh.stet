@@ -114,7 +114,7 @@ pub spec fn meets_extension(path: Segment, end: Point, other: Point, tank: Tank)
     or (tank.height - end.y <= 50 < tank.height - other.y and north.touches(path))
 }
 
-// A barrier that reaches the tank's edge carries on straight out through the border. Otherwise
+// A barrier that runs into the tank's edge carries on straight out through the border. Otherwise
 // waves would slip round its end there.
 fn edge_extensions(layout: Layout) -> List<Barrier> {
   claim every barrier in layout.barriers {
@@ -122,16 +122,25 @@ fn edge_extensions(layout: Layout) -> List<Barrier> {
       and extends(result, barrier.wall.to, barrier.wall.from, layout.tank)
   }
 
+  claim every added in result {
+    any barrier in layout.barriers {
+      is_extension(added, barrier.wall.from, barrier.wall.to, layout.tank)
+        or is_extension(added, barrier.wall.to, barrier.wall.from, layout.tank)
+    }
+  }
+
   layout.barriers.flat_map(
-    barrier => extensions_from(barrier.wall.from, layout.tank, barrier.is_soft)
-      + extensions_from(barrier.wall.to, layout.tank, barrier.is_soft)
+    barrier => extensions_from(barrier.wall.from, barrier.wall.to, layout.tank, barrier.is_soft)
+      + extensions_from(barrier.wall.to, barrier.wall.from, layout.tank, barrier.is_soft)
   )
 }
 
-fn extensions_from(end: Point, tank: Tank, is_soft: Bool) -> List<Barrier> {
-  claim every other: Point { extends(result, end, other, tank) }
+fn extensions_from(end: Point, other: Point, tank: Tank, is_soft: Bool) -> List<Barrier> {
+  claim extends(result, end, other, tank)
+  claim every added in result { is_extension(added, end, other, tank) }
 
-  ways_out(end, tank).map(outside => Barrier { wall: Segment { from: end, to: outside }, is_soft })
+  ways_out(end, other, tank)
+    .map(outside => Barrier { wall: Segment { from: end, to: outside }, is_soft })
 }
 
 spec fn extends(barriers: [Barrier], end: Point, other: Point, tank: Tank) -> Bool {
@@ -142,16 +151,23 @@ spec fn extends(barriers: [Barrier], end: Point, other: Point, tank: Tank) -> Bo
   }
 }
 
-// Returns a point far beyond each edge that a post at `end` touches.
-fn ways_out(end: Point, tank: Tank) -> List<Point> {
+spec fn is_extension(added: Barrier, end: Point, other: Point, tank: Tank) -> Bool {
+  every path: Segment {
+    if added.wall.touches(path) { meets_extension(path, end, other, tank) }
+  }
+}
+
+// Returns a point far beyond each edge that a post at `end` touches. If the post at the barrier's
+// other end touches it too, the barrier lies along that edge, and doesn't head out through it.
+fn ways_out(end: Point, other: Point, tank: Tank) -> List<Point> {
   var outside = List<Point>()
-  if end.x <= post_reach { outside.push(Point { ..end, x: -beyond_border }) }
-  if end.y <= post_reach { outside.push(Point { ..end, y: -beyond_border }) }
-  if end.x >= tank.width - post_reach {
+  if end.x <= post_reach < other.x { outside.push(Point { ..end, x: -beyond_border }) }
+  if end.y <= post_reach < other.y { outside.push(Point { ..end, y: -beyond_border }) }
+  if end.x >= tank.width - post_reach > other.x {
     outside.push(Point { ..end, x: tank.width + beyond_border })
   }
 
-  if end.y >= tank.height - post_reach {
+  if end.y >= tank.height - post_reach > other.y {
     outside.push(Point { ..end, y: tank.height + beyond_border })
   }
 
