@@ -18,6 +18,13 @@ test "where shallows overlap, the slowest wins" {
   expect stepped().slowest_speed() == 5000
 }
 
+test "a point on a shallow's outline is in it, on every side and at every corner" {
+  layout = layout_file.parse("tank 9 by 9\ndripper 1,1\nshallow 2,2 4,2 4,4 2,4 speed 10")
+  (x, y) = (each(1999, 2000, 3000, 4000, 4001), each(1999, 2000, 3000, 4000, 4001))
+  is_in = 2000 <= x <= 4000 and 2000 <= y <= 4000
+  expect layout.speed_at(Point { x, y }) == if is_in { 10_000 } else { 20_000 }
+}
+
 test "a shallow that reaches the edge goes on beyond it" {
   expect stepped().speed_at(Point { x: 9000, y: 9000 }) == 5000
   expect stepped().speed_at(Point { x: 1500, y: -9000 }) == 12_000
