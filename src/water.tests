@@ -548,3 +548,60 @@ test "those are all the borders that there are" (quarter: Quarter) {
 
 // A wave spans at least 8 cells, so a period has at least 12 steps.
 type Quarter = Int where 3 <= it <= 10_000_000_000
+
+// These are in half centimeters, so that things often line up with each other and with the edges.
+type Place = Int where 0 <= it <= 8
+type Mirror = left_to_right | top_to_bottom | diagonal
+
+fn Mirror.of(self, x: Int, y: Int, size: Int) -> (Int, Int) {
+  match self {
+    :left_to_right => (size - x, y)
+    :top_to_bottom => (x, size - y)
+    :diagonal => (y, x)
+  }
+}
+
+// The first four points are a shallow's corners. There's a dripper at one of those, a paddle along
+// one of its sides, and one of each elsewhere. `size` and the points are in thousandths.
+fn around_shallow(points: [(Int, Int)], size: Int) -> Text {
+  at = points.map(((x, y)) => "{F64(x) / 1000},{F64(y) / 1000}")
+  """
+    tank {F64(size) / 1000} by {F64(size) / 1000}
+    shallow {at[..4].join(" ")} speed 10
+    dripper {at[0]}
+    paddle {at[1]} {at[2]}
+    dripper {at[4]} phase 90
+    paddle {at[4]} {at[5]}
+    """
+}
+
+test "mirroring a layout of shallows, drippers and paddles mirrors its waves" (
+  places: [(Place, Place); 6],
+  mirror: Mirror,
+  is_odd: Bool,
+) {
+  // In the odd tank, the grid is half a thousandth off center. Outlines lie as near links as can
+  // be.
+  (size, step, start) = if is_odd { (4001, 400, 451) } else { (4000, 500, 0) }
+  var points = List<(Int, Int)>()
+  for (x, y) in places {
+    // A layout can't have the same point twice in a row.
+    point = (start + step * x, start + step * y)
+    points.push(
+      if points.last() == point { (start + step * ((x + 3) % 9), point.1) } else { point }
+    )
+  }
+
+  water = water_after(5, around_shallow(points, size), 8)
+  image = water_after(5, around_shallow(points.map(((x, y)) => mirror.of(x, y, size)), size), 8)
+
+  // Sources are only placed to the nearest thousandth of a centimeter.
+  cells = water.mesh.grid.columns
+  highest = water.heights.flat_map(row => row.map(height => height.abs())).max() else 0
+  for row in border..cells - border {
+    for column in border..cells - border {
+      (x, y) = mirror.of(column, row, cells - 1)
+      expect (image.heights[y][x] - water.heights[row][column]).abs() <= 0.015 * highest
+    }
+  }
+}
