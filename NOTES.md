@@ -21,6 +21,8 @@
 9. With friction and no `--max-periods`, every layout settles.
 10. The map and the calm spots are averaged over the very time that the report gives.
 11. Asking for an exposure never turns NOT SETTLED into Settled.
+12. A shallow acts alike on all its sides, so mirroring a layout of shallows, drippers and paddles
+    mirrors its pattern.
 
 ## Other rules
 - Energy is that of the surface's rise and fall, which goes as its height squared. The sideways flow's
@@ -84,6 +86,8 @@
 - On the grid, a slanting barrier is a staircase. Close to one, a wave's height can be off by about
   0.2, and more `--detail` makes that less.
 - A shallow has to be slower than open water. Where shallows overlap, the slowest wins.
+- Drippers and paddles push on the grid to the nearest 0.001 cm, so a mirrored layout's may be that
+  far from their exact mirror images.
 - Sizes, speeds, frequencies and times are rounded to thousandths, and go from 0.001 to 10,000. A grid
   of over 16 million cells, or with cells under 0.002 cm, is refused. A run that may take a minute or
   more, with its timed exposure, says so on standard error before it starts.

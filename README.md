@@ -81,6 +81,9 @@ travel, in open water and shallows alike, and keep their speed and wavelength. S
 a paddle's waves of height 1 are down to 0.60 after ten wavelengths. The report and every picture
 give the friction.
 
+A point on a shallow's outline is in that shallow, on every side, for drippers, paddles and the water
+alike.
+
 A soft barrier soaks up waves on both faces. At detail 20 or more, a wave that meets it head on comes
 back with at most a tenth of its height, and one at 45 degrees with at most a quarter. A wave that
 grazes it may reflect more, and one that runs along it may fade. In all else it's a barrier. Laid
@@ -156,6 +159,7 @@ Nor is it proved that a run won't stop with an error.
   shallow, Snell's law and the height of a refracted wave, the angle and height of a wave that's
   reflected at a slant, a dripper's mirror image, the lack of echoes from the edges at any detail,
   and the calm spots of two drippers, one slit, a standing wave and a shadow.
+- That mirroring a layout of shallows, drippers and paddles mirrors its waves.
 - That a calm line is found once wherever your line crosses it, even at a fine angle, and that
   sources which balance each other leave the water still.
 - The choice of detail, and that it leaves a line in front of a tilted screen with just its true calm

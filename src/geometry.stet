@@ -70,7 +70,7 @@ pub fn Segment.rounding_at(self, fraction: F64) -> [Segment; 2] {
   ]
 }
 
-fn Segment.unrounded_at(self, fraction: F64) -> (F64, F64) {
+pub fn Segment.unrounded_at(self, fraction: F64) -> (F64, F64) {
   (F64(@from.x) + fraction * F64(@to.x - @from.x), F64(@from.y) + fraction * F64(@to.y - @from.y))
 }
 
@@ -172,18 +172,33 @@ pub fn Segment.touches(self, other: Segment) -> Bool {
   @is_box_within(other, 1) and not @has_to_one_side(other) and not other.has_to_one_side(self)
 }
 
-// A point is inside a polygon if a ray from it to the right crosses an odd number of sides.
-pub fn is_inside(point: Point, corners: [Point]) -> Bool {
+// A position that was worked out to be on a line may be off it by an F64's rounding, which is far
+// less than this.
+const float_slack = 1e-6
+
+// A position is inside a polygon if it's on its outline, or if a ray from it to the right crosses
+// an odd number of sides. It isn't rounded to a Point, since that could take it off a slanting
+// side.
+pub fn is_inside(x: F64, y: F64, corners: [Point]) -> Bool {
   var inside = false
   for index, corner in corners {
     next = corners[if index + 1 < corners.size { index + 1 } else { 0 }]
     (low, high) = if corner.y < next.y { (corner, next) } else { (next, corner) }
-    if low.y <= point.y < high.y and Segment { from: low, to: high }.side(point) > 0 {
-      inside = not inside
+    if not is_between(y, low.y, high.y) { continue }
+    (run, rise) = (F64(high.x - low.x), F64(high.y - low.y))
+    leftward = run * (y - F64(low.y)) - rise * (x - F64(low.x))
+    if is_between(x, low.x, high.x) and leftward.abs() <= float_slack * (run.abs() + rise) {
+      return true
     }
+
+    if F64(low.y) <= y < F64(high.y) and leftward > 0 { inside = not inside }
   }
 
   inside
+}
+
+fn is_between(value: F64, one: Coordinate, other: Coordinate) -> Bool {
+  F64(min(one, other)) - float_slack <= value <= F64(max(one, other)) + float_slack
 }
 
 // No crossing is missed: if the point that's `along / whole` of the way along one segment is also

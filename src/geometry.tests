@@ -28,10 +28,10 @@ test "a point is measured along and across a segment" {
 test "a polygon may have a notch, and its corners may go either way round" {
   notched = [(0, 0), (10, 0), (10, 10), (5, 4), (0, 10)].map(((x, y)) => Point { x, y })
   corners = if each(true, false) { notched.reversed() } else { notched }
-  expect is_inside(Point { x: 1, y: 7 }, corners)
-  expect is_inside(Point { x: 2, y: 4 }, corners)
-  expect not is_inside(Point { x: 5, y: 7 }, corners)
-  expect not is_inside(Point { x: -1, y: 4 }, corners)
+  expect is_inside(1, 7, corners)
+  expect is_inside(2, 4, corners)
+  expect not is_inside(5, 7, corners)
+  expect not is_inside(-1, 4, corners)
 }
 
 type Place = Int where 0 <= it <= 12

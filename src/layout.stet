@@ -48,15 +48,19 @@ pub fn Tank.is_within(self, segment: Segment, distance: Amount) -> Bool {
 
 // Where patches overlap, the slowest wins. Beyond the tank's edge, the water is as it is just
 // inside.
-pub fn Layout.speed_at(self, point: Point) -> Amount {
-  inside = Point {
-    x: max(min(point.x, @tank.width - 1), 1),
-    y: max(min(point.y, @tank.height - 1), 1),
+pub fn Layout.speed_at(self, x: F64, y: F64) -> Amount {
+  (width, height) = (F64(@tank.width), F64(@tank.height))
+  (near_x, near_y) = if 0 <= x <= width and 0 <= y <= height {
+    (x, y)
+  } else {
+    (max(min(x, width - 1), 1.0), max(min(y, height - 1), 1.0))
   }
 
   var speed = @speed
   for shallow in @shallows {
-    if shallow.speed < speed and is_inside(inside, shallow.corners) { speed = shallow.speed }
+    if shallow.speed < speed and is_inside(near_x, near_y, shallow.corners) {
+      speed = shallow.speed
+    }
   }
 
   speed

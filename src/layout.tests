@@ -13,8 +13,7 @@ fn stepped() -> Layout {
 }
 
 test "where shallows overlap, the slowest wins" {
-  expect [500, 1500, 2500].map(x => stepped().speed_at(Point { x, y: 100 }))
-    == [20_000, 12_000, 5000]
+  expect [500, 1500, 2500].map(x => stepped().speed_at(F64(x), 100)) == [20_000, 12_000, 5000]
   expect stepped().slowest_speed() == 5000
 }
 
@@ -22,13 +21,18 @@ test "a point on a shallow's outline is in it, on every side and at every corner
   layout = layout_file.parse("tank 9 by 9\ndripper 1,1\nshallow 2,2 4,2 4,4 2,4 speed 10")
   (x, y) = (each(1999, 2000, 3000, 4000, 4001), each(1999, 2000, 3000, 4000, 4001))
   is_in = 2000 <= x <= 4000 and 2000 <= y <= 4000
-  expect layout.speed_at(Point { x, y }) == if is_in { 10_000 } else { 20_000 }
+  expect layout.speed_at(F64(x), F64(y)) == if is_in { 10_000 } else { 20_000 }
+}
+
+test "so is a corner that only touches the tank's edge" {
+  layout = layout_file.parse("tank 9 by 9\ndripper 1,1\nshallow 0,2 4,7 4,8 speed 10")
+  expect layout.speed_at(0, 2000) == 10_000 and layout.speed_at(-100, 2000) == 20_000
 }
 
 test "a shallow that reaches the edge goes on beyond it" {
-  expect stepped().speed_at(Point { x: 9000, y: 9000 }) == 5000
-  expect stepped().speed_at(Point { x: 1500, y: -9000 }) == 12_000
-  expect stepped().speed_at(Point { x: -9000, y: 100 }) == 20_000
+  expect stepped().speed_at(9000, 9000) == 5000
+  expect stepped().speed_at(1500, -9000) == 12_000
+  expect stepped().speed_at(-9000, 100) == 20_000
 }
 
 test "the wavelength is the speed over the frequency" {

@@ -183,17 +183,18 @@ fn link_speeds(
   barriers: [Barrier],
   direction: Direction,
 ) -> List<List<Amount?>> {
+  // If the tank is an odd number of units across, the cells' centers were rounded up by a half.
+  // Taking that off puts a shallow's sides between the same cells as its mirror image's.
+  (off_x, off_y) = (F64(layout.tank.width % 2) / 2, F64(layout.tank.height % 2) / 2)
   List.filled_by(grid.rows, row => List.filled_by(grid.columns, column => {
     link = match direction {
       :east => grid.east_link(column, row)
       :north => grid.north_link(column, row)
     }
 
-    if is_cut(link, barriers, layout.tank, grid) {
-      none
-    } else {
-      some(layout.speed_at(link.middle()))
-    }
+    if is_cut(link, barriers, layout.tank, grid) { return none }
+    (x, y) = link.unrounded_at(0.5)
+    some(layout.speed_at(x - off_x, y - off_y))
   }))
 }
 

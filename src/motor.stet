@@ -67,7 +67,7 @@ pub fn pushes(layout: Layout, mesh: Mesh) -> List<Push> {
   for dripper in layout.drippers {
     shares = mesh.shares(dripper.at)
     if shares.is_empty() { fail Stranded.dripper(dripper.at) }
-    wavelength = layout.wavelength(layout.speed_at(dripper.at)) / cell
+    wavelength = layout.wavelength(layout.speed_at(F64(dripper.at.x), F64(dripper.at.y))) / cell
     spread(edit loads, shares, wavelength * wavelength / pi, dripper.drive)
   }
 
@@ -88,7 +88,8 @@ pub fn pushes(layout: Layout, mesh: Mesh) -> List<Push> {
       point = bar.at(fraction)
       shares = mesh.shares(point)
       if not shares.is_empty() { is_stranded = false }
-      wavelength = layout.wavelength(layout.speed_at(point)) / cell
+      (x, y) = bar.unrounded_at(fraction)
+      wavelength = layout.wavelength(layout.speed_at(x, y)) / cell
       spread(edit loads, shares, wavelength / pi * length / F64(count), paddle.drive)
     }
 

@@ -28,6 +28,12 @@ test "only a paddle that meets the edge squarely goes on through the border" {
   expect pushes_for("paddle 2,0 3,10").map(push => push.cell.row).min() == 19
 }
 
+test "a paddle along a shallow's slanting side is in the shallow all the way" {
+  paddle = "paddle 1,2 8.3,7.1"
+  expect pushes_for("{paddle}\nshallow 1,2 8.3,7.1 {each("1,9", "9,1")} speed 10")
+    == pushes_for("{paddle}\nshallow 0,0 10,0 10,10 0,10 speed 10")
+}
+
 test "a dripper or a paddle on a barrier is refused" {
   expect pushes_for("barrier 5,0 5,10\ndripper 5,3") fails Stranded.dripper(Point {
     x: 5000,
