@@ -228,3 +228,8 @@ test "however a calm line lies on the grid, a line that crosses it has one spot,
   off = found.spots[0].at.cm_from(meeting.0, meeting.1) * F64(crossing).to_radians().sin()
   expect off < 0.01 + 3.5 * turn
 }
+
+test "a line that follows a slanting calm line is still" {
+  found = survey_of("tank 16 by 16\ndripper 5,4\ndripper 11,12 phase 180\nline 0,14 16,2")
+  expect found.spots.is_empty() and not found.has_waves
+}
