@@ -233,3 +233,31 @@ test "a line that follows a slanting calm line is still" {
   found = survey_of("tank 16 by 16\ndripper 5,4\ndripper 11,12 phase 180\nline 0,14 16,2")
   expect found.spots.is_empty() and not found.has_waves
 }
+
+type Apart = Int where 10 <= it <= 100
+type Start = Int where -12 <= it <= 3
+
+test "however a calm line lies on the grid, a line that follows it is still" (
+  heading: Heading,
+  nudge: Nudge,
+  millimeters: Apart,
+  start: Start,
+) {
+  set_time_limit(120s)
+
+  // The line ends at the tank's edge, and may pass between the drippers or begin at another edge.
+  center = (8.0, 8.0)
+  angle = F64(heading).to_radians()
+  to_edge = 8 / max(angle.sin().abs(), angle.cos().abs())
+  (from, to) =
+    (toward(center, heading, max(F64(start), -to_edge)), toward(center, heading, to_edge))
+  half = F64(millimeters) / 20 + F64(nudge) / 2000
+  found = survey_of("""
+    tank 16 by 16
+    dripper {written(toward(center, heading + 90, half))}
+    dripper {written(toward(center, heading - 90, half))} phase 180
+    line {written(from)} {written(to)}
+    """)
+
+  expect found.spots.is_empty() and not found.has_waves
+}
