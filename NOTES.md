@@ -62,7 +62,8 @@
   degree, and twice the `--detail` leaves a quarter of that.
 - A line may cross a barrier or end on one. One that runs along a solid part of a barrier, to within
   0.001 cm, is refused, since it doesn't say which side's water to read.
-- A line that follows a calm line has no dips, so it's reported as still or as having no calm spots.
+- In judging whether a line follows a calm line, the water to each side is looked at for at least a
+  cell, and never through a barrier. Where the tank's edge cuts one side short, the other is enough.
 - calm-spots.csv has the label on each spot's row. With no spots it has only its header, even if the
   run ended before the waves reached the line.
 - The motor takes 6 periods to reach its full stroke. At strength 1, a paddle's waves have height 1

@@ -43,6 +43,19 @@ the line, in all, lie within half a wavelength of their solid parts, by the open
 allowed, it stays at 20. A line beside a slanting barrier may still need more, so if its spots look
 doubtful, double the detail and compare. A `--detail` that you give is always obeyed.
 
+The report says that the water is **still** all along your line if, at every point of it, one of these
+holds:
+- Its waves are under a thousandth of the height of the tank's highest.
+- It's on a calm line: straight out to both sides, the waves are over 5 times as high (25 times the
+  energy) within a tenth of the distance to the nearest dripper or paddle, and a fifth of your line's
+  length.
+
+So a line that stays within about a degree of a calm line, as seen from the sources, counts as following
+it. That allows for the grid, which turns a slanting calm line by a quarter of a degree. A line that
+crosses a calm line at over about 4 degrees isn't taken to follow it, and a long one needs less. Two
+kinds of line may need more `--detail` to be called still: one that's under an eighth as long as its
+distance from the sources, and one between drippers that are over 15 wavelengths apart.
+
 ## A layout
 Lengths are in centimeters, and a point is `x,y` from the tank's bottom left corner. Only `tank` and
 one dripper or paddle are needed.
@@ -143,11 +156,12 @@ Nor is it proved that a run won't stop with an error.
 - **Labels.** The run's label is on the report's second line, and on the last row of calm-spots.csv if
   there are any spots. The map is given that label to draw, and each snapshot its own. Nothing else is
   saved. That the label then shows in a picture, and on each other row, is only tested.
-- **Calm spots.** The line is read in stretches, none of which crosses a solid part of a barrier. In a
-  stretch, each dip to half the crests on both sides and to a quarter of the line's highest gets one
-  spot, and nothing else does. Still water doesn't count as a crest. The rest is only tested: taking the
-  readings, splitting them only at barriers, placing a spot between two of them, and what the report
-  says of them. So it isn't proved that a dip is real, and some aren't: see the known faults below.
+- **Calm spots.** The line is read in stretches, none of which crosses a solid part of a barrier. A line
+  that's called still gets no spots. On any other, each dip in a stretch to half the crests on both sides
+  and to a quarter of the line's highest gets one spot, and nothing else does. Water under a thousandth
+  of the tank's highest doesn't count as a crest. The rest is only tested: telling whether a point is on
+  a calm line, taking the readings, splitting them only at barriers, placing a spot between two of them,
+  and what the report says of them. So it isn't proved that a dip is real.
 - **Removing files.** Nothing is removed until every file has been saved. What's then removed is in
   the `--out` folder, is named snapshot-N.svg, and isn't one that this run saved. That folders, the
   layout and what a link leads to are spared, and that every leftover goes, is only tested.
@@ -162,6 +176,7 @@ Nor is it proved that a run won't stop with an error.
 - That mirroring a layout of shallows, drippers and paddles mirrors its waves.
 - That a calm line is found once wherever your line crosses it, even at a fine angle, and that
   sources which balance each other leave the water still.
+- That a line which follows a calm line is still at any slant, and that faint fringes keep their spots.
 - The choice of detail, and that it leaves a line in front of a tilted screen with just its true calm
   spots, in the layouts that were tried.
 - That a gap of more than 0.1 cm, between a barrier's end and the nearest other barrier, either lets
@@ -181,10 +196,6 @@ Nor is it proved that a run won't stop with an error.
 
 **Checked as it runs:** each index and whole-number sum that the compiler hasn't proved safe. A slip
 there stops the program, and doesn't give a wrong picture.
-
-**Known faults**, which [REVIEWS.md](REVIEWS.md) has layouts for:
-- A line that follows a slanting calm line can get a few false calm spots, though it's calm all along.
-  If the map is black all along your line, double the `--detail` and compare.
 
 The largest grid, of 16 million cells, takes 3 to 8 minutes and 1.1 GB, or 1.3 GB with an `exposure`
 line (slow/largest.sh).

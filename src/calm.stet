@@ -4,6 +4,8 @@ import ./experiment { Outcome }
 import ./exposure { still_share }
 import ./gauge { Gauge }
 import ./geometry { Point, Segment }
+import ./layout { Layout }
+import ./valley
 
 // A calm spot is a dip to half the energy of the crests on both sides, or less. Asking for more
 // would miss the first calm lines of a single slit, whose outer crests are faint.
@@ -26,35 +28,65 @@ pub data Survey {
 }
 
 // `line` is the layout's, which the run had its gauges along.
-pub fn survey(line: Segment, outcome: Outcome) -> Survey {
+pub fn survey(line: Segment, layout: Layout, outcome: Outcome) -> Survey {
   spec still = 0.001 * 0.001 * outcome.exposure.peak_energy(outcome.mesh.grid)
 
   claim is_highest(result.peak_energy, result.stretches)
   claim every stretch in result.stretches { is_unbroken(stretch, outcome.mesh.barriers) }
 
-  // Each spot is at a calm reading, and each calm reading has one spot.
-  claim every spot in result.spots {
-    any stretch in result.stretches {
-      any index in calm_readings(stretch, still, result.peak_energy) {
-        is_at(spot, stretch, index, line)
-      }
+  // The line is still just if each of its readings is faint enough, or on the floor of a valley.
+  claim result.has_waves == any stretch in result.stretches {
+    any reading in stretch {
+      reading.energy > still
+        and not valley.is_floor(reading.at, reading.energy, line, layout, outcome)
     }
   }
 
-  claim every stretch in result.stretches {
-    every index in calm_readings(stretch, still, result.peak_energy) {
-      any spot in result.spots { is_at(spot, stretch, index, line) }
-    }
+  claim if result.has_waves {
+    are_spots_of(result.spots, result.stretches, line, still, result.peak_energy)
+  } else {
+    result.spots.is_empty()
   }
-
-  claim result.spots.size
-    == result.stretches.sum(stretch => calm_readings(stretch, still, result.peak_energy).size)
 
   still_energy = still_share * still_share * outcome.exposure.peak_energy(outcome.mesh.grid)
   stretches = read_gauges(outcome)
   peak_energy = highest_energy(stretches)
-  spots = stretches.flat_map(stretch => spots_in(stretch, line, still_energy, peak_energy))
-  Survey { line, stretches, spots, peak_energy, has_waves: peak_energy > still_energy }
+  has_waves = stretches.any(stretch => stretch.any(reading => {
+    reading.energy > still_energy
+      and not valley.is_floor(reading.at, reading.energy, line, layout, outcome)
+  }))
+
+  spots: List<Reading> = if has_waves {
+    spots_along(stretches, line, still_energy, peak_energy)
+  } else {
+    []
+  }
+
+  Survey { line, stretches, spots, peak_energy, has_waves }
+}
+
+// Each spot is at a calm reading, and each calm reading has one spot.
+spec fn are_spots_of(
+  spots: [Reading],
+  stretches: [List<Reading>],
+  line: Segment,
+  still_energy: F64,
+  peak_energy: F64,
+) -> Bool {
+  (every spot in spots {
+    any stretch in stretches {
+      any index in calm_readings(stretch, still_energy, peak_energy) {
+        is_at(spot, stretch, index, line)
+      }
+    }
+  })
+    and (every stretch in stretches {
+      every index in calm_readings(stretch, still_energy, peak_energy) {
+        any spot in spots { is_at(spot, stretch, index, line) }
+      }
+    })
+    and spots.size
+      == stretches.sum(stretch => calm_readings(stretch, still_energy, peak_energy).size)
 }
 
 // These are the dips that go down to a quarter of the line's highest energy, or less.
@@ -106,6 +138,17 @@ fn highest_energy(stretches: [List<Reading>]) -> F64 {
   }
 
   highest
+}
+
+fn spots_along(
+  stretches: [List<Reading>],
+  line: Segment,
+  still_energy: F64,
+  peak_energy: F64,
+) -> List<Reading> {
+  claim are_spots_of(result, stretches, line, still_energy, peak_energy)
+
+  stretches.flat_map(stretch => spots_in(stretch, line, still_energy, peak_energy))
 }
 
 fn spots_in(

@@ -4,7 +4,8 @@ import ./layout_file
 
 // The waves are 2 cm long.
 fn survey_of(text: Str) -> Survey {
-  survey(layout_file.parse(text).line else panic("the layout has a line"), outcome_of(text))
+  layout = layout_file.parse(text)
+  survey(layout.line else panic("the layout has a line"), layout, outcome_of(text))
 }
 
 fn Point.cm_from(self, x: F64, y: F64) -> F64 { (F64(@x) / 1000 - x).hypot(F64(@y) / 1000 - y) }
@@ -122,9 +123,9 @@ test "a spot is at the bottom of the parabola through its three readings" (
 }
 
 test "a line through the cells' centers reads each one's energy, from end to end" {
-  outcome = outcome_of("tank 6 by 4\ndripper 1,1\nline 0.05,2.05 5.95,2.05")
-  line = Segment { from: Point { x: 50, y: 2050 }, to: Point { x: 5950, y: 2050 } }
-  expect survey(line, outcome).stretches.map(stretch => stretch.map(reading => reading.energy))
+  text = "tank 6 by 4\ndripper 1,1\nline 0.05,2.05 5.95,2.05"
+  outcome = outcome_of(text)
+  expect survey_of(text).stretches.map(stretch => stretch.map(reading => reading.energy))
     == [List.filled_by(60, column => outcome.exposure.energy(20 + column, 40))]
 }
 
@@ -173,7 +174,7 @@ test "a line is either refused, or read from end to end except where it meets a 
     return
   }
 
-  found = survey(layout.line else panic("it has a line"), outcome_of(text, 1))
+  found = survey(layout.line else panic("it has a line"), layout, outcome_of(text, 1))
   covered = found.stretches.sum(stretch => stretch[stretch.size - 1].distance - stretch[0].distance)
   expect found.stretches.size <= 2 and covered >= found.line.length() - 200
 }
@@ -260,4 +261,27 @@ test "however a calm line lies on the grid, a line that follows it is still" (
     """)
 
   expect found.spots.is_empty() and not found.has_waves
+}
+
+test "a line that follows a calm line from corner to corner is still" {
+  found = survey_of("tank 24 by 10\ndripper 11,7.4\ndripper 13,2.6 phase 180\nline 0,0 24,10")
+  expect found.spots.is_empty() and not found.has_waves
+}
+
+test "a short line that crosses a calm line far from the drippers keeps its spot" {
+  line = each("29,3.8 29,4.2", "28.5,3.5 29.5,4.5", "27.5,3.8 29.5,4.2")
+  found = survey_of("tank 30 by 8\ndripper 1,3\ndripper 1,5 phase 180\nline {line}")
+  expect found.spots.map(spot => spot.at.y) == [4000]
+}
+
+test "a line that follows a calm line isn't still if the waves only partly cancel" {
+  found =
+    survey_of("tank 16 by 16\ndripper 5,4\ndripper 11,12 phase 180 strength 0.6\nline 0,14 16,2")
+  expect found.has_waves
+}
+
+test "faint fringes keep their spots, even between barriers with rough water behind them" {
+  channel = "barrier 0,3.8 12,3.8\nbarrier 0,4.2 12,4.2\nbarrier 11,3.8 11,4.2"
+  paddles = "paddle 0,0 0,3.7\npaddle 0,4.3 0,8\npaddle 0,3.8 0,4.2 strength 0.005"
+  expect survey_of("tank 12 by 8\n{channel}\n{paddles}\nline 7,4 10,4").spots.size == 3
 }

@@ -38,6 +38,11 @@ pub data Layout {
 
 pub fn Tank.has(self, point: Point) -> Bool { 0 <= point.x <= @width and 0 <= point.y <= @height }
 
+// Returns the point of the tank that's nearest to this one.
+pub fn Tank.nearest_to(self, point: Point) -> Point {
+  Point { x: point.x.clamp(0, @width), y: point.y.clamp(0, @height) }
+}
+
 // Returns true if the upright box around the segment is less than `distance` from the tank.
 pub fn Tank.is_within(self, segment: Segment, distance: Amount) -> Bool {
   segment.is_box_within(
@@ -73,6 +78,14 @@ pub fn Layout.slowest_speed(self) -> Amount {
 }
 
 pub fn Layout.wavelength(self, speed: Amount) -> F64 { F64(speed) * 1000 / F64(@frequency) }
+
+// Returns how far the point is from the nearest dripper or paddle.
+pub fn Layout.distance_to_source(self, point: Point) -> F64 {
+  var nearest = F64.infinity()
+  for dripper in @drippers { nearest = min(nearest, dripper.at.distance_to(point)) }
+  for paddle in @paddles { nearest = min(nearest, paddle.bar.distance_to(point)) }
+  nearest
+}
 
 pub fn Layout.has_soft_barrier(self) -> Bool { @barriers.any(barrier => barrier.is_soft) }
 

@@ -44,7 +44,7 @@ fn set_up(text: Str, detail: Detail?, max_periods: Periods?) -> Setup {
 fn results_of(take setup: Setup) -> Results {
   layout = copy setup.layout
   outcome = setup.run()
-  survey = layout.line.map(line => calm.survey(line, outcome))
+  survey = layout.line.map(line => calm.survey(line, layout, outcome))
   Results {
     summary: report.summary(layout, outcome, survey),
     files: files_of(layout, outcome, survey),

@@ -649,7 +649,11 @@ test "whatever is in the tank, a timed exposure follows the same wait, and avera
     }
   }
 
-  readings = calm.survey(setup.layout.line else panic("it has a line"), timed).stretches.join([])
+  readings = calm.survey(
+    setup.layout.line else panic("it has a line"),
+    setup.layout,
+    timed,
+  ).stretches.join([])
   expect readings.map(reading => reading.energy)
     == timed.exposure.gauges
       .filter(standing => not standing.shares.is_empty())

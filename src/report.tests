@@ -78,6 +78,6 @@ test "a gap of over 0.1 cm either lets waves through, or the report has the caut
 
   text = fence_with_gap(facing, gap, turn, nudge)
   (layout, outcome) = (layout_file.parse(text), outcome_of(text, 8, each(10, 20)))
-  survey = calm.survey(layout.line else panic("it has a line"), outcome)
+  survey = calm.survey(layout.line else panic("it has a line"), layout, outcome)
   expect survey.has_waves or summary(layout, outcome, survey).contains("\nCaution ")
 }
