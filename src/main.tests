@@ -203,6 +203,33 @@ test "a title can't break a picture" with scenarios {
   })
 }
 
+test "a # that's part of a title is in the report and in every picture" with scenarios {
+  title = "Lesson #3: water in C# minor"
+  with_layout(
+    "title {title} # for Monday\ntank 16 by 12#small\ndripper 8,6 #middle\nsnapshot 9\n",
+    () => {
+      expect run_command("in -o out") == CommandResult {
+        stdout: """
+          {title}
+          Settled: each period repeated the pattern to within 0.1%
+
+          Waves      10 Hz, 2 cm long in open water
+          Grid       160 by 120 cells of 0.1 cm
+          Time step  1/32 of a period, for the fastest water's 20 cm/s
+          Average    19 drip periods, from 7.7 s to 9.6 s
+
+          Saved snapshot-1.svg, snapshot-last.svg, energy.svg, calm-spots.csv, report.txt
+
+          """,
+      }
+
+      for name in ["snapshot-1.svg", "snapshot-last.svg", "energy.svg"] {
+        expect saved(name).contains(">{title}</text>") and saved(name).contains(">{title}</title>")
+      }
+    },
+  )
+}
+
 test "a layout that can't be run is refused, and nothing is saved" with scenarios {
   with_layout("", () => {
     for (text, message) in [
