@@ -39,3 +39,27 @@ test "a bad point is explained" {
   expect mistake_in_points("1e300,1 2,2") == "the point 1e300,1 is outside the tank"
   expect mistake_in_points("1,1 1,1") == "the same point comes twice in a row"
 }
+
+table Word | written: Str {
+  plain    | "wave"
+  leading  | "#3"
+  trailing | "C#"
+  within   | "a#b"
+  doubled  | "##"
+}
+
+test "a title keeps every word up to a # that stands alone, and other lines stop at any #" (
+  words: List<Word>,
+  comment: List<Word>?,
+  has_tabs: Bool,
+) {
+  space = if has_tabs { "\t" } else { " " }
+  var line = words.map(word => word.written).join(space)
+  if comment is some(said) {
+    line.add("{space}#{space}{said.map(word => word.written).join(space)}")
+  }
+
+  expect first("{space}title{space}{line}").words.join(" ")
+    == words.map(word => word.written).join(" ")
+  expect first("speed 2{line}").words.join(space) == "2{line}".cut('#').0.trim()
+}
