@@ -58,7 +58,8 @@ distance from the sources, and one between drippers that are over 15 wavelengths
 
 ## A layout
 Lengths are in centimeters, and a point is `x,y` from the tank's bottom left corner. Only `tank` and
-one dripper or paddle are needed.
+one dripper or paddle are needed. A `#` starts a comment. In a title it only does if it stands alone
+as a word, so `title Lesson #3` keeps its number.
 
     title A bit of everything
     tank 60 by 40

@@ -12,14 +12,20 @@ pub type Statement { pub readonly line: Int, pub readonly keyword: Text, words: 
 pub fn split(text: Str) -> List<Statement> {
   var statements = List<Statement>()
   for index, line in text.trim_prefix("\u{feff}").lines() {
-    var words = List<Text>()
-    for word in line.cut('#').0.words() { words.push(printf.replace_control_chars(word)) }
+    var words = words_before_comment(line).map(word => printf.replace_control_chars(word))
     if words.is_empty() { continue }
     keyword = words.remove(0)
     statements.push(Statement { line: index + 1, keyword, words })
   }
 
   statements
+}
+
+// A `#` starts a comment. In a title, such as "Lesson #3", it only does if it stands alone.
+fn words_before_comment(line: Str) -> List<Str> {
+  words = line.words().list()
+  if words.first() != "title" { return line.cut('#').0.words().list() }
+  words[..words.find("#") else words.size]
 }
 
 pub fn Statement.mistake(self, message: Str) -> Mistake { Mistake { line: @line, message } }
