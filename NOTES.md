@@ -1,10 +1,7 @@
 # Notes
 
 ## Open questions about the spec
-- What should an `exposure` that isn't a whole number of drip periods do? The ticket opens the shutter
-  for just that long, but rule 3 forbids it. So it's taken to the nearest whole number, and the report
-  gives the time that was really averaged: at 10 Hz, `exposure 0.25` lasts 0.3 s. It could be refused
-  instead.
+None.
 
 ## Rules that must always hold
 1. No wave passes through an unbroken barrier, soft or not, or slips round one that runs into the
@@ -18,7 +15,8 @@
 7. A gap of more than 0.1 cm between a barrier's end and the nearest other barrier either lets waves
    through, or the report has the caution.
 8. A run removes nothing but leftover numbered snapshots in its own folder.
-9. With friction and no `--max-periods`, every layout settles.
+9. With friction and no `--max-periods`, every layout's wait ends settled. A timed exposure may still
+   take the label away.
 10. The map and the calm spots are averaged over the very time that the report gives.
 11. Asking for an exposure never turns NOT SETTLED into Settled.
 12. A shallow acts alike on all its sides, so mirroring a layout of shallows, drippers and paddles

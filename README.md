@@ -43,6 +43,10 @@ the line, in all, lie within half a wavelength of their solid parts, by the open
 allowed, it stays at 20. A line beside a slanting barrier may still need more, so if its spots look
 doubtful, double the detail and compare. A `--detail` that you give is always obeyed.
 
+On the grid, waves are a little shorter than they should be. So far from a wall, a standing wave's calm
+spots shift by about 0.25% of that distance at detail 20, which is 0.14 cm at 57 cm. More `--detail`
+lessens it.
+
 The report says that the water is **still** all along your line if, at every point of it, one of these
 holds:
 - Its waves are under a thousandth of the height of the tank's highest.
@@ -107,6 +111,10 @@ after each. Pictures show it wide and striped, with a key.
 A barrier that comes within 0.05 cm of the tank's edge carries on straight out beyond it, unseen, so
 no wave slips round. But a stretch with both ends within 0.05 cm of one edge lies along that edge, and
 doesn't carry on through it.
+
+**A slanting barrier turns square beyond the edge, and that unseen part echoes.** A mirror at 45 degrees
+that reaches the edge sends some of a paddle's waves straight back. Ending it 0.1 cm short makes the
+echo much weaker, but lets waves slip round.
 
 A gap that's just left between two barriers may be too narrow for the cells, and act as closed although
 it's drawn open. So the first and last point of each `barrier` line are measured to the nearest solid
