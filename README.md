@@ -206,7 +206,7 @@ Nor is it proved that a run won't stop with an error.
 **Checked as it runs:** each index and whole-number sum that the compiler hasn't proved safe. A slip
 there stops the program, and doesn't give a wrong picture.
 
-The largest grid, of 16 million cells, takes 3 to 8 minutes and 1.1 GB, or 1.3 GB with an `exposure`
+The largest grid, of 16 million cells, takes 3 to 10 minutes and 1.2 GB, or 1.4 GB with an `exposure`
 line (slow/largest.sh).
-With friction and soft barriers, a run of the same length takes about a third longer.
+With friction and soft barriers, a run of the same length takes up to a third longer.
 [NOTES.md](NOTES.md) has the finer rules.

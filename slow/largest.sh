@@ -1,6 +1,6 @@
 #!/bin/sh
 # Runs the largest grid that's allowed until it settles, and then for a timed exposure.
-# That takes 3 to 8 minutes and 1.3 GB.
+# That takes 3 to 10 minutes and 1.4 GB.
 # Usage: PROGRAM=tmp/main slow/largest.sh
 set -eu
 
