@@ -1,26 +1,14 @@
 #!/bin/sh
 # Checks the report for layouts whose symmetry says where the water has to be calm.
 set -eu
-
-# The lines of the layout are the arguments.
-run() {
-  rm -rf out
-  printf '%s\n' "$@" > in.tank
-  "$PROGRAM" in.tank -o out > printed < /dev/null
-}
-
-# What should be printed is on standard input.
-expect_report() {
-  run "$@"
-  diff - printed
-}
+. "$(dirname "$0")/helpers.sh"
 
 # Equal drippers on a shallow's two sides give spots that pair up about its middle.
-run 'tank 60 by 40' 'shallow 25,0 35,0 35,10 25,10 speed 10' 'dripper 25,6' 'dripper 35,6' \
-  'line 0,28 60,28'
+run_layout 'tank 60 by 40' 'shallow 25,0 35,0 35,10 25,10 speed 10' 'dripper 25,6' \
+  'dripper 35,6' 'line 0,28 60,28'
 awk -F, 'NR > 1 { x[++n] = $3 }
   END { for (i = 1; i <= n; i++) if ((x[i] + x[n + 1 - i] - 60) ^ 2 > 0.0002) exit 1; exit n < 2 }' \
-  out/calm-spots.csv || { echo "the spots don't pair up: $(cat printed)"; exit 1; }
+  out/calm-spots.csv || fail "the spots don't pair up: $(cat printed)"
 
 # Opposite ones leave the middle line still.
 expect_report 'tank 30 by 20' 'friction 3' 'shallow 12,0 18,0 18,6 12,6 speed 10' 'dripper 12,3' \

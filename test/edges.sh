@@ -1,20 +1,11 @@
 #!/bin/sh
 # Checks the whole report for layouts with barriers at the tank's edge.
 set -eu
-
-# The lines of the layout are the arguments, and what should be printed is on standard input.
-options=
-expect_report() {
-  rm -rf out
-  printf '%s\n' "$@" > in.tank
-  "$PROGRAM" in.tank -o out $options > printed < /dev/null
-  diff - printed
-}
+. "$(dirname "$0")/helpers.sh"
 
 # Waves that are trapped in a bay keep their height, however long the exposure.
-options='--max-periods 1'
-expect_report 'tank 4 by 5' 'dripper 0.4,1.2' 'barrier 0,0.5 2,0.5 2,4.5 0,4.5' \
-  'barrier 0.2,3 2,3' 'line 1,1 1,4' 'exposure 1000' <<'REPORT'
+expect_report --max-periods 1 'tank 4 by 5' 'dripper 0.4,1.2' \
+  'barrier 0,0.5 2,0.5 2,4.5 0,4.5' 'barrier 0.2,3 2,3' 'line 1,1 1,4' 'exposure 1000' <<'REPORT'
 Ripple tank
 NOT SETTLED: a run of 1 drip period is too short to tell
 
@@ -32,10 +23,9 @@ Saved snapshot-last.svg, energy.svg, calm-spots.csv, report.txt
 REPORT
 
 key_top=$(grep -A 20 'Average wave energy' out/energy.svg | grep '"middle"' | sed -n 5p)
-case $key_top in *'>25<'*) ;; *) echo "the key should go up to 25: $key_top"; exit 1 ;; esac
+case $key_top in *'>25<'*) ;; *) fail "the key should go up to 25: $key_top" ;; esac
 
 # A barrier that lies along the edge meets these waves edge on, and sends nothing back.
-options=
 expect_report 'tank 40 by 20' 'paddle 2,0 2,20' 'barrier 20,0 40,0' 'line 4,0.5 19,0.5' \
   'snapshot 14' <<'REPORT'
 Ripple tank

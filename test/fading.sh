@@ -1,15 +1,7 @@
 #!/bin/sh
 # Checks the whole report for layouts whose waves die away.
 set -eu
-
-# The lines of the layout are the arguments, and what should be printed is on standard input.
-expect_report() {
-  rm -rf out
-  printf '%s\n' "$@" > in.tank
-  "$PROGRAM" in.tank -o out > printed < /dev/null
-  diff - printed
-  head -n -2 printed | diff - out/report.txt
-}
+. "$(dirname "$0")/helpers.sh"
 
 # With friction, waves in a closed box settle.
 expect_report 'tank 30 by 20' 'dripper 10,8' 'barrier 4,3 26,3 26,17 4,17 4,3' 'friction 5' \

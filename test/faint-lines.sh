@@ -1,14 +1,7 @@
 #!/bin/sh
 # Checks the whole report for lines whose waves are faint all along.
 set -eu
-
-# The lines of the layout are the arguments, and what should be printed is on standard input.
-expect_report() {
-  rm -rf out
-  printf '%s\n' "$@" > in.tank
-  "$PROGRAM" in.tank -o out > printed < /dev/null
-  diff - printed
-}
+. "$(dirname "$0")/helpers.sh"
 
 # Real fringes keep their spots.
 expect_report 'tank 60 by 40' 'friction 5' 'dripper 3,20' 'barrier 8,0 8,40 soft' \

@@ -1,26 +1,11 @@
 #!/bin/sh
-# Tests the output and exit codes of the built program, $PROGRAM. It runs in an empty folder.
+# Checks the command's exit codes, and what it does with real folders and links.
 set -eu
-
-# Runs a command, saves what it prints in the files out and err, and checks its exit code.
-expect_exit() {
-  expected_code=$1
-  shift
-  code=0
-  "$@" > out 2> err || code=$?
-  if [ "$code" != "$expected_code" ]; then
-    echo "$*: expected exit code $expected_code, but got $code: $(cat err)"
-    exit 1
-  fi
-}
-
-expect_text() {
-  grep -qF -- "$2" "$1" || { echo "expected '$2' in $1, but got: $(cat "$1")"; exit 1; }
-}
+. "$(dirname "$0")/helpers.sh"
 
 printf 'tank 16 by 30\ndripper 1,12\ndripper 1,18\nline 13,0 13,30\n' > in
 expect_exit 0 "$PROGRAM" in --out new/results
-expect_text out 'Settled'
+expect_text printed 'Settled'
 expect_text new/results/report.txt '4 calm spots'
 
 expect_exit 0 "$PROGRAM" in --out new/results --max-periods 10
@@ -37,7 +22,7 @@ ln -s snapshot-1.svg linked/snapshot-6.svg
 ln -s small linked/snapshot-7.svg
 ln -s small linked/snapshot-8.svg
 expect_exit 0 "$PROGRAM" linked/snapshot-8.svg --out linked
-expect_text out 'Removed snapshot-3.svg, snapshot-4.svg, snapshot-5.svg, snapshot-6.svg, snapshot-7.svg'
+expect_text printed 'Removed snapshot-3.svg, snapshot-4.svg, snapshot-5.svg, snapshot-6.svg, snapshot-7.svg'
 expect_text elsewhere/snapshot-3.svg mine
 expect_text linked/snapshot-1.svg '<svg'
 expect_text linked/snapshot-8.svg dripper
@@ -48,17 +33,17 @@ cp linked/small linked/snapshot-9.svg
 ln -s linked/snapshot-9.svg layout
 ln -s linked folder
 expect_exit 0 "$PROGRAM" layout --out folder
-expect_text out 'Removed snapshot-8.svg'
+expect_text printed 'Removed snapshot-8.svg'
 expect_text folder/snapshot-9.svg dripper
 
 echo 'tank 5 by' > wrong
 expect_exit 1 "$PROGRAM" wrong --out results
-expect_text err 'line 1: expected a height'
+expect_text errors 'line 1: expected a height'
 
 expect_exit 2 "$PROGRAM" missing --out results
-expect_text err 'no such file or folder'
+expect_text errors 'no such file or folder'
 
 expect_exit 3 "$PROGRAM" in --out wrong
 
 expect_exit 0 "$PROGRAM" --help
-expect_text out usage
+expect_text printed usage

@@ -1,13 +1,7 @@
 #!/bin/sh
 # Checks the whole report for a line beside a tilted screen, and for one that just crosses it.
 set -eu
-
-# The lines of the layout are the arguments, and what should be printed is on standard input.
-expect_report() {
-  printf '%s\n' "$@" > in.tank
-  "$PROGRAM" in.tank -o out > printed < /dev/null
-  diff - printed
-}
+. "$(dirname "$0")/helpers.sh"
 
 expect_report 'tank 26 by 30' 'dripper 2,12' 'dripper 2,18' 'barrier 20,0 22,30' \
   'line 19.9,0 21.9,30' <<'REPORT'

@@ -1,16 +1,7 @@
 #!/bin/sh
 # Checks the whole report for layouts that set their exposure time.
 set -eu
-
-# The lines of the layout are the arguments, and what should be printed is on standard input.
-options=
-expect_report() {
-  rm -rf out
-  printf '%s\n' "$@" > in.tank
-  "$PROGRAM" in.tank -o out $options > printed < /dev/null
-  diff - printed
-  head -n -2 printed | diff - out/report.txt
-}
+. "$(dirname "$0")/helpers.sh"
 
 # The shutter opens where the run would have ended.
 expect_report 'tank 30 by 20' 'dripper 5,9' 'dripper 5,11 phase 180' 'line 20,6 20,14' \
@@ -95,8 +86,8 @@ Saved snapshot-1.svg, snapshot-2.svg, snapshot-last.svg, energy.svg, calm-spots.
 REPORT
 
 # A limit that's given counts only the wait too.
-options='--max-periods 6'
-expect_report 'tank 30 by 20' 'frequency 4' 'dripper 10,8' 'exposure 7.5' <<'REPORT'
+expect_report --max-periods 6 'tank 30 by 20' 'frequency 4' 'dripper 10,8' 'exposure 7.5' \
+  <<'REPORT'
 Ripple tank
 NOT SETTLED: after 6 drip periods, parts of the pattern still changed by 272.4%
 
