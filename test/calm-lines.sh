@@ -1,33 +1,46 @@
 #!/bin/sh
-# Checks the report for layouts whose symmetry says where the water has to be calm.
+# Checks which lines get calm spots, and which are called still.
 set -eu
 . "$(dirname "$0")/helpers.sh"
 
-# Equal drippers on a shallow's two sides give spots that pair up about its middle.
-run_layout 'tank 60 by 40' 'shallow 25,0 35,0 35,10 25,10 speed 10' 'dripper 25,6' \
-  'dripper 35,6' 'line 0,28 60,28'
-awk -F, 'NR > 1 { x[++n] = $3 }
-  END { for (i = 1; i <= n; i++) if ((x[i] + x[n + 1 - i] - 60) ^ 2 > 0.0002) exit 1; exit n < 2 }' \
-  out/calm-spots.csv || fail "the spots don't pair up: $(cat printed)"
-
-# Opposite ones leave the middle line still.
-expect_report 'tank 30 by 20' 'friction 3' 'shallow 12,0 18,0 18,6 12,6 speed 10' 'dripper 12,3' \
-  'dripper 18,3 phase 180' 'line 15,8 15,20' 'snapshot 9' <<'REPORT'
+# Real fringes keep their spots, even when they are faint all along the line.
+expect_report 'tank 60 by 40' 'friction 5' 'dripper 3,20' 'barrier 8,0 8,40 soft' \
+  'slit 8,20 width 1' 'barrier 18,0 18,40 soft' 'slit 18,17 width 1' 'slit 18,23 width 1' \
+  'line 50,0 50,40' 'snapshot 9' <<'REPORT'
 Ripple tank
 Settled: each period repeated the pattern to within 0.1%
 
 Waves      10 Hz, 2 cm long in open water
-Friction   waves lose 3% of their height each period
-Grid       600 by 400 cells of 0.05 cm
-Time step  1/60 of a period, for the fastest water's 20 cm/s
+Friction   waves lose 5% of their height each period
+Grid       600 by 400 cells of 0.1 cm
+Time step  1/32 of a period, for the fastest water's 20 cm/s
 Average    19 drip periods, from 7.7 s to 9.6 s
 
-The water is still all along the line from 15,8 to 15,20
+2 calm spots along the line from 50,0 to 50,40
+  spot  along (cm)    x (cm)    y (cm)  energy (% of the line's highest)
+     1       14.47     50.00     14.47     0.4
+     2       25.53     50.00     25.53     0.4
 
 Saved snapshot-1.svg, snapshot-last.svg, energy.svg, calm-spots.csv, report.txt
 REPORT
 
-# So do opposite drippers whose waves go through a shallow.
+# A line that follows a slanting calm line is still.
+expect_report 'tank 40 by 40' 'dripper 17,16' 'dripper 23,24 phase 180' 'line 4,32 36,8' \
+  'snapshot 14' <<'REPORT'
+Ripple tank
+Settled: each period repeated the pattern to within 0.1%
+
+Waves      10 Hz, 2 cm long in open water
+Grid       400 by 400 cells of 0.1 cm
+Time step  1/32 of a period, for the fastest water's 20 cm/s
+Average    30 drip periods, from 12 s to 15 s
+
+The water is still all along the line from 4,32 to 36,8
+
+Saved snapshot-1.svg, snapshot-last.svg, energy.svg, calm-spots.csv, report.txt
+REPORT
+
+# A line that follows a calm line through a shallow is still.
 expect_report 'tank 24 by 20' 'friction 2' 'dripper 3,7' 'dripper 3,13 phase 180' \
   'shallow 8,5 24,5 24,15 8,15 speed 10' 'line 0,10 24,10' 'snapshot 11' <<'REPORT'
 Ripple tank

@@ -1,41 +1,0 @@
-#!/bin/sh
-# Checks the whole report for lines whose waves are faint all along.
-set -eu
-. "$(dirname "$0")/helpers.sh"
-
-# Real fringes keep their spots.
-expect_report 'tank 60 by 40' 'friction 5' 'dripper 3,20' 'barrier 8,0 8,40 soft' \
-  'slit 8,20 width 1' 'barrier 18,0 18,40 soft' 'slit 18,17 width 1' 'slit 18,23 width 1' \
-  'line 50,0 50,40' 'snapshot 9' <<'REPORT'
-Ripple tank
-Settled: each period repeated the pattern to within 0.1%
-
-Waves      10 Hz, 2 cm long in open water
-Friction   waves lose 5% of their height each period
-Grid       600 by 400 cells of 0.1 cm
-Time step  1/32 of a period, for the fastest water's 20 cm/s
-Average    19 drip periods, from 7.7 s to 9.6 s
-
-2 calm spots along the line from 50,0 to 50,40
-  spot  along (cm)    x (cm)    y (cm)  energy (% of the line's highest)
-     1       14.47     50.00     14.47     0.4
-     2       25.53     50.00     25.53     0.4
-
-Saved snapshot-1.svg, snapshot-last.svg, energy.svg, calm-spots.csv, report.txt
-REPORT
-
-# A line that follows a slanting calm line is still.
-expect_report 'tank 40 by 40' 'dripper 17,16' 'dripper 23,24 phase 180' 'line 4,32 36,8' \
-  'snapshot 14' <<'REPORT'
-Ripple tank
-Settled: each period repeated the pattern to within 0.1%
-
-Waves      10 Hz, 2 cm long in open water
-Grid       400 by 400 cells of 0.1 cm
-Time step  1/32 of a period, for the fastest water's 20 cm/s
-Average    30 drip periods, from 12 s to 15 s
-
-The water is still all along the line from 4,32 to 36,8
-
-Saved snapshot-1.svg, snapshot-last.svg, energy.svg, calm-spots.csv, report.txt
-REPORT
