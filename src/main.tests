@@ -1,4 +1,4 @@
-// These tests run the real main on a simulated machine.
+// These tests run the real main on a simulated machine. The scripts in test/ have whole reports.
 import server/scenarios { CommandResult, main_host, read_file, run_command, write_file }
 import ./layout { Friction }
 import ./mesh { Field }
@@ -22,25 +22,8 @@ fn saved(name: Str) -> Text { read_file("out/{name}") else panic("it was saved")
 
 test "the report is printed and saved, and so are the calm spots" with scenarios {
   with_layout(drippers, () => {
-    report = """
-      Two drippers
-      Settled: each period repeated the pattern to within 0.1%
-
-      Waves      10 Hz, 2 cm long in open water
-      Grid       80 by 100 cells of 0.1 cm
-      Time step  1/32 of a period, for the fastest water's 20 cm/s
-      Average    8 drip periods, from 1.6 s to 2.4 s
-
-      2 calm spots along the line from 7,0 to 7,10
-        spot  along (cm)    x (cm)    y (cm)  energy (% of the line's highest)
-           1        3.36      7.00      3.36     0.3
-           2        6.64      7.00      6.64     0.3
-
-      """
-
     expect run_command("in --out out")
-      == CommandResult { stdout: "{report}\nSaved {names.join(", ")}\n" }
-    expect saved("report.txt") == report
+      == CommandResult { stdout: "{saved("report.txt")}\nSaved {names.join(", ")}\n" }
     expect saved("calm-spots.csv") == """
       spot,along_cm,x_cm,y_cm,energy_percent,pattern
       1,3.36,7.00,3.36,0.3,Settled
@@ -208,21 +191,7 @@ test "a # that's part of a title is in the report and in every picture" with sce
   with_layout(
     "title {title} # for Monday\ntank 16 by 12#small\ndripper 8,6 #middle\nsnapshot 9\n",
     () => {
-      expect run_command("in -o out") == CommandResult {
-        stdout: """
-          {title}
-          Settled: each period repeated the pattern to within 0.1%
-
-          Waves      10 Hz, 2 cm long in open water
-          Grid       160 by 120 cells of 0.1 cm
-          Time step  1/32 of a period, for the fastest water's 20 cm/s
-          Average    19 drip periods, from 7.7 s to 9.6 s
-
-          Saved snapshot-1.svg, snapshot-last.svg, energy.svg, calm-spots.csv, report.txt
-
-          """,
-      }
-
+      expect run_command("in -o out").stdout.starts_with("{title}\n")
       for name in ["snapshot-1.svg", "snapshot-last.svg", "energy.svg"] {
         expect saved(name).contains(">{title}</text>") and saved(name).contains(">{title}</title>")
       }
@@ -320,84 +289,6 @@ test "however a screen is tilted, a line in front of it is calm just where the d
   })
 }
 
-// Runs the layout, and expects this report to be printed and saved.
-fn expect_report(report: Str) {
-  expect run_command("in -o out")
-    == CommandResult { stdout: "{report}\nSaved {names.join(", ")}\n" }
-  expect saved("report.txt") == report
-}
-
-const paddle_tank = "tank 30 by 20\npaddle 2,0 2,20"
-
-test "a gap that's drawn open and acts as closed gets a caution" with scenarios {
-  barriers = "barrier 10,0 10,9.92\nbarrier 10,10.08 10,20"
-  with_layout("{paddle_tank}\n{barriers}\nline 20,0 20,20", () => expect_report("""
-    Ripple tank
-    Settled: each period repeated the pattern to within 0.1%
-
-    Waves      10 Hz, 2 cm long in open water
-    Grid       300 by 200 cells of 0.1 cm
-    Time step  1/32 of a period, for the fastest water's 20 cm/s
-    Average    8 drip periods, from 1.6 s to 2.4 s
-    Caution    the gap at 10,9.92 is too narrow for these cells, and may act as closed
-
-    The water is still all along the line from 20,0 to 20,20
-
-    """))
-}
-
-test "a joint of 0.1 cm gets no caution, nor does a gap of 0.15 cm and two cells" with scenarios {
-  barriers = "barrier 10,0 10,5\nbarrier 10,5.1 10,9.8\nbarrier 10,10.15 10,20"
-  with_layout("{paddle_tank}\n{barriers}", () => expect_report("""
-    Ripple tank
-    Settled: each period repeated the pattern to within 0.4%
-
-    Waves      10 Hz, 2 cm long in open water
-    Grid       300 by 200 cells of 0.1 cm
-    Time step  1/32 of a period, for the fastest water's 20 cm/s
-    Average    8 drip periods, from 2.4 s to 3.2 s
-
-    """))
-}
-
-test "with larger cells, a wider gap at a barrier's side gets the caution" with scenarios {
-  barriers = "barrier 10,0 10,20\nbarrier 30,8 10.5,8"
-  with_layout("tank 30 by 20\nfrequency 5\ndripper 20,15\n{barriers}", () => expect_report("""
-    Ripple tank
-    Settled: each period repeated the pattern to within 0.1%
-
-    Waves      5 Hz, 4 cm long in open water
-    Grid       150 by 100 cells of 0.2 cm
-    Time step  1/32 of a period, for the fastest water's 20 cm/s
-    Average    8 drip periods, from 3.2 s to 4.8 s
-    Caution    the gap at 10.5,8 is too narrow for these cells, and may act as closed
-
-    """))
-}
-
-test "a gap beside a soft barrier gets the caution, and a limit is obeyed with friction"
-    with scenarios {
-  barriers = "barrier 10,0 10,9.92 soft\nbarrier 10,10.08 10,20"
-  with_layout("tank 30 by 20\nfriction 20\npaddle 2,0 2,20\n{barriers}\n", () => {
-    expect run_command("in -o out --max-periods 1") == CommandResult {
-      stdout: """
-        Ripple tank
-        NOT SETTLED: a run of 1 drip period is too short to tell
-
-        Waves      10 Hz, 2 cm long in open water
-        Friction   waves lose 20% of their height each period
-        Grid       300 by 200 cells of 0.1 cm
-        Time step  1/32 of a period, for the fastest water's 20 cm/s
-        Average    1 drip period, from 0 s to 0.1 s
-        Caution    the gap at 10,9.92 is too narrow for these cells, and may act as closed
-
-        Saved snapshot-last.svg, energy.svg, calm-spots.csv, report.txt
-
-        """,
-    }
-  })
-}
-
 test "trouble with files has its own exit codes" with scenarios {
   with_layout(drippers, () => {
     expect run_command("x --out out") == refusal(2, "\"x\": no such file or folder")
@@ -429,21 +320,9 @@ test "an earlier run's extra snapshots are removed, but not by a run that's refu
       == refusal(1, "the layout needs a dripper or a paddle to make waves")
     expect earlier.all(name => saved(name) == "old\n")
 
-    report = """
-      Ripple tank
-      Settled: each period repeated the pattern to within 0.1%
-
-      Waves      10 Hz, 2 cm long in open water
-      Grid       160 by 120 cells of 0.1 cm
-      Time step  1/32 of a period, for the fastest water's 20 cm/s
-      Average    8 drip periods, from 1.6 s to 2.4 s
-
-      """
-
-    printed = "{report}\nSaved snapshot-1.svg, {names[2..].join(", ")}\n"
-    expect run_command("in -o out")
-      == CommandResult { stdout: "{printed}Removed snapshot-2.svg, snapshot-10.svg\n" }
-    expect saved("report.txt") == report
+    result = run_command("in -o out")
+    printed = "{saved("report.txt")}\nSaved snapshot-1.svg, {names[2..].join(", ")}\n"
+    expect result == CommandResult { stdout: "{printed}Removed snapshot-2.svg, snapshot-10.svg\n" }
     expect earlier.map(name => read_file("out/{name}") is not none) == [true, false, false]
     expect others.all(name => saved(name) == "old\n")
 
