@@ -231,6 +231,14 @@ test "a layout that can't be run is refused, and nothing is saved" with scenario
         "--max-periods ends the run before the snapshot at 2 s",
       ),
       (
+        "tank 8 by 8\ndripper 4,4\nsnapshot 1.001\n",
+        "--max-periods ends the run before the snapshot at 1.001 s",
+      ),
+      (
+        "tank 8 by 10\ndripper 1,3\nline 7,0 7,10\nbarrier 7,0 7,10\n",
+        "line 3: the line runs along a barrier, so move it a little to one side",
+      ),
+      (
         "tank 900 by 900\ndripper 2,1",
         "the grid would need over 16,000,000 cells, or cells under 0.002 cm: "
           + "try longer waves, wider slits, a smaller tank or less --detail",
@@ -299,11 +307,13 @@ test "trouble with files has its own exit codes" with scenarios {
 }
 
 test "the layout is never overwritten" with scenarios {
+  (text, options) =
+    each((drippers, "--out out --max-periods 1"), ("tank 8 by 8\ndripper 4,4\n", "-o out"))
   with_layout("", () => {
-    write_file("out/report.txt", drippers)
-    expect run_command("out/report.txt --out out --max-periods 1")
+    write_file("out/report.txt", text)
+    expect run_command("out/report.txt {options}")
       == refusal(2, "saving report.txt there would overwrite the layout")
-    expect saved("report.txt") == drippers
+    expect saved("report.txt") == text
   })
 }
 

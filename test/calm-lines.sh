@@ -56,3 +56,24 @@ The water is still all along the line from 0,10 to 24,10
 
 Saved snapshot-1.svg, snapshot-last.svg, energy.svg, calm-spots.csv, report.txt
 REPORT
+
+# Drippers that differ in phase and strength have calm spots that are off center, and not quite
+# calm.
+expect_report 'tank 20 by 16' 'speed 25' 'dripper 3,5 phase 90' 'dripper 3,11 strength 0.8' \
+  'line 15,0 15,16' 'snapshot 9' <<'REPORT'
+Ripple tank
+Settled: each period repeated the pattern to within 0.1%
+
+Waves      10 Hz, 2.5 cm long in open water
+Grid       162 by 130 cells of 0.124 cm
+Time step  1/32 of a period, for the fastest water's 25 cm/s
+Average    19 drip periods, from 7.7 s to 9.6 s
+
+3 calm spots along the line from 15,0 to 15,16
+  spot  along (cm)    x (cm)    y (cm)  energy (% of the line's highest)
+     1        0.47     15.00      0.47     2.4
+     2        6.69     15.00      6.69     1.6
+     3       12.10     15.00     12.10     0.6
+
+Saved snapshot-1.svg, snapshot-last.svg, energy.svg, calm-spots.csv, report.txt
+REPORT

@@ -26,3 +26,23 @@ The water is still all along the line from 15,8 to 15,20
 
 Saved snapshot-1.svg, snapshot-last.svg, energy.svg, calm-spots.csv, report.txt
 REPORT
+
+# Where shallows overlap, the slowest wins. With no open water left, it sets the time step too.
+expect_report 'tank 12 by 4' 'paddle 1,0 1,4' 'shallow 0,0 12,0 12,4 0,4 speed 15' \
+  'shallow 0,0 12,0 12,4 0,4 speed 10' 'barrier 10,0 10,4' 'line 8,2 9.5,2' 'snapshot 9' <<'REPORT'
+Ripple tank
+Settled: each period repeated the pattern to within 0.1%
+
+Waves      10 Hz, 2 cm long in open water
+Grid       240 by 80 cells of 0.05 cm
+Time step  1/32 of a period, for the fastest water's 10 cm/s
+Average    19 drip periods, from 7.7 s to 9.6 s
+
+3 calm spots along the line from 8,2 to 9.5,2
+  spot  along (cm)    x (cm)    y (cm)  energy (% of the line's highest)
+     1        0.25      8.25      2.00     0.2
+     2        0.75      8.75      2.00     0.0
+     3        1.25      9.25      2.00     0.2
+
+Saved snapshot-1.svg, snapshot-last.svg, energy.svg, calm-spots.csv, report.txt
+REPORT

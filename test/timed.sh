@@ -98,3 +98,32 @@ Average    30 drip periods, from 1.5 s to 9 s
 
 Saved snapshot-1.svg, snapshot-last.svg, energy.svg, calm-spots.csv, report.txt
 REPORT
+
+# The time is rounded to whole periods. A narrow slit's short steps keep two close snapshots apart.
+expect_report 'tank 12 by 10' 'paddle 1,0 1,10' 'barrier 4,0 4,10' 'slit 4,5 width 0.2' \
+  'snapshot 9 0.501 0.502' 'exposure 0.25' <<'REPORT'
+Ripple tank
+Settled: each period repeated the pattern to within 0.1%
+
+Waves      10 Hz, 2 cm long in open water
+Grid       240 by 200 cells of 0.05 cm
+Time step  1/60 of a period, for the fastest water's 20 cm/s
+Average    3 drip periods, from 9.6 s to 9.9 s
+
+Saved snapshot-1.svg, snapshot-2.svg, snapshot-3.svg, snapshot-last.svg, energy.svg, calm-spots.csv, report.txt
+REPORT
+
+# Faint waves build up in this box, too slowly for the wait to notice, and the exposure takes the
+# label away.
+expect_report 'tank 6 by 6' 'dripper 1,1 strength 10' 'barrier 3,3 5,3 5,5 3,5 3,3' \
+  'paddle 4,3 4,5 strength 0.003' 'snapshot 0.5 2' 'exposure 2' <<'REPORT'
+Ripple tank
+NOT SETTLED: after 44 drip periods, parts of the pattern still changed by 2.3%
+
+Waves      10 Hz, 2 cm long in open water
+Grid       60 by 60 cells of 0.1 cm
+Time step  1/32 of a period, for the fastest water's 20 cm/s
+Average    20 drip periods, from 2.4 s to 4.4 s
+
+Saved snapshot-1.svg, snapshot-2.svg, snapshot-last.svg, energy.svg, calm-spots.csv, report.txt
+REPORT
