@@ -1,6 +1,7 @@
 import math { tau }
 import random
 import ./geometry { Point }
+import ./grid { Cell }
 import ./layout_file
 
 // Unless a layout says otherwise, its waves are 2 cm long and its cells are 1 mm wide.
@@ -575,13 +576,45 @@ fn around_shallow(points: [(Int, Int)], size: Int) -> Text {
     """
 }
 
-test "mirroring a layout of shallows, drippers and paddles mirrors its waves" (
-  places: [(Place, Place); 6],
-  mirror: Mirror,
-  is_odd: Bool,
-) {
-  // In the odd tank, the grid is half a thousandth off center. Outlines lie as near links as can
-  // be.
+fn Mirror.of_push(self, push: Push, cells: Size) -> Push {
+  (column, row) = @of(push.cell.column, push.cell.row, cells - 1)
+  Push { ..push, cell: Cell { column, row } }
+}
+
+// Returns the most that the image differs from the water's mirror image, as a share of its waves.
+fn Mirror.mismatch(self, original: Water, image: Water) -> F32 {
+  cells = original.mesh.grid.columns
+  var worst = F32(0)
+  for row in border..cells - border {
+    for column in border..cells - border {
+      (x, y) = @of(column, row, cells - 1)
+      worst = max(worst, (image.heights[y][x] - original.heights[row][column]).abs())
+    }
+  }
+
+  worst / (original.heights.flat_map(row => row.map(height => height.abs())).max() else 0)
+}
+
+// Both lists push just as much water, and in the same places to within 0.001 cm. That's a hundredth
+// of a cell each way, so it takes at most 2% of the water from some cells and gives it to others.
+fn expect_same_sources(pushes: [Push], others: [Push]) {
+  for is_sine in [true, false] {
+    var surpluses = Map<Cell, F64>(), total = 0.0
+    for (sign, listed) in [(1.0, pushes), (-1.0, others)] {
+      for push in listed {
+        swing = if is_sine { push.swing.sine } else { push.swing.cosine }
+        surpluses.get_or_insert(push.cell, 0) += sign * swing
+        total += swing / 2
+      }
+    }
+
+    expect surpluses.values().sum().abs() <= 1e-9 * total
+    expect surpluses.values().sum(surplus => surplus.abs()) / 2 <= 0.02 * total
+  }
+}
+
+// In the odd tank, the grid is half a thousandth off center. Outlines lie as near links as can be.
+fn expect_mirrored(places: [(Place, Place); 6], mirror: Mirror, is_odd: Bool) {
   (size, step, start) = if is_odd { (4001, 400, 451) } else { (4000, 500, 0) }
   var points = List<(Int, Int)>()
   for (x, y) in places {
@@ -592,16 +625,27 @@ test "mirroring a layout of shallows, drippers and paddles mirrors its waves" (
     )
   }
 
-  water = water_after(5, around_shallow(points, size), 8)
+  original = water_after(5, around_shallow(points, size), 8)
   image = water_after(5, around_shallow(points.map(((x, y)) => mirror.of(x, y, size)), size), 8)
+  if not is_odd { expect mirror.mismatch(original, image) <= 0.015 }
 
-  // Sources are only placed to the nearest thousandth of a centimeter.
-  cells = water.mesh.grid.columns
-  highest = water.heights.flat_map(row => row.map(height => height.abs())).max() else 0
-  for row in border..cells - border {
-    for column in border..cells - border {
-      (x, y) = mirror.of(column, row, cells - 1)
-      expect (image.heights[y][x] - water.heights[row][column]).abs() <= 0.015 * highest
-    }
-  }
+  // Sources are only placed to the nearest thousandth of a centimeter, which is all that may
+  // differ.
+  pushes = original.pushes.map(push => mirror.of_push(push, original.mesh.grid.columns))
+  expect_same_sources(pushes, image.pushes)
+  var exact_image = at_rest(image.mesh, pushes)
+  while exact_image.steps < original.steps { exact_image.step() }
+  expect mirror.mismatch(original, exact_image) <= 1e-4
+}
+
+test "mirroring a layout of shallows, drippers and paddles mirrors its waves" (
+  places: [(Place, Place); 6],
+  mirror: Mirror,
+  is_odd: Bool,
+) {
+  expect_mirrored(places, mirror, is_odd)
+}
+
+test "crowded sources that are each 0.001 cm from their mirror images are otherwise mirrored" {
+  expect_mirrored([(1, 0), (0, 0), (0, 1), (1, 2), (1, 1), (1, 0)], :left_to_right, true)
 }
