@@ -1,6 +1,4 @@
-fn segment(x1: Int, y1: Int, x2: Int, y2: Int) -> Segment {
-  Segment { from: Point { x: x1, y: y1 }, to: Point { x: x2, y: y2 } }
-}
+import ./helpers { segment }
 
 fn upright() -> Barrier { Barrier { wall: segment(1000, 0, 1000, 9000) } }
 

@@ -1,9 +1,5 @@
 import ./grid { border }
-import ./helpers { outcome_of }
-import ./layout_file
-
-// Unless a layout says otherwise, a period is 0.1 s and 32 steps.
-const pond = "tank 6 by 6\ndripper 3,3"
+import ./helpers { outcome_of, pond, setup_of }
 
 test "open water settles soon, and then a longer run changes nothing" {
   soon = outcome_of(pond)
@@ -59,13 +55,8 @@ test "friction raises the default limit, and never lowers it" {
     (long, 2001),
     ("{long}\nfriction 3", 2001),
   ] {
-    expect default_schedule_of(text).max_periods == limit
+    expect setup_of(text, detail: 8).schedule.max_periods == limit
   }
-}
-
-fn default_schedule_of(text: Str) -> Schedule {
-  layout = layout_file.parse(text)
-  schedule(layout, mesh.build(layout, grid.fit(layout, 8)), none)
 }
 
 test "an exposure's time is rounded to whole periods, and the rest of the plan stays" {
@@ -80,9 +71,10 @@ test "an exposure's time is rounded to whole periods, and the rest of the plan s
     ("10000\nspeed 10000", "10000", 100_000_000),
   ] {
     text = "{pond}\nfrequency {hertz}"
-    expect default_schedule_of(text).timed_periods is none
-    expect default_schedule_of("{text}\nexposure {seconds}")
-      == Schedule { ..default_schedule_of(text), timed_periods: periods }
+    untimed = setup_of(text, detail: 8).schedule
+    expect untimed.timed_periods is none
+    expect setup_of("{text}\nexposure {seconds}", detail: 8).schedule
+      == Schedule { ..untimed, timed_periods: periods }
   }
 }
 

@@ -1,16 +1,7 @@
 import ./geometry { Point, Segment }
-import ./layout_file
-import ./motor
+import ./helpers { water_after }
 
 // The cells are 1 mm wide, so a wavelength is 20 of them.
-fn water_after(periods: Int, text: Str) -> Water {
-  layout = layout_file.parse(text)
-  links = mesh.build(layout, grid.fit(layout, 20))
-  var ripples = water.at_rest(links, motor.pushes(layout, links))
-  for _ in 0..periods * 32 { ripples.step() }
-  ripples
-}
-
 const channel = "tank 8 by 4\npaddle 0,0 0,4"
 
 test "an exposure runs for whole periods, and equals the average over every step" {

@@ -1,15 +1,10 @@
 import ./geometry { Point }
-import ./layout_file
+import ./helpers { mesh_for }
 
-// The cells are 1 mm wide, and their centers are at 0.05, 0.15 and so on.
-fn mesh_for(lines: [Text]) -> Mesh {
-  layout = layout_file.parse("tank 6 by 8\ndripper 0.1,5.9\n{lines.join("\n")}")
-  mesh.build(layout, grid.fit(layout, 20))
-}
-
-// Returns the centers of the cells that drain into a soft barrier, once for each face.
+// Returns the centers of the cells that drain into a soft barrier, once for each face. The cells
+// are 1 mm wide, and their centers are at 0.05, 0.15 and so on.
 fn drained(lines: [Text]) -> List<Point> {
-  links = mesh_for(lines)
+  links = mesh_for("tank 6 by 8\ndripper 0.1,5.9\n{lines.join("\n")}")
   faces_in(links).map(face => links.grid.center(face.cell.column, face.cell.row))
 }
 

@@ -1,6 +1,4 @@
-fn segment(x1: Int, y1: Int, x2: Int, y2: Int) -> Segment {
-  Segment { from: Point { x: x1, y: y1 }, to: Point { x: x2, y: y2 } }
-}
+import ./helpers { segment }
 
 test "segments touch where they cross, meet or overlap" {
   expect segment(0, 0, 10, 10).touches(segment(0, 10, 10, 0))

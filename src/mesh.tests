@@ -1,12 +1,9 @@
 import ./grid { Cell, border }
+import ./helpers { mesh_for, mesh_of }
 import ./layout { Shallow }
-import ./layout_file
 
 // The cells are 2.5 mm wide, unless a shallow or a slit needs smaller ones.
-fn mesh_for(lines: Str) -> Mesh {
-  layout = layout_file.parse("tank 10 by 10\ndripper 1,1\n{lines}")
-  build(layout, grid.fit(layout, 8))
-}
+fn mesh_with(lines: Str) -> Mesh { mesh_for("tank 10 by 10\ndripper 1,1\n{lines}", 8) }
 
 // Returns true if open links lead from one point to the other, even by way of the border.
 fn Mesh.joins(self, from: Point, to: Point) -> Bool {
@@ -31,7 +28,7 @@ fn Mesh.joins(self, from: Point, to: Point) -> Bool {
 }
 
 fn is_sealed(lines: Str) -> Bool {
-  not mesh_for(lines).joins(Point { x: 500, y: 5000 }, Point { x: 9500, y: 5000 })
+  not mesh_with(lines).joins(Point { x: 500, y: 5000 }, Point { x: 9500, y: 5000 })
 }
 
 test "a barrier from edge to edge can't be passed, even through the border" {
@@ -48,11 +45,11 @@ test "a barrier that turns to lie along the edge still seals there" {
 }
 
 test "only a stretch with both ends within 0.05 cm of an edge lies along it" {
-  expect mesh_for("barrier 2,0 8,0.05").barriers.size == 1
-  expect mesh_for("barrier 2,0 8,0.051").barriers[1..].map(added => added.wall.to.x) == [2000]
+  expect mesh_with("barrier 2,0 8,0.05").barriers.size == 1
+  expect mesh_with("barrier 2,0 8,0.051").barriers[1..].map(added => added.wall.to.x) == [2000]
 
   // This one still carries on through the edge that it runs into.
-  expect mesh_for("barrier 2,0 10,0").barriers[1..].map(added => added.wall.to.y) == [0]
+  expect mesh_with("barrier 2,0 10,0").barriers[1..].map(added => added.wall.to.y) == [0]
 }
 
 test "a box, or a joint with rounded coordinates, is watertight" {
@@ -83,16 +80,16 @@ test "any zigzag from bottom to top is watertight" (
 }
 
 test "the time step comes from the fastest water that's there" {
-  partly = mesh_for("shallow 5,0 10,0 10,10 5,10 speed 10")
+  partly = mesh_with("shallow 5,0 10,0 10,10 5,10 speed 10")
   expect (partly.fastest, partly.time_step.steps_per_period()) == (20_000, 28)
   expect partly.east[border][border] == 4 * partly.east[border][border + 60]
 
-  wholly = mesh_for("shallow 0,0 10,0 10,10 0,10 speed 10")
+  wholly = mesh_with("shallow 0,0 10,0 10,10 0,10 speed 10")
   expect (wholly.fastest, wholly.time_step.steps_per_period()) == (10_000, 16)
 }
 
 test "a point beside a barrier has no share in cells behind it" {
-  mesh = mesh_for("barrier 5,0 5,10")
+  mesh = mesh_with("barrier 5,0 5,10")
   expect mesh.shares(Point { x: 4999, y: 5000 }).map(share => share.cell.column) == [39, 39]
   expect mesh.shares(Point { x: 5000, y: 5000 }).is_empty()
 }
@@ -117,7 +114,7 @@ test "however fine the cells, whatever is in the border is the same at every dep
     }),
   }
 
-  links = build(layout, grid.fit(layout, 8))
+  links = mesh_of(layout, 8)
   size = links.grid.columns
   for along in 0..size - 1 {
     for depth in 2..border - 1 {

@@ -1,10 +1,9 @@
 import ./barrier { Barrier }
+import ./helpers { mesh_of, setup_of }
 import ./layout { Paddle }
-import ./layout_file
 
 fn pushes_for(lines: Str) -> List<Push> {
-  layout = layout_file.parse("tank 10 by 10\n{lines}")
-  pushes(layout, mesh.build(layout, grid.fit(layout, 8)))
+  setup_of("tank 10 by 10\n{lines}", detail: 8).still_water.pushes
 }
 
 test "the motor starts from rest, and then repeats exactly" {
@@ -62,7 +61,7 @@ fn pushed_below(wall: Segment, bar: Segment, detail: grid.Detail) -> List<Point>
     barriers: [Barrier { wall }],
   }
 
-  links = mesh.build(layout, grid.fit(layout, detail))
+  links = mesh_of(layout, detail)
   centers = pushes(layout, links).map(push => links.grid.center(push.cell.column, push.cell.row))
   centers.filter(
     center => (center.y - wall.from.y) * (wall.to.x - wall.from.x)

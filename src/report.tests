@@ -1,9 +1,7 @@
 import ./calm { Reading }
 import ./geometry { Segment }
-import ./helpers { outcome_of }
+import ./helpers { outcome_of, pond }
 import ./layout_file
-
-const pond = "tank 6 by 6\ndripper 3,3"
 
 test "the verdict gives the drift as a percentage, and never understates it" {
   outcome = outcome_of(pond, each(8, 12, 16))

@@ -2,16 +2,7 @@ import math { tau }
 import random
 import ./geometry { Point }
 import ./grid { Cell }
-import ./layout_file
-
-// Unless a layout says otherwise, its waves are 2 cm long and its cells are 1 mm wide.
-fn water_after(periods: Int, text: Str, detail: grid.Detail = 20) -> Water {
-  layout = layout_file.parse(text)
-  links = mesh.build(layout, grid.fit(layout, detail))
-  var water = at_rest(links, motor.pushes(layout, links))
-  for _ in 0..periods * links.time_step.steps_per_period() { water.step() }
-  water
-}
+import ./helpers { mesh_for, water_after }
 
 fn Water.height_at(self, x: F64, y: F64) -> F64 {
   var height = 0.0
@@ -481,8 +472,7 @@ test "whatever traps waves beside an edge, water that's left alone never gains e
 
   // Roughening the water at random starts every wave that it can hold. The second round starts
   // from what the first has left in the tank, which is just the waves that are trapped.
-  layout = layout_file.parse(text)
-  flat = at_rest(mesh.build(layout, grid.fit(layout, 8)), [])
+  flat = at_rest(mesh_for(text, 8), [])
   var rng = random.new(seed)
   var left = flat.heights.map(row => row.map(_ => F32(rng.float() - 0.5)))
   for _ in 0..2 {
