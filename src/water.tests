@@ -1,74 +1,8 @@
 import math { tau }
 import random
 import ./geometry { Point }
-import ./grid { Cell }
 import ./helpers { mesh_for, water_after }
-
-fn Water.height_at(self, x: F64, y: F64) -> F64 {
-  var height = 0.0
-  for share in @mesh.shares(geometry.nearest_point(x * 1000, y * 1000)) {
-    height += share.weight * F64(@heights[share.cell.row][share.cell.column])
-  }
-
-  height
-}
-
-// Two moments a quarter of a period apart give a steady wave's height and phase.
-type Steady { now: Water, later: Water }
-
-fn steady(periods: Int, text: Str, detail: grid.Detail = 20) -> Steady {
-  now = water_after(periods, text, detail)
-  var later = copy now
-  for _ in 0..now.mesh.time_step.steps_per_quarter { later.step() }
-  Steady { now, later }
-}
-
-fn Steady.amplitude(self, x: F64, y: F64) -> F64 {
-  @now.height_at(x, y).hypot(@later.height_at(x, y))
-}
-
-// Returns how far the wave here is behind the motor, from 0 to 1 period.
-fn Steady.lag(self, x: F64, y: F64) -> F64 {
-  (@later.height_at(x, y).atan2(@now.height_at(x, y)) / tau).floor_mod(1)
-}
-
-// `angle` is in degrees from east towards north.
-data Straight { angle: F64, wavelength: F64, height: F64 }
-
-// Measures straight waves over a square 4 cm wide, which evens out the rings that spread from the
-// ends of a barrier or a shallow. They travel the way that their lag grows.
-fn Steady.straight_around(self, x: F64, y: F64) -> Straight {
-  var east = 0.0, north = 0.0, height = 0.0
-  for i in -8..8 {
-    for j in -8..8 {
-      (near_x, near_y) = (x + F64(i) / 4, y + F64(j) / 4)
-      lag = @lag(near_x, near_y)
-      east += (@lag(near_x + 0.25, near_y) - lag + 0.5).floor_mod(1) - 0.5
-      north += (@lag(near_x, near_y + 0.25) - lag + 0.5).floor_mod(1) - 0.5
-      height += @amplitude(near_x, near_y)
-    }
-  }
-
-  Straight {
-    angle: north.atan2(east).to_degrees(),
-    wavelength: 256 * 0.25 / east.hypot(north),
-    height: height / 256,
-  }
-}
-
-// Leaves just the waves that `other` doesn't have. The two have to be on the same grid.
-fn Steady.without(self, other: Steady) -> Steady {
-  Steady { now: @now.without(other.now), later: @later.without(other.later) }
-}
-
-fn Water.without(self, other: Water) -> Water {
-  var rest = copy self
-  for row, heights in other.heights {
-    for column, height in heights { rest.heights[row][column] -= height }
-  }
-
-  rest
-}
+import ./measuring { height_at, steady }
 
 test "a paddle's waves are straight, of height 1 and the right length, with no echo" {
   waves = steady(18, "tank 12 by 5\npaddle 1,0 1,5")
@@ -144,37 +78,11 @@ test "a dripper's phase puts its waves ahead, and its strength scales them" {
   expect (driven.amplitude(4, 4) / plain.amplitude(4, 4)).is_near(3, 0.01)
 }
 
-test "at half the speed, waves are half as long and a third of each is reflected" {
-  waves = steady(20, "tank 8 by 2.5\npaddle 0,0 0,2.5\nshallow 4,0 8,0 8,2.5 4,2.5 speed 10")
-  expect (waves.lag(5.25, 1) - waves.lag(5, 1)).floor_mod(1).is_near(0.25, 0.01)
-  expect waves.amplitude(6, 1).is_near(4.0 / 3, 0.03)
-  expect waves.amplitude(3, 1).is_near(4.0 / 3, 0.03)
-  expect waves.amplitude(2.5, 1).is_near(2.0 / 3, 0.03)
-}
-
 test "slow water makes no echo from a border that's stretched for fast water" {
   waves = steady(24, "tank 3 by 0.8\npaddle 0,0 0,0.8\nshallow 1,0 3,0 3,0.8 1,0.8 speed 4")
   for cell in 0..50 {
     expect waves.amplitude(2.01 + F64(cell) / 50, 0.4).is_near(waves.amplitude(2.01, 0.4), 0.002)
   }
-}
-
-test "waves that enter a shallow at a slant bend by Snell's law" {
-  set_time_limit(120s)
-
-  // The shallow's edge leans this far either side of x = 9, and the waves come from the west.
-  (lean, speed) = each((4.0, 12.0), (-8.0, 15.0))
-  shallow = "shallow {9 - lean},0 20,0 20,16 {9 + lean},16 speed {speed}"
-  bent = steady(22, "tank 20 by 16\npaddle 0,0 0,16\n{shallow}").straight_around(13, 8)
-
-  incidence = (lean / 8).atan()
-  refraction = (incidence.sin() * speed / 20).asin()
-  expect bent.angle.is_near((refraction - incidence).to_degrees(), 0.5)
-  expect bent.wavelength.is_near(speed / 10, 0.02)
-
-  // Fresnel's equation gives the height of the wave that gets through.
-  (deep, slow) = (20 * incidence.cos(), speed * refraction.cos())
-  expect bent.height.is_near(2 * deep / (deep + slow), 0.03)
 }
 
 test "a slanting barrier sends straight waves off whole, at the angle that they came in at" {
@@ -219,8 +127,8 @@ test "a barrier reflects the whole wave, and the water behind it never stirs" {
   waves = steady(16, "tank 8 by 5\npaddle 0,0 0,5\nbarrier 5,0 5,5")
   expect waves.amplitude(4, 2).is_near(2, 0.05)
   expect waves.amplitude(4.5, 2) < 0.05
-  behind = waves.now.mesh.shares(Point { x: 5001, y: 2500 })[0].cell.column
-  expect waves.now.heights.all(row => row[behind..].all(height => height == 0))
+  behind = waves.mesh.shares(Point { x: 5001, y: 2500 })[0].cell.column
+  expect waves.now.all(row => row[behind..].all(height => height == 0))
 }
 
 test "a barrier along the tank's edge sends nothing back to waves that meet it edge on" {
@@ -233,10 +141,10 @@ test "a barrier along the tank's edge sends nothing back to waves that meet it e
 test "the inside of a slanting box never stirs" {
   water = water_after(15, "tank 8 by 8\ndripper 1,1\npaddle 7,0 8,3\nbarrier 4,1 7,4 4,7 1,4 4,1")
   for (x, y) in [(4.0, 4.0), (4.0, 1.2), (2.51, 2.51), (6.8, 4.0)] {
-    expect water.height_at(x, y) == 0
+    expect height_at(water, x, y) == 0
   }
 
-  expect water.height_at(2.4, 2.4) != 0
+  expect height_at(water, 2.4, 2.4) != 0
 }
 
 test "a long run with slow water and walls in the border stays bounded" {
@@ -297,93 +205,6 @@ test "however short the steps are, any whole period takes the friction's share" 
   var left = 1.0
   for step in start..start + period { left *= F64(left_by(friction, step, period) else 1) }
   expect left.is_near(1 - F64(friction) / 100_000, 1e-5)
-}
-
-// Returns the share of a dripper's waves that come back from a barrier, which they meet at
-// `incidence` degrees. It's `nudge` wavelengths from the tank's middle, and is turned `turn`
-// degrees from upright. The tank is 8 wavelengths each way, and a shallow leaves a speck of open
-// water.
-fn echo_from(word: Str, turn: Int, incidence: Int, speed: Int, nudge: F64) -> F64 {
-  (wavelength, sin, cos) =
-    (F64(speed) / 10, F64(turn).to_radians().sin(), F64(turn).to_radians().cos())
-  (size, aside) = (8 * wavelength, 1.5 * F64(incidence).to_radians().tan())
-  reach = 4 / max(sin.abs(), cos.abs())
-
-  // Each point is so many wavelengths in front of the barrier, and so many along it.
-  [from, to, dripper, gauge] = [(nudge, -reach), (nudge, reach), (1.5, -aside), (1.5, aside)].map(
-    ((ahead, along)) => (
-      ((4 + ahead * cos - along * sin) * wavelength).clamp(0, size),
-      ((4 + ahead * sin + along * cos) * wavelength).clamp(0, size),
-    )
-  ) else panic("there's a point for each offset")
-
-  var open = "tank {size} by {size}\ndripper {dripper.0},{dripper.1}"
-  if speed < 20 {
-    open.add("\nshallow 0.03,0 {size},0 {size},{size} 0,{size} 0,0.03 speed {speed}")
-  }
-
-  walled = "{open}\nbarrier {from.0},{from.1} {to.0},{to.1} {word}"
-  echo = steady(16, walled).without(steady(16, open))
-  echo.amplitude(gauge.0, gauge.1) * (2 * aside).hypot(3 - 2 * nudge).sqrt()
-}
-
-test "an ordinary barrier's echo is measured as the whole wave" {
-  set_time_limit(120s)
-
-  expect echo_from("", 20, each(0, 45), 20, 0).is_near(1, 0.1)
-}
-
-type Turn = Int where 0 <= it < 360
-type Nudge = Int where 0 <= it < 50
-
-test "whichever way a soft barrier runs, it returns at most a tenth head on and a quarter at 45°" (
-  turn: Turn,
-  nudge: Nudge,
-  is_shallow: Bool,
-) {
-  set_time_limit(120s)
-
-  speed = if is_shallow { 10 } else { 20 }
-  expect echo_from("soft", turn, 0, speed, F64(nudge) / 1000) <= 0.1
-  expect echo_from("soft", turn, 45, speed, F64(nudge) / 1000) <= 0.25
-}
-
-// Returns the share that comes back, going by the ripples in the waves' height along `y`.
-fn Steady.echo_between(self, from: F64, to: F64, y: F64) -> F64 {
-  cell = geometry.to_cm(@now.mesh.grid.cell)
-  count = ((to - from) / cell).round().to_int() else panic("a length is finite")
-  heights = List.filled_by(count, i => @amplitude(from + (F64(i) + 0.5) * cell, y))
-  (some(low), some(high)) = (heights.min(), heights.max()) else panic("there are heights")
-  (high - low) / (high + low)
-}
-
-test "each face of a soft barrier suits its own water, right to the tank's edges" {
-  set_time_limit(120s)
-
-  // The shallow starts at the barrier, or leaves a sliver of open water that's under a cell wide.
-  start = each(4.0, 4.03)
-  shallow = "shallow {start},0 7,0 7,2 {start},2 speed 10"
-  waves = steady(16, "tank 7 by 2\npaddle 0,0 0,2\npaddle 7,0 7,2\nbarrier 4,0 4,2 soft\n{shallow}")
-  for y in [0.0, 1.0, 2.0] {
-    // These stop short of the posts, where there's no water.
-    expect waves.echo_between(1, 3.5, y) < 0.06
-    expect waves.echo_between(4.5, 6, y) < 0.06
-  }
-}
-
-test "a long run with soft walls in the border stays bounded, and their box stays still" {
-  friction = each(0, 20)
-  walls = "barrier 0,2 3,5 soft\nbarrier 4,3 5,4 soft\nbarrier 0,0 5,0.001 soft"
-  box = "barrier 3,1 4,2 3,3 2,2 3,1 soft"
-  shallow = "shallow 2,0 5,0 5,3 speed 10"
-  water = water_after(
-    400,
-    "tank 5 by 5\nfriction {friction}\ndripper 1,1\n{shallow}\n{walls}\n{box}",
-    detail: 8,
-  )
-
-  expect water.heights.all(row => row.all(height => height.abs() < 20))
-  expect water.height_at(3, 2) == 0 and water.height_at(2.3, 1.3) != 0
 }
 
 test "with friction, the edges give no echo however many cells a wave spans" (
@@ -539,103 +360,3 @@ test "those are all the borders that there are" (quarter: Quarter) {
 
 // A wave spans at least 8 cells, so a period has at least 12 steps.
 type Quarter = Int where 3 <= it <= 10_000_000_000
-
-// These are in half centimeters, so that things often line up with each other and with the edges.
-type Place = Int where 0 <= it <= 8
-type Mirror = left_to_right | top_to_bottom | diagonal
-
-fn Mirror.of(self, x: Int, y: Int, size: Int) -> (Int, Int) {
-  match self {
-    :left_to_right => (size - x, y)
-    :top_to_bottom => (x, size - y)
-    :diagonal => (y, x)
-  }
-}
-
-// The first four points are a shallow's corners. There's a dripper at one of those, a paddle along
-// one of its sides, and one of each elsewhere. `size` and the points are in thousandths.
-fn around_shallow(points: [(Int, Int)], size: Int) -> Text {
-  at = points.map(((x, y)) => "{F64(x) / 1000},{F64(y) / 1000}")
-  """
-    tank {F64(size) / 1000} by {F64(size) / 1000}
-    shallow {at[..4].join(" ")} speed 10
-    dripper {at[0]}
-    paddle {at[1]} {at[2]}
-    dripper {at[4]} phase 90
-    paddle {at[4]} {at[5]}
-    """
-}
-
-fn Mirror.of_push(self, push: Push, cells: Size) -> Push {
-  (column, row) = @of(push.cell.column, push.cell.row, cells - 1)
-  Push { ..push, cell: Cell { column, row } }
-}
-
-// Returns the most that the image differs from the water's mirror image, as a share of its waves.
-fn Mirror.mismatch(self, original: Water, image: Water) -> F32 {
-  cells = original.mesh.grid.columns
-  var worst = F32(0)
-  for row in border..cells - border {
-    for column in border..cells - border {
-      (x, y) = @of(column, row, cells - 1)
-      worst = max(worst, (image.heights[y][x] - original.heights[row][column]).abs())
-    }
-  }
-
-  worst / (original.heights.flat_map(row => row.map(height => height.abs())).max() else 0)
-}
-
-// Both lists push just as much water, and in the same places to within 0.001 cm. That's a hundredth
-// of a cell each way, so it takes at most 2% of the water from some cells and gives it to others.
-fn expect_same_sources(pushes: [Push], others: [Push]) {
-  for is_sine in [true, false] {
-    var surpluses = Map<Cell, F64>(), total = 0.0
-    for (sign, listed) in [(1.0, pushes), (-1.0, others)] {
-      for push in listed {
-        swing = if is_sine { push.swing.sine } else { push.swing.cosine }
-        surpluses.get_or_insert(push.cell, 0) += sign * swing
-        total += swing / 2
-      }
-    }
-
-    expect surpluses.values().sum().abs() <= 1e-9 * total
-    expect surpluses.values().sum(surplus => surplus.abs()) / 2 <= 0.02 * total
-  }
-}
-
-// In the odd tank, the grid is half a thousandth off center. Outlines lie as near links as can be.
-fn expect_mirrored(places: [(Place, Place); 6], mirror: Mirror, is_odd: Bool) {
-  (size, step, start) = if is_odd { (4001, 400, 451) } else { (4000, 500, 0) }
-  var points = List<(Int, Int)>()
-  for (x, y) in places {
-    // A layout can't have the same point twice in a row.
-    point = (start + step * x, start + step * y)
-    points.push(
-      if points.last() == point { (start + step * ((x + 3) % 9), point.1) } else { point }
-    )
-  }
-
-  original = water_after(5, around_shallow(points, size), 8)
-  image = water_after(5, around_shallow(points.map(((x, y)) => mirror.of(x, y, size)), size), 8)
-  if not is_odd { expect mirror.mismatch(original, image) <= 0.015 }
-
-  // Sources are only placed to the nearest thousandth of a centimeter, which is all that may
-  // differ.
-  pushes = original.pushes.map(push => mirror.of_push(push, original.mesh.grid.columns))
-  expect_same_sources(pushes, image.pushes)
-  var exact_image = at_rest(image.mesh, pushes)
-  while exact_image.steps < original.steps { exact_image.step() }
-  expect mirror.mismatch(original, exact_image) <= 1e-4
-}
-
-test "mirroring a layout of shallows, drippers and paddles mirrors its waves" (
-  places: [(Place, Place); 6],
-  mirror: Mirror,
-  is_odd: Bool,
-) {
-  expect_mirrored(places, mirror, is_odd)
-}
-
-test "crowded sources that are each 0.001 cm from their mirror images are otherwise mirrored" {
-  expect_mirrored([(1, 0), (0, 0), (0, 1), (1, 2), (1, 1), (1, 0)], :left_to_right, true)
-}
