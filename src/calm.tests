@@ -104,6 +104,37 @@ test "a line just in front of a screen finds the calm spots on it" {
   expect found.spots.size == 2
 }
 
+type Tilt = Int where -9 <= it <= 9
+type Clearance = Int where 1 <= it <= 20
+
+test "however a screen is tilted, a line in front of it is calm just where the drippers cancel" (
+  tilt: Tilt,
+  clearance: Clearance,
+  is_upright: Bool,
+) {
+  set_time_limit(120s)
+
+  // The screen's ends are 5 cm ahead, give or take the tilt in millimeters.
+  (start, end, back) = (5 - F64(tilt) / 10, 5 + F64(tilt) / 10, F64(clearance) / 100)
+  at = [(0.5, 1), (0.5, 3), (start, 0), (end, 12), (start - back, 0), (end - back, 12)].map(
+    ((ahead, aside)) => if is_upright { "{ahead},{aside}" } else { "{aside},{ahead}" }
+  )
+
+  found = survey_of("""
+    tank {if is_upright { "6 by 12" } else { "12 by 6" }}
+    dripper {at[0]}
+    dripper {at[1]}
+    barrier {at[2]} {at[3]}
+    line {at[4]} {at[5]}
+    """)
+
+  // There's one place where the drippers' paths differ by half a wavelength.
+  expect found.spots.size == 1
+  spot = found.spots[0].at
+  upright = if is_upright { spot } else { Point { x: spot.y, y: spot.x } }
+  expect (upright.cm_from(0.5, 1) - upright.cm_from(0.5, 3)).is_near(1, 0.06)
+}
+
 type Offset = Int where -49 <= it <= 50
 
 test "a spot is at the bottom of the parabola through its three readings" (

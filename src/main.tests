@@ -1,7 +1,6 @@
 // These tests run the real main on a simulated machine. The scripts in test/ have whole reports.
 import server/scenarios { CommandResult, main_host, read_file, run_command, write_file }
-import ./layout { Friction }
-import ./mesh { Field }
+import ./any_layout { Fenced }
 
 const drippers = "title Two drippers\ntank 8 by 10\ndripper 1,3\ndripper 1,7\nline 7,0 7,10\n"
 
@@ -177,6 +176,13 @@ test "opposite drippers at one place leave the water still" with scenarios {
   })
 }
 
+test "whatever is in the tank, no file has a figure that isn't a number" (fenced: Fenced) {
+  set_time_limit(120s)
+
+  expect results_of(set_up(fenced.written(), 8, 30)).files
+    .all(file => not file.contents.contains("NaN\"") and not file.contents.contains(",NaN"))
+}
+
 test "a title can't break a picture" with scenarios {
   with_layout("title <b> & \u{1b}\u{ffff}\ntank 4 by 4\ndripper 1,1", () => {
     expect run_command("in --out out").exit_code == 0
@@ -258,42 +264,6 @@ test "a line that's drawn on a screen is refused, and not reported as still" wit
   with_layout("tank 8 by 10\ndripper 1,3\ndripper 1,7\nline {screen}\nbarrier {screen}", () => {
     expect run_command("in --out out")
       == refusal(1, "line 4: the line runs along a barrier, so move it a little to one side")
-  })
-}
-
-type Tilt = Int where -9 <= it <= 9
-type Clearance = Int where 1 <= it <= 20
-
-test "however a screen is tilted, a line in front of it is calm just where the drippers cancel" (
-  tilt: Tilt,
-  clearance: Clearance,
-  is_upright: Bool,
-) with scenarios {
-  set_time_limit(120s)
-
-  // The screen's ends are 5 cm ahead, give or take the tilt in millimeters.
-  (start, end, back) = (5 - F64(tilt) / 10, 5 + F64(tilt) / 10, F64(clearance) / 100)
-  at = [(0.5, 1), (0.5, 3), (start, 0), (end, 12), (start - back, 0), (end - back, 12)].map(
-    ((ahead, aside)) => if is_upright { "{ahead},{aside}" } else { "{aside},{ahead}" }
-  )
-
-  layout = """
-    tank {if is_upright { "6 by 12" } else { "12 by 6" }}
-    dripper {at[0]}
-    dripper {at[1]}
-    barrier {at[2]} {at[3]}
-    line {at[4]} {at[5]}
-    """
-
-  with_layout(layout, () => {
-    expect run_command("in --out out").exit_code == 0
-    rows = saved("calm-spots.csv").lines()
-    expect rows.size == 2
-
-    // There's one place where the drippers' paths differ by half a wavelength.
-    figures = rows[1].split(',').filter_map(cell => cell.to_float())
-    (ahead, aside) = if is_upright { (figures[2], figures[3]) } else { (figures[3], figures[2]) }
-    expect ((ahead - 0.5).hypot(aside - 1) - (ahead - 0.5).hypot(aside - 3)).is_near(1, 0.06)
   })
 }
 
@@ -437,141 +407,4 @@ test "so does one whose timed exposure is long" with scenarios {
     expect run_command("in --out taken").stderr
       .starts_with("ripple: this may take a while: up to 3,209,600 steps of 16,800 cells\n")
   })
-}
-
-// These are in half centimeters, so that things often line up with each other and with the edges.
-type Place = Int where 0 <= it <= 8
-data Spot { x: Place, y: Place }
-
-type Thing =
-  | dripper(Spot)
-  | paddle(Spot, Spot)
-  | barrier(Spot, Spot)
-  | soft_barrier(Spot, Spot)
-  | slit(Spot, Spot)
-  | shallow(Spot, Spot, Spot)
-
-fn Spot.written(self) -> Text { "{F64(@x) / 2},{F64(@y) / 2}" }
-
-fn Thing.written(self) -> Text {
-  match self {
-    :dripper(at) => "dripper {at.written()}"
-    :paddle(from, to) => "paddle {from.written()} {to.written()}"
-    :barrier(from, to) => "barrier {from.written()} {to.written()}"
-    :soft_barrier(from, to) => "barrier {from.written()} {to.written()} soft"
-    :slit(from, to) => {
-      middle = "{F64(from.x + to.x) / 4},{F64(from.y + to.y) / 4}"
-      "barrier {from.written()} {to.written()}\nslit {middle} width 0.4"
-    }
-    :shallow(a, b, c) => "shallow {a.written()} {b.written()} {c.written()} speed 9"
-  }
-}
-
-// A thing that the command refuses, such as a barrier over a dripper, is left out.
-fn with_things(start: Str, things: [Thing]) -> Text {
-  var text: Text = start
-  for thing in things {
-    longer = "{text}{thing.written()}\n"
-    _ = set_up(longer, 8, 30) catch _ { continue }
-    text = longer
-  }
-
-  text
-}
-
-test "whatever is on one side of a barrier stays bounded, and never stirs the other side" (
-  things: [Thing; 4],
-  top: Place,
-  is_soft: Bool,
-  friction: Friction?,
-) {
-  set_time_limit(120s)
-
-  // The things are all left of x = 4, and the barrier leans between x = 4.5 and x = 5.5.
-  start = """
-    tank 6 by 4
-    friction {F64(friction else 0) / 1000}
-    dripper 0.2,0.3
-    barrier 5,0 {4.5 + F64(top) / 8},4 {if is_soft { "soft" } else { "" }}
-    line 0,4 6,0
-
-    """
-
-  setup = set_up(with_things(start, things), 8, 30)
-  outcome = setup.run()
-  expect outcome.exposure.peak_energy(outcome.mesh.grid) < 1e6
-  for row, heights in outcome.last_snapshot.heights {
-    for column, height in heights {
-      if outcome.mesh.grid.center(column, row).x > 5500 { expect height == 0 }
-    }
-  }
-
-  expect results_of(setup).files
-    .all(file => not file.contents.contains("NaN\"") and not file.contents.contains(",NaN"))
-}
-
-test "with friction, whatever is in the tank settles, even in a closed box" (
-  things: [Thing; 4],
-  friction: Friction,
-  is_closed: Bool,
-) {
-  set_time_limit(120s)
-
-  box = if is_closed { "barrier 0,0 4,0 4,4 0,4 0,0\n" } else { "" }
-  start = "tank 4 by 4\nfriction {F64(friction) / 1000}\ndripper 0.2,0.3\n{box}"
-  expect set_up(with_things(start, things), 8, none).run().is_settled()
-}
-
-type ShortLimit = Int where 1 <= it <= 30
-type Milliseconds = Int where 1 <= it <= 1500
-
-test "whatever is in the tank, a timed exposure follows the same wait, and averages what it says" (
-  things: [Thing; 3],
-  limit: ShortLimit,
-  time: Milliseconds,
-) {
-  set_time_limit(120s)
-
-  text = with_things("tank 4 by 4\ndripper 0.2,0.3\nline 0.1,3.8 3.9,0.7\n", things)
-  plain = set_up(text, 8, limit).run()
-  setup = set_up("{text}exposure {F64(time) / 1000}", 8, limit)
-  timed = setup.run()
-  expect timed.wait == plain.wait and timed.early_snapshots == plain.early_snapshots
-  expect timed.is_settled() == (plain.is_settled() and timed.drift <= 0.02)
-
-  // A period is 0.1 s.
-  [count, from, to] = report.averaged_time(timed).words().filter_map(word => word.to_float())
-    else panic("it has three figures")
-
-  period = timed.mesh.time_step.steps_per_period()
-  expect (10 * from * F64(period)).round() == F64(plain.last_snapshot.step)
-  expect (to - from).is_near(count / 10, 1e-9)
-  expect count == max((F64(time) / 100).round(), 1.0)
-
-  // Step the water afresh, and look at it between those two times.
-  var ripples = setup.still_water, looks = List<Field>()
-  while F64(ripples.steps) < (10 * to * F64(period)).round() {
-    ripples.step()
-    if ripples.steps > plain.last_snapshot.step and ripples.steps % (period / 4) == 0 {
-      looks.push(ripples.heights)
-    }
-  }
-
-  expect timed.last_snapshot.heights == ripples.heights
-  for row, heights in ripples.heights {
-    for column in 0..heights.size {
-      squares = looks.sum(look => F64(look[row][column]).powi(2))
-      expect timed.exposure.energy(column, row) == 2 * squares / F64(looks.size)
-    }
-  }
-
-  readings = calm.survey(
-    setup.layout.line else panic("it has a line"),
-    setup.layout,
-    timed,
-  ).stretches.join([])
-  expect readings.map(reading => reading.energy)
-    == timed.exposure.gauges
-      .filter(standing => not standing.shares.is_empty())
-      .map(standing => 2 * looks.sum(look => standing.height(look).powi(2)) / F64(looks.size))
 }
