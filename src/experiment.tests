@@ -34,7 +34,7 @@ test "waves shut in a resonant box never settle, however long the run" {
   expect not outcome_of(box, each(100, 1000)).is_settled()
 }
 
-test "with even the least friction, that box settles, unless it's given too little time" {
+test "with even the least friction, a resonant box settles, unless it's given too little time" {
   set_time_limit(120s)
 
   box = "tank 4 by 4\nbarrier 1,1 3,1 3,3 1,3 1,1\npaddle 2,1 2,3\nfriction 0.5"
@@ -112,14 +112,14 @@ test "with the least friction, waves that are trapped beside the tank's edge set
   expect outcome_of("{bay}\nfriction 0.5", detail: 8).is_settled()
 }
 
-test "with no friction they don't blow up, whether or not there's a soft barrier" {
+test "with no friction, waves trapped in a shallow bay don't blow up, with or without a soft barrier" {
   set_time_limit(120s)
 
   outcome = outcome_of("{bay}\n{each("barrier 2,1 2,14 soft", "")}", 1000, 8)
   expect outcome.exposure.peak_energy(outcome.mesh.grid) < 1e4
 }
 
-test "nor do waves that are trapped by ordinary barriers alone" {
+test "waves that are trapped beside the edge by ordinary barriers alone keep their height" {
   set_time_limit(120s)
 
   walled = "tank 4 by 5\ndripper 0.4,1.2\nbarrier 0,0.5 2,0.5 2,4.5 0,4.5\nbarrier 0.2,3 2,3"

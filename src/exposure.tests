@@ -53,7 +53,7 @@ test "every cell's energy comes from the four quarters of each period, and nothi
   }
 }
 
-test "a gauge's energy comes from the same looks, of the height where it stands" {
+test "a gauge's energy comes from the height where it stands, at the four quarters of each period" {
   var ripples = water_after(2, "tank 8 by 4\ndripper 1,1")
   line = Segment { from: Point { x: 30, y: 10 }, to: Point { x: 5000, y: 3000 } }
   gauges = gauge.along(line, ripples.mesh)

@@ -33,7 +33,7 @@ test "the gap that's named is the first in the layout" {
   expect narrow_in("{rails}\n{rung}\nbarrier 3,9.2 3,12") == "3,9"
 }
 
-test "only the nearest other barrier counts" {
+test "a gap is only measured to the nearest other barrier" {
   expect narrow_in("barrier 0,5 5,5\nbarrier 5.2,0 5.2,9") == "5,5"
   expect narrow_in("barrier 0,5 5,5\nbarrier 5.2,0 5.2,9\nbarrier 0,0 5,5") is none
 }

@@ -24,7 +24,7 @@ test "a point on a shallow's outline is in it, on every side and at every corner
   expect layout.speed_at(F64(x), F64(y)) == if is_in { 10_000 } else { 20_000 }
 }
 
-test "so is a corner that only touches the tank's edge" {
+test "a shallow's corner that only touches the tank's edge is in it, and doesn't go on beyond" {
   layout = layout_file.parse("tank 9 by 9\ndripper 1,1\nshallow 0,2 4,7 4,8 speed 10")
   expect layout.speed_at(0, 2000) == 10_000 and layout.speed_at(-100, 2000) == 20_000
 }
@@ -74,7 +74,7 @@ test "a slit isn't a solid part to be beside" {
   expect not is_beside("{beside_middle}\nslit 8,9 width 6")
 }
 
-test "it's the open water's wavelength that counts" {
+test "whether a line is beside a slant goes by the open water's wavelength" {
   half_cm_away = "barrier 2,1 14,17\nline 5.4,4.7 7.2,7.1"
   expect is_beside("{half_cm_away}\nspeed 10")
   expect not is_beside("{half_cm_away}\nshallow 0,0 40,0 40,40 0,40 speed 10")

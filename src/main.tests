@@ -400,7 +400,7 @@ test "a run that could be long says so first" with scenarios {
   })
 }
 
-test "so does one whose timed exposure is long" with scenarios {
+test "a run whose timed exposure is long says so first" with scenarios {
   with_layout("{drippers}exposure 10000", () => {
     // The folder can't be made, so the run never starts.
     write_file("taken", "")

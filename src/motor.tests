@@ -48,7 +48,7 @@ test "a dripper or a paddle on a barrier is refused" {
   expect pushes_for("barrier 5,0 5,10\nslit 5,3 width 1\ndripper 5,3").size == 4
 }
 
-test "a paddle along a slanting barrier is refused too" {
+test "a paddle along a slanting barrier is refused" {
   bar = each("0,2 10,5", "7,4.1 1,2.3")
   expect pushes_for("barrier 0,2 10,5\npaddle {bar}") fails Stranded.paddle(_)
 }

@@ -184,7 +184,7 @@ test "friction takes its share each period, and changes nothing else about a wav
   }
 }
 
-test "with friction, rings that graze the edge of a long tank still make no echo" {
+test "with friction, rings that graze the edge of a long tank make no echo" {
   set_time_limit(120s)
 
   percent = each(0.5, 5.0, 20.0)
@@ -225,7 +225,7 @@ test "with friction, the edges give no echo however many cells a wave spans" (
   }
 }
 
-test "with a soft barrier, slow water makes no echo from the border either" {
+test "with a soft barrier, slow water makes no echo from the border" {
   shallow = "shallow 1,0 3,0 3,0.8 1,0.8 speed 4"
   waves = steady(24, "tank 3 by 0.8\npaddle 0.2,0 0.2,0.8\n{shallow}\nbarrier 0.1,0 0.1,0.8 soft")
   expect waves.echo_between(2, 3, 0.4) < 0.005
@@ -354,7 +354,9 @@ test "no border feeds a fringe, whatever its frequency and however fast it decay
   }
 }
 
-test "those are all the borders that there are" (quarter: Quarter) {
+test "every border is tuned to one of 13 periods, the powers of two from 16 steps up" (
+  quarter: Quarter,
+) {
   expect List.filled_by(13, power => F64(16 << power)).has(tuning(4 * quarter))
 }
 
