@@ -3,7 +3,7 @@
 import ./barrier { Barrier, post_reach }
 import ./geometry { Point, Segment }
 import ./grid { Cell }
-import ./mesh { Field, Mesh }
+import ./mesh { Field, Fraction, Mesh }
 import ./reach { is_zero }
 
 // A face takes in this share of the flow that would leave no echo head on. Taking a little less
@@ -115,9 +115,7 @@ pub fn soak(edit faces: [Face], edit heights: Field) {
   }
 }
 
-pub fn shrink(edit faces: [Face], left: F32) {
-  proved require 0 <= left <= 1
-
+pub fn shrink(edit faces: [Face], left: Fraction) {
   claim every row: Int, column: Int {
     if is_idle(old faces, column, row) { is_idle(faces, column, row) }
   }

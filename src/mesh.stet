@@ -8,6 +8,9 @@ import ./time_step { TimeStep }
 // A value for each cell of the grid, as `field[row][column]`.
 pub type Field = List<List<F32>>
 
+// A factor that can only make a field's values smaller.
+pub type Fraction = F32 where 0 <= it <= 1
+
 // This is further from the tank than any border reaches.
 pub const beyond_border = 20_000_000
 

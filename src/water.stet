@@ -1,23 +1,14 @@
 // Steps the wave equation, ∂²h/∂t² = ∇·(c²∇h), by leapfrog: a slope speeds up the flow along each
 // link, and then the flows raise or lower each cell.
-//
-// Friction shrinks everything that moves by the same share. Slowing the flows alone would change
-// the waves' length, and make the border echo.
 part shifted_border
 
 import math { tau }
 import ./foam { Face, is_idle }
+import ./friction
 import ./grid { border }
-import ./layout { Friction }
-import ./mesh { Field, Mesh, covers, is_stable }
+import ./mesh { Field, Fraction, Mesh, covers, is_stable }
 import ./motor { Push, Swing }
 import ./reach { can_reach, is_cut_off, is_pushed, is_zero }
-
-// Friction is taken at each step, but no more often than this. With very short steps, each one's
-// loss would be too small for an F32 to show.
-const max_rubs_per_period = 256
-
-type Fraction = F32 where 0 <= it <= 1
 
 pub type Water {
   pub readonly mesh: Mesh,
@@ -98,7 +89,7 @@ pub fn Water.step(edit self) {
   }
 
   period = @mesh.time_step.steps_per_period()
-  rubbed = left_by(@mesh.friction, @steps, period)
+  rubbed = friction.share_left(@mesh.friction, @steps, period)
   flow_east(edit @east_flows, @heights, @mesh.east, @by_column.links)
   flow_north(edit @north_flows, @heights, @mesh.north, @by_row.links)
   (kept, left) = (memory_kept(period), rubbed else 1)
@@ -122,9 +113,9 @@ pub fn Water.step(edit self) {
   gather_east(edit @heights, edit @east_losses, @east_flows, @by_column.centers)
   gather_north(edit @heights, edit @north_losses, @north_flows, @by_row.centers)
   if rubbed is not none {
-    shrink(edit @heights, left)
-    shrink(edit @east_flows, left)
-    shrink(edit @north_flows, left)
+    friction.shrink(edit @heights, left)
+    friction.shrink(edit @east_flows, left)
+    friction.shrink(edit @north_flows, left)
     foam.shrink(edit @soft_faces, left)
   }
 
@@ -168,26 +159,6 @@ pub spec fn Water.is_sheltered(self, column: Int, row: Int) -> Bool {
     and (is_zero(@mesh.east, column - 1, row) or is_zero(@heights, column - 1, row))
     and (is_zero(@mesh.north, column, row) or is_zero(@heights, column, row + 1))
     and (is_zero(@mesh.north, column, row - 1) or is_zero(@heights, column, row - 1))
-}
-
-// Returns what friction leaves of a motion at this step, or none if it isn't taken at this one.
-fn left_by(friction: Friction?, step: Int, steps_per_period: Int) -> Fraction? {
-  lost = F64(try friction) / 100_000
-  rubs = min(steps_per_period, max_rubs_per_period)
-  if step % steps_per_period * rubs % steps_per_period >= rubs { return none }
-  some(F32((1 - lost).pow(1 / F64(rubs))))
-}
-
-fn shrink(edit field: Field, left: Fraction) {
-  claim every row: Int, column: Int {
-    if is_zero(old field, column, row) { is_zero(field, column, row) }
-  }
-
-  for row in 0..field.size { shrink_row(edit field[row], left) }
-}
-
-simd fn shrink_row(edit values: [F32], left: Fraction) {
-  for i in 0..values.size { values[i] *= left }
 }
 
 fn drip(edit heights: Field, pushes: [Push], from: Swing, to: Swing) {
