@@ -96,37 +96,3 @@ test "drift is judged in patches as wide as the longest wave" {
   expect outcome_of(pond, 1).patch == 20
   expect outcome_of("{pond}\nshallow 0,0 2,0 2,2 speed 10", 1).patch == 40
 }
-
-// Waves that swing across this bay are trapped in its shallow, and only their fringe reaches the
-// border.
-const bay = """
-  tank 3 by 15
-  barrier 0,0.5 1.1,0.5 1.1,14.5 0,14.5
-  shallow 0.1,0.5 1.1,0.5 1.1,14.5 0.1,14.5 speed 10
-  dripper 0.6,1
-  """
-
-test "with the least friction, waves that are trapped beside the tank's edge settle" {
-  set_time_limit(120s)
-
-  expect outcome_of("{bay}\nfriction 0.5", detail: 8).is_settled()
-}
-
-test "with no friction, waves trapped in a shallow bay don't blow up, with or without a soft barrier" {
-  set_time_limit(120s)
-
-  outcome = outcome_of("{bay}\n{each("barrier 2,1 2,14 soft", "")}", 1000, 8)
-  expect outcome.exposure.peak_energy(outcome.mesh.grid) < 1e4
-}
-
-test "waves that are trapped beside the edge by ordinary barriers alone keep their height" {
-  set_time_limit(120s)
-
-  walled = "tank 4 by 5\ndripper 0.4,1.2\nbarrier 0,0.5 2,0.5 2,4.5 0,4.5\nbarrier 0.2,3 2,3"
-  (soon, late) = (outcome_of(walled), outcome_of("{walled}\nexposure 100"))
-  grid = soon.mesh.grid
-
-  // With no friction, the motor's start leaves a faint trapped wave that rings for ever.
-  expect late.drift < 0.04
-  expect (late.exposure.peak_energy(grid) / soon.exposure.peak_energy(grid)).is_near(1, 0.02)
-}

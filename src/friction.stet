@@ -24,6 +24,6 @@ pub fn shrink(edit field: Field, left: Fraction) {
   for row in 0..field.size { shrink_row(edit field[row], left) }
 }
 
-simd fn shrink_row(edit values: [F32], left: Fraction) {
+pub simd fn shrink_row(edit values: [F32], left: Fraction) {
   for i in 0..values.size { values[i] *= left }
 }

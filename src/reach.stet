@@ -25,6 +25,17 @@ pub spec fn is_pushed(pushes: [Push], column: Int, row: Int) -> Bool {
   any push in pushes { push.cell.column == column and push.cell.row == row }
 }
 
+// Nothing speeds up the flow on the cell's link to the east: it's uncoupled, or both ends are flat.
+pub spec fn is_slack_east(heights: Field, couplings: Field, column: Int, row: Int) -> Bool {
+  is_zero(couplings, column, row)
+    or (is_zero(heights, column, row) and is_zero(heights, column + 1, row))
+}
+
+pub spec fn is_slack_north(heights: Field, couplings: Field, column: Int, row: Int) -> Bool {
+  is_zero(couplings, column, row)
+    or (is_zero(heights, column, row) and is_zero(heights, column, row + 1))
+}
+
 // There's nothing off the grid, so that counts as 0 too.
 pub spec fn is_zero(field: Field, column: Int, row: Int) -> Bool {
   not (0 <= row < field.size and 0 <= column < field[row].size) or field[row][column] == 0

@@ -1,14 +1,14 @@
 // Steps the wave equation, ∂²h/∂t² = ∇·(c²∇h), by leapfrog: a slope speeds up the flow along each
 // link, and then the flows raise or lower each cell.
-part shifted_border
-
-import math { tau }
+//
+// Only plain waves are worked out here. The border, friction and soft barriers have a module each.
+import ./border { Border }
 import ./foam { Face, is_idle }
 import ./friction
-import ./grid { border }
-import ./mesh { Field, Fraction, Mesh, covers, is_stable }
+import ./grid
+import ./mesh { Field, Mesh, covers, is_stable }
 import ./motor { Push, Swing }
-import ./reach { can_reach, is_cut_off, is_pushed, is_zero }
+import ./reach { can_reach, is_cut_off, is_pushed, is_slack_east, is_slack_north, is_zero }
 
 pub type Water {
   pub readonly mesh: Mesh,
@@ -19,19 +19,10 @@ pub type Water {
   // For proofs, these are the heights at the start and after each step.
   pub readonly history: ProofOnly<List<Field>>,
 
-  by_column: Fading,
-  by_row: Fading,
   east_flows: Field,
   north_flows: Field,
   soft_faces: List<Face>,
-
-  // These hold what the border has taken out of each cell's inflow. Inside the tank, they're 0.
-  east_losses: Field,
-  north_losses: Field,
-
-  // The border also keeps the recent mean of each flow.
-  east_means: Field,
-  north_means: Field,
+  border: Border,
 }
   claim @steps >= 0 and covers(@heights, @mesh.grid)
   claim @history.size == @steps + 1 and identical(@history[@steps], @heights)
@@ -56,27 +47,19 @@ pub fn at_rest(take mesh: Mesh, take pushes: List<Push>) -> Water {
   claim every row: Int, column: Int { result.is_still(column, row) }
 
   zeros = List.filled(mesh.grid.rows, List.filled(mesh.grid.columns, F32(0)))
-  period = mesh.time_step.steps_per_period()
   Water {
     steps: 0,
     heights: zeros,
     pushes,
     history: proof_only([zeros]),
-    by_column: fading(mesh.grid.columns, period),
-    by_row: fading(mesh.grid.rows, period),
     east_flows: zeros,
     north_flows: zeros,
     soft_faces: foam.faces_in(mesh),
-    east_losses: zeros,
-    north_losses: zeros,
-    east_means: zeros,
-    north_means: zeros,
+    border: Border(mesh),
     mesh,
   }
 }
 
-// The outermost cells don't respond to the flows, so they act as a level sea behind the border. A
-// wall there would feed the longest fringes.
 pub fn Water.step(edit self) {
   claim @steps == old @steps + 1 and identical(@mesh, old @mesh) and identical(@pushes, old @pushes)
   claim identical(@history, old @history + [@heights])
@@ -89,30 +72,23 @@ pub fn Water.step(edit self) {
   }
 
   period = @mesh.time_step.steps_per_period()
-  rubbed = friction.share_left(@mesh.friction, @steps, period)
-  flow_east(edit @east_flows, @heights, @mesh.east, @by_column.links)
-  flow_north(edit @north_flows, @heights, @mesh.north, @by_row.links)
-  (kept, left) = (memory_kept(period), rubbed else 1)
-  shift_east(
-    edit @east_flows,
-    edit @east_means,
-    edit @east_losses,
-    @by_column.links.fades,
-    kept,
-    left,
-  )
-  shift_north(
-    edit @north_flows,
-    edit @north_means,
-    edit @north_losses,
-    @by_row.links.fades,
-    kept,
-    left,
-  )
+  friction_left = friction.share_left(@mesh.friction, @steps, period)
+
+  // Each pass over the plain water leaves out the part that the border steps.
+  flow_east(edit @east_flows, @heights, @mesh.east)
+  @border.flow_east(edit @east_flows, @heights, @mesh.east)
+  flow_north(edit @north_flows, @heights, @mesh.north)
+  @border.flow_north(edit @north_flows, @heights, @mesh.north)
+
+  // The border's losses are about to be used, so they can't wait to be shrunk with the rest.
+  if friction_left is some(left) { @border.shrink(left) }
+
   foam.soak(edit @soft_faces, edit @heights)
-  gather_east(edit @heights, edit @east_losses, @east_flows, @by_column.centers)
-  gather_north(edit @heights, edit @north_losses, @north_flows, @by_row.centers)
-  if rubbed is not none {
+  gather_east(edit @heights, @east_flows)
+  @border.gather_east(edit @heights, @east_flows)
+  gather_north(edit @heights, @north_flows)
+  @border.gather_north(edit @heights, @north_flows)
+  if friction_left is some(left) {
     friction.shrink(edit @heights, left)
     friction.shrink(edit @east_flows, left)
     friction.shrink(edit @north_flows, left)
@@ -139,17 +115,12 @@ pub fn Water.step(edit self) {
 // The cell is flat, and nothing is flowing through any of its sides.
 pub spec fn Water.is_still(self, column: Int, row: Int) -> Bool {
   is_zero(@heights, column, row)
-    and is_zero(@east_losses, column, row)
-    and is_zero(@north_losses, column, row)
     and is_zero(@east_flows, column, row)
     and is_zero(@east_flows, column - 1, row)
     and is_zero(@north_flows, column, row)
     and is_zero(@north_flows, column, row - 1)
-    and is_zero(@east_means, column, row)
-    and is_zero(@east_means, column - 1, row)
-    and is_zero(@north_means, column, row)
-    and is_zero(@north_means, column, row - 1)
     and is_idle(@soft_faces, column, row)
+    and @border.is_idle(column, row)
 }
 
 // Nothing pushes on the cell, and each of its neighbors is either flat or uncoupled from it.
@@ -173,163 +144,91 @@ fn drip(edit heights: Field, pushes: [Push], from: Swing, to: Swing) {
   }
 }
 
-fn flow_east(edit flows: Field, heights: Field, couplings: Field, across: Profile) {
+fn flow_east(edit flows: Field, heights: Field, couplings: Field) {
   proved require is_stable(couplings)
 
   claim every row: Int, column: Int {
-    if is_zero(old flows, column, row)
-        and (is_zero(couplings, column, row)
-          or (is_zero(heights, column, row) and is_zero(heights, column + 1, row))) {
+    if is_zero(old flows, column, row) and is_slack_east(heights, couplings, column, row) {
       is_zero(flows, column, row)
     }
   }
 
   for row in 1..flows.size - 1 {
-    flow_row_east(edit flows[row], heights[row], couplings[row], across.fades, across.slowings)
+    (start, end) = (border.strip, flows[row].size - 1 - border.strip)
+    flow_row(
+      edit flows[row][start..end],
+      heights[row][start..end],
+      heights[row][start + 1..end + 1],
+      couplings[row][start..end],
+    )
   }
 }
 
-fn flow_north(edit flows: Field, heights: Field, couplings: Field, across: Profile) {
+fn flow_north(edit flows: Field, heights: Field, couplings: Field) {
   proved require is_stable(couplings)
 
   claim every row: Int, column: Int {
-    if is_zero(old flows, column, row)
-        and (is_zero(couplings, column, row)
-          or (is_zero(heights, column, row) and is_zero(heights, column, row + 1))) {
+    if is_zero(old flows, column, row) and is_slack_north(heights, couplings, column, row) {
       is_zero(flows, column, row)
     }
   }
 
-  for row in 0..flows.size - 1 {
-    flow_row_north(
-      edit flows[row],
-      heights[row],
-      heights[row + 1],
-      couplings[row],
-      across.fades[row],
-      across.slowings[row],
+  for row in grid.border..flows.size - grid.border {
+    end = flows[row].size - 1
+    flow_row(
+      edit flows[row][1..end],
+      heights[row][1..end],
+      heights[row + 1][1..end],
+      couplings[row][1..end],
     )
   }
 }
 
-fn gather_east(edit heights: Field, edit losses: Field, flows: Field, across: Profile) {
+fn gather_east(edit heights: Field, flows: Field) {
   claim every row: Int, column: Int {
     if is_zero(old heights, column, row)
-        and is_zero(old losses, column, row)
         and is_zero(flows, column - 1, row)
         and is_zero(flows, column, row) {
-      is_zero(heights, column, row) and is_zero(losses, column, row)
+      is_zero(heights, column, row)
     }
   }
 
   for row in 1..heights.size - 1 {
-    gather_row_east(edit heights[row], edit losses[row], flows[row], across.fades, across.slowings)
-  }
-}
-
-fn gather_north(edit heights: Field, edit losses: Field, flows: Field, across: Profile) {
-  claim every row: Int, column: Int {
-    if is_zero(old heights, column, row)
-        and is_zero(old losses, column, row)
-        and is_zero(flows, column, row - 1)
-        and is_zero(flows, column, row) {
-      is_zero(heights, column, row) and is_zero(losses, column, row)
-    }
-  }
-
-  for row in 1..heights.size - 1 {
-    gather_row_north(
-      edit heights[row],
-      edit losses[row],
-      flows[row - 1],
-      flows[row],
-      across.fades[row],
-      across.slowings[row],
+    (start, end) = (1 + border.strip, heights[row].size - 1 - border.strip)
+    gather_row(
+      edit heights[row][start..end],
+      flows[row][start - 1..end - 1],
+      flows[row][start..end],
     )
   }
 }
 
-fn next_flow(flow: F32, drop: F32, coupling: F32, fade: Fraction, slowing: Fraction) -> F32 {
-  if coupling == 0 { 0 } else { fade * (flow + slowing * coupling * drop) }
-}
-
-simd fn flow_row_east(
-  edit flows: [F32],
-  heights: [F32],
-  couplings: [F32],
-  fades: [Fraction],
-  slowings: [Fraction],
-) {
-  require heights.size == flows.size, couplings.size == flows.size, fades.size == flows.size
-  require slowings.size == flows.size
-
-  for i in 0..flows.size - 1 {
-    flows[i] = next_flow(flows[i], heights[i] - heights[i + 1], couplings[i], fades[i], slowings[i])
-  }
-}
-
-simd fn flow_row_north(
-  edit flows: [F32],
-  heights: [F32],
-  above: [F32],
-  couplings: [F32],
-  fade: Fraction,
-  slowing: Fraction,
-) {
-  require heights.size == flows.size, above.size == flows.size, couplings.size == flows.size
-
-  for i in 1..flows.size - 1 {
-    flows[i] = next_flow(flows[i], heights[i] - above[i], couplings[i], fade, slowing)
-  }
-}
-
-simd fn gather_row_east(
-  edit heights: [F32],
-  edit losses: [F32],
-  flows: [F32],
-  fades: [Fraction],
-  slowings: [Fraction],
-) {
-  require losses.size == heights.size, flows.size == heights.size, fades.size == heights.size
-  require slowings.size == heights.size
-
-  claim every i in 0..heights.size {
-    if (old heights)[i] == 0
-        and (old losses)[i] == 0
-        and (i == 0 or flows[i - 1] == 0)
-        and flows[i] == 0 {
-      heights[i] == 0 and losses[i] == 0
+fn gather_north(edit heights: Field, flows: Field) {
+  claim every row: Int, column: Int {
+    if is_zero(old heights, column, row)
+        and is_zero(flows, column, row - 1)
+        and is_zero(flows, column, row) {
+      is_zero(heights, column, row)
     }
   }
 
-  for i in 1..heights.size - 1 {
-    inflow = slowings[i] * (flows[i - 1] - flows[i])
-    rise = fades[i] * (inflow - losses[i])
-    losses[i] = inflow - rise
-    heights[i] += rise
+  for row in grid.border..heights.size - grid.border {
+    end = heights[row].size - 1
+    gather_row(edit heights[row][1..end], flows[row - 1][1..end], flows[row][1..end])
   }
 }
 
-simd fn gather_row_north(
-  edit heights: [F32],
-  edit losses: [F32],
-  below: [F32],
-  flows: [F32],
-  fade: Fraction,
-  slowing: Fraction,
-) {
-  require losses.size == heights.size, below.size == heights.size, flows.size == heights.size
+// `behind` and `ahead` are the heights at the two ends of each link.
+simd fn flow_row(edit flows: [F32], behind: [F32], ahead: [F32], couplings: [F32]) {
+  require behind.size == flows.size, ahead.size == flows.size, couplings.size == flows.size
 
-  claim every i in 0..heights.size {
-    if (old heights)[i] == 0 and (old losses)[i] == 0 and below[i] == 0 and flows[i] == 0 {
-      heights[i] == 0 and losses[i] == 0
-    }
+  for i in 0..flows.size {
+    flows[i] = if couplings[i] == 0 { 0 } else { flows[i] + couplings[i] * (behind[i] - ahead[i]) }
   }
+}
 
-  for i in 1..heights.size - 1 {
-    inflow = slowing * (below[i] - flows[i])
-    rise = fade * (inflow - losses[i])
-    losses[i] = inflow - rise
-    heights[i] += rise
-  }
+simd fn gather_row(edit heights: [F32], inflows: [F32], outflows: [F32]) {
+  require inflows.size == heights.size, outflows.size == heights.size
+
+  for i in 0..heights.size { heights[i] += inflows[i] - outflows[i] }
 }
