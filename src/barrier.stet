@@ -1,9 +1,13 @@
-// A straight wall, and the slits in it.
+// A straight wall, and the slits in it. src/mesh.stet compares the ways that one can bar a path.
 import ./geometry { Point, Segment }
 
 // Each end of a barrier is a post that reaches half a millimeter every way. It seals a joint whose
 // coordinates were rounded, where a hairline gap could otherwise open a whole cell of the grid.
 pub const post_reach = 50
+
+// This is `post_reach` as the claims give it. It's written out again on purpose, so that a slip in
+// that one can't change them too.
+pub const promised_reach = 50
 
 // A slit's center may be a millimeter off its barrier, since few points on a slope are round.
 const slit_slack = 100.0

@@ -5,8 +5,7 @@ part of walled_off
 pub proof fn makes_a_fence(side: Segment, layout: Layout, cell: Int) {
   require is_beyond_border(side, layout.tank) or any barrier in layout.barriers {
     (barrier.slits.is_empty() and lies_along(side, barrier.wall))
-      or is_joined_to(side, barrier.wall.from, barrier.wall.to, layout.tank)
-      or is_joined_to(side, barrier.wall.to, barrier.wall.from, layout.tank)
+      or is_joined_to(side, barrier.wall, layout.tank)
   }
 
   claim is_solid(side, layout, cell)
@@ -27,26 +26,28 @@ spec fn lies_along(side: Segment, wall: Segment) -> Bool {
     and turn(wall.from, wall.to, side.to) == 0
 }
 
-// It's in the tank and within the post at a barrier's end, or goes straight out from there past a
-// nearby edge that the barrier doesn't lie along.
-spec fn is_joined_to(side: Segment, end: Point, other: Point, tank: Tank) -> Bool {
-  (is_in_post(side.from, end, tank) and is_in_post(side.to, end, tank))
-    or (end.x <= 50 < other.x
-      and lies_along(side, Segment { from: end, to: Point { ..end, x: -beyond_border } }))
-    or (end.y <= 50 < other.y
-      and lies_along(side, Segment { from: end, to: Point { ..end, y: -beyond_border } }))
-    or (tank.width - end.x <= 50 < tank.width - other.x and lies_along(side, Segment {
-      from: end,
-      to: Point { ..end, x: tank.width + beyond_border },
-    }))
-    or (tank.height - end.y <= 50 < tank.height - other.y and lies_along(side, Segment {
-      from: end,
-      to: Point { ..end, y: tank.height + beyond_border },
-    }))
+// It's in the tank and within the post at one of the wall's ends, or goes straight out from that
+// end past a nearby edge that the wall doesn't lie along.
+spec fn is_joined_to(side: Segment, wall: Segment, tank: Tank) -> Bool {
+  (left, right) = (min(wall.from.x, wall.to.x), max(wall.from.x, wall.to.x))
+  (bottom, top) = (min(wall.from.y, wall.to.y), max(wall.from.y, wall.to.y))
+  any end in [wall.from, wall.to] {
+    west = Segment { from: end, to: Point { ..end, x: -beyond_border } }
+    south = Segment { from: end, to: Point { ..end, y: -beyond_border } }
+    east = Segment { from: end, to: Point { ..end, x: tank.width + beyond_border } }
+    north = Segment { from: end, to: Point { ..end, y: tank.height + beyond_border } }
+    (is_in_post(side.from, end, tank) and is_in_post(side.to, end, tank))
+      or (end.x <= promised_reach < right and lies_along(side, west))
+      or (end.y <= promised_reach < top and lies_along(side, south))
+      or (tank.width - end.x <= promised_reach < tank.width - left and lies_along(side, east))
+      or (tank.height - end.y <= promised_reach < tank.height - bottom and lies_along(side, north))
+  }
 }
 
 spec fn is_in_post(point: Point, end: Point, tank: Tank) -> Bool {
-  tank.has(point) and (point.x - end.x).abs() < 50 and (point.y - end.y).abs() < 50
+  tank.has(point)
+    and (point.x - end.x).abs() < promised_reach
+    and (point.y - end.y).abs() < promised_reach
 }
 
 // There's no water out there, so a fence can be closed there for nothing.
@@ -112,7 +113,7 @@ pub proof fn edge_to_edge(
     layout.tank.has(barrier.wall.from),
     layout.tank.has(barrier.wall.to)
   require barrier.wall.from.y == 0, barrier.wall.to.y == layout.tank.height
-  require layout.tank.height > 50  // A lower tank is refused, as too fine for a grid.
+  require layout.tank.height > promised_reach  // A lower tank is refused, as too fine for a grid.
   require every dripper in layout.drippers { is_west_of(dripper.at, barrier.wall) }
   require every paddle in layout.paddles {
     is_west_of(paddle.bar.from, barrier.wall) and is_west_of(paddle.bar.to, barrier.wall)

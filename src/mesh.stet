@@ -1,5 +1,20 @@
 // A layout as the wave equation sees it: how strongly each cell is coupled to its neighbors.
-import ./barrier { Barrier, is_at_post, is_blocked, post_reach }
+//
+// There are five ways to ask whether something stands in a short path's way:
+// - `Barrier.stops`: it meets a solid part of that barrier. This is only for claims.
+// - `Barrier.blocks`: it meets a solid part of that barrier, or one of its two posts.
+// - `is_blocked`: any of a list of barriers blocks it.
+// - `is_cut`: it's blocked, not counting any part of a post that's over a cell beyond the tank's
+//   edge.
+// - `is_walled`: the layout promises a wall there. This is only for claims, and `build` proves that
+//   such a path is cut.
+//
+// Links use `is_cut`, since they fill the border, which a post would spoil. The rest don't need to.
+// Gauges, valleys and sources look from a point in the tank, where the two agree. The exception is
+// a paddle that carries on through the border, which just pushes nothing where it's in a post. Foam
+// only asks which barrier has blocked a link that's already cut.
+import ./barrier { Barrier, is_blocked }
+import ./extension { is_walled }
 import ./geometry { Point, Segment }
 import ./grid { Cell, Grid, Share }
 import ./layout { Amount, Friction, Layout, Tank }
@@ -10,9 +25,6 @@ pub type Field = List<List<F32>>
 
 // A factor that can only make a field's values smaller.
 pub type Fraction = F32 where 0 <= it <= 1
-
-// This is further from the tank than any border reaches.
-pub const beyond_border = 20_000_000
 
 // A link's coupling is the square of its Courant number, or 0 if a barrier blocks it.
 pub type Mesh {
@@ -77,7 +89,7 @@ pub fn build(layout: Layout, grid: Grid) -> Mesh {
     }
   }
 
-  barriers = layout.barriers + edge_extensions(layout)
+  barriers = layout.barriers + extension.all_in(layout)
   east = link_speeds(layout, grid, barriers, :east)
   north = link_speeds(layout, grid, barriers, :north)
   fastest = max(fastest_of(east), fastest_of(north))
@@ -92,89 +104,6 @@ pub fn build(layout: Layout, grid: Grid) -> Mesh {
     east: couplings(east, step),
     north: couplings(north, step),
   }
-}
-
-pub spec fn is_walled(path: Segment, layout: Layout) -> Bool {
-  any barrier in layout.barriers {
-    barrier.stops(path)
-      or (layout.tank.is_within(path, 1)
-        and (is_at_post(path, barrier.wall.from) or is_at_post(path, barrier.wall.to)))
-      or meets_extension(path, barrier.wall.from, barrier.wall.to, layout.tank)
-      or meets_extension(path, barrier.wall.to, barrier.wall.from, layout.tank)
-  }
-}
-
-// A barrier's end is within half a millimeter of an edge that its other end isn't, and the
-// path meets the line that goes straight out from it.
-pub spec fn meets_extension(path: Segment, end: Point, other: Point, tank: Tank) -> Bool {
-  west = Segment { from: end, to: Point { x: -beyond_border, y: end.y } }
-  south = Segment { from: end, to: Point { x: end.x, y: -beyond_border } }
-  east = Segment { from: end, to: Point { x: tank.width + beyond_border, y: end.y } }
-  north = Segment { from: end, to: Point { x: end.x, y: tank.height + beyond_border } }
-  (end.x <= 50 < other.x and west.touches(path))
-    or (end.y <= 50 < other.y and south.touches(path))
-    or (tank.width - end.x <= 50 < tank.width - other.x and east.touches(path))
-    or (tank.height - end.y <= 50 < tank.height - other.y and north.touches(path))
-}
-
-// A barrier that runs into the tank's edge carries on straight out through the border. Otherwise
-// waves would slip round its end there.
-fn edge_extensions(layout: Layout) -> List<Barrier> {
-  claim every barrier in layout.barriers {
-    extends(result, barrier.wall.from, barrier.wall.to, layout.tank)
-      and extends(result, barrier.wall.to, barrier.wall.from, layout.tank)
-  }
-
-  claim every added in result {
-    any barrier in layout.barriers {
-      is_extension(added, barrier.wall.from, barrier.wall.to, layout.tank)
-        or is_extension(added, barrier.wall.to, barrier.wall.from, layout.tank)
-    }
-  }
-
-  layout.barriers.flat_map(
-    barrier => extensions_from(barrier.wall.from, barrier.wall.to, layout.tank, barrier.is_soft)
-      + extensions_from(barrier.wall.to, barrier.wall.from, layout.tank, barrier.is_soft)
-  )
-}
-
-fn extensions_from(end: Point, other: Point, tank: Tank, is_soft: Bool) -> List<Barrier> {
-  claim extends(result, end, other, tank)
-  claim every added in result { is_extension(added, end, other, tank) }
-
-  ways_out(end, other, tank)
-    .map(outside => Barrier { wall: Segment { from: end, to: outside }, is_soft })
-}
-
-spec fn extends(barriers: [Barrier], end: Point, other: Point, tank: Tank) -> Bool {
-  every path: Segment {
-    if meets_extension(path, end, other, tank) {
-      any barrier in barriers { barrier.stops(path) }
-    }
-  }
-}
-
-spec fn is_extension(added: Barrier, end: Point, other: Point, tank: Tank) -> Bool {
-  every path: Segment {
-    if added.wall.touches(path) { meets_extension(path, end, other, tank) }
-  }
-}
-
-// Returns a point far beyond each edge that a post at `end` touches. If the post at the barrier's
-// other end touches it too, the barrier lies along that edge, and doesn't head out through it.
-fn ways_out(end: Point, other: Point, tank: Tank) -> List<Point> {
-  var outside = List<Point>()
-  if end.x <= post_reach < other.x { outside.push(Point { ..end, x: -beyond_border }) }
-  if end.y <= post_reach < other.y { outside.push(Point { ..end, y: -beyond_border }) }
-  if end.x >= tank.width - post_reach > other.x {
-    outside.push(Point { ..end, x: tank.width + beyond_border })
-  }
-
-  if end.y >= tank.height - post_reach > other.y {
-    outside.push(Point { ..end, y: tank.height + beyond_border })
-  }
-
-  outside
 }
 
 type Direction = east | north

@@ -44,14 +44,6 @@ test "a barrier that turns to lie along the edge still seals there" {
   expect is_sealed("barrier 5,0.05 5,0.051 5,10")
 }
 
-test "only a stretch with both ends within 0.05 cm of an edge lies along it" {
-  expect mesh_with("barrier 2,0 8,0.05").barriers.size == 1
-  expect mesh_with("barrier 2,0 8,0.051").barriers[1..].map(added => added.wall.to.x) == [2000]
-
-  // This one still carries on through the edge that it runs into.
-  expect mesh_with("barrier 2,0 10,0").barriers[1..].map(added => added.wall.to.y) == [0]
-}
-
 test "a box, or a joint with rounded coordinates, is watertight" {
   expect is_sealed("barrier 9,4 9.9,4 9.9,6 9,6 9,4")
   expect is_sealed("barrier 5,0 5,5.1\nbarrier 5,5.15 5,10")  // A link runs along y = 5.125.

@@ -2,12 +2,13 @@
 // it. It's only used in claims.
 part fence_sides
 
-import ./barrier { Barrier, is_blocked }
+import ./barrier { Barrier, is_blocked, promised_reach }
+import ./extension { beyond_border, is_walled }
 import ./fence { is_closed, is_enclosed, misses, same_sign, stays_on_one_side, turn }
 import ./geometry { Point, Segment }
 import ./grid { Grid }
 import ./layout { Layout, Tank }
-import ./mesh { Mesh, beyond_border, is_cut, is_walled }
+import ./mesh { Mesh, is_cut }
 import ./motor { Push, is_driven, is_source }
 import ./reach { can_reach, is_cut_off }
 

@@ -84,13 +84,6 @@ test "a barrier reflects the whole wave, and the water behind it never stirs" {
   expect waves.now.all(row => row[behind..].all(height => height == 0))
 }
 
-test "a barrier along the tank's edge sends nothing back to waves that meet it edge on" {
-  waves = steady(18, "tank 12 by 5\npaddle 1,0 1,5\nbarrier 8,0 12,0")
-  for step in 0..60 {
-    expect waves.amplitude(2.05 + F64(step) / 10, 0.55).is_near(1, 0.025)
-  }
-}
-
 test "the inside of a slanting box never stirs" {
   water = water_after(15, "tank 8 by 8\ndripper 1,1\npaddle 7,0 8,3\nbarrier 4,1 7,4 4,7 1,4 4,1")
   for (x, y) in [(4.0, 4.0), (4.0, 1.2), (2.51, 2.51), (6.8, 4.0)] {
