@@ -1,5 +1,5 @@
 import ./grid { border }
-import ./helpers { outcome_of, pond, setup_of }
+import ./helpers { outcome_of, pond }
 
 test "open water settles soon, and then a longer run changes nothing" {
   soon = outcome_of(pond)
@@ -44,52 +44,12 @@ test "with even the least friction, a resonant box settles, unless it's given to
   expect not cut_short.is_settled() and cut_short.last_snapshot.step == 300 * 32
 }
 
-test "friction raises the default limit, and never lowers it" {
-  long = "tank 200 by 1\ndripper 1,1\nfrequency 20"
-  for (text, limit) in [
-    (pond, 300),
-    ("{pond}\nfriction 20", 300),
-    ("{pond}\nfriction 3", 1334),
-    ("{pond}\nfriction 0.5", 8000),
-    ("{pond}\nfriction 3\nsnapshot 200", 2000),
-    (long, 2001),
-    ("{long}\nfriction 3", 2001),
-  ] {
-    expect setup_of(text, detail: 8).schedule.max_periods == limit
-  }
-}
-
-test "an exposure's time is rounded to whole periods, and the rest of the plan stays" {
-  for (hertz, seconds, periods) in [
-    ("10", "2", 20),
-    ("12.5", "0.8", 10),
-    ("10", "0.249", 2),
-    ("10", "0.25", 3),
-    ("3", "0.667", 2),
-    ("10", "0.001", 1),
-    ("0.001", "0.001", 1),
-    ("10000\nspeed 10000", "10000", 100_000_000),
-  ] {
-    text = "{pond}\nfrequency {hertz}"
-    untimed = setup_of(text, detail: 8).schedule
-    expect untimed.timed_periods is none
-    expect setup_of("{text}\nexposure {seconds}", detail: 8).schedule
-      == Schedule { ..untimed, timed_periods: periods }
-  }
-}
-
 test "snapshots are taken when they're asked for, in order and once each" {
   outcome = outcome_of("{pond}\nsnapshot 5 0.35\nsnapshot 0.35")
   expect outcome.early_snapshots.map(snapshot => snapshot.step) == [112, 1600]
   expect outcome.early_snapshots.map(snapshot => outcome.was_settled_at(snapshot.step))
     == [false, true]
   expect outcome_of(pond).early_snapshots.map(snapshot => snapshot.step) == [5 * 32, 6 * 32]
-}
-
-test "a late snapshot lengthens the run, unless a limit was given" {
-  expect outcome_of("tank 4 by 4\ndripper 1,1\nsnapshot 31").early_snapshots.size == 1
-  expect outcome_of("{pond}\nsnapshot 1", 10).early_snapshots.size == 1
-  expect outcome_of("{pond}\nsnapshot 1.001", 10) fails SnapshotTooLate { milliseconds: 1001 }
 }
 
 test "drift is judged in patches as wide as the longest wave" {

@@ -8,7 +8,7 @@ import file_details
 import io
 import system
 import ./calm { Survey }
-import ./experiment { Outcome, SnapshotTooLate }
+import ./experiment { Outcome }
 import ./exposure { Periods }
 import ./grid { Detail, TooFine }
 import ./layout { Layout }
@@ -17,6 +17,7 @@ import ./leftovers { Identity }
 import ./motor { Stranded }
 import ./pictures
 import ./report
+import ./schedule { SnapshotTooLate }
 import ./setup { Setup }
 import ./statement { Mistake }
 import ./tones

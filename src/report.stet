@@ -1,9 +1,10 @@
 // Puts an experiment's results in words and figures.
 import ./calm { Survey }
-import ./experiment { Outcome, Schedule, tolerance }
+import ./experiment { Outcome, tolerance }
 import ./geometry { Point, to_cm, units_per_cm }
 import ./layout { Friction, Layout, from_thousandths }
 import ./mesh { Mesh }
+import ./schedule { Schedule }
 import ./gap
 import ./grid
 

@@ -1,11 +1,12 @@
 // A layout that's been made ready to run.
-import ./experiment { Outcome, Schedule, is_as_asked }
+import ./experiment { Outcome }
 import ./exposure { Periods }
 import ./grid { Detail }
 import ./layout { Layout }
 import ./mesh
 import ./motor
 import ./reach { is_cut_off }
+import ./schedule { Schedule, is_as_asked }
 import ./walled_off { is_built_from, is_walled_off, walled_off_is_cut_off }
 import ./water { Water }
 
@@ -21,7 +22,7 @@ pub fn Setup.new(take layout: Layout, detail: Detail?, max_periods: Periods?) ->
   claim if succeeds { identical(result.layout, old layout) }
 
   links = mesh.build(layout, grid.choose(layout, detail))
-  schedule = experiment.schedule(layout, links, max_periods)
+  schedule = Schedule(layout, links, max_periods)
   pushes = motor.pushes(layout, links)
   Setup { layout, still_water: water.at_rest(links, pushes), schedule }
 }
