@@ -1,12 +1,11 @@
 // Runs the tank, one exposure after another, until its pattern settles or the time is up. That's
 // the wait. If the layout gives an exposure time, a timed exposure follows.
-import ./exposure { Exposure, Periods, expose }
+import ./exposure { Exposure, Periods, Spread, expose }
 import ./gauge { Gauge }
 import ./layout { Layout }
 import ./mesh { Field, Mesh }
 import ./reach { is_cut_off, is_zero }
 import ./schedule { Schedule }
-import ./tones { Scale }
 import ./water { Water, is_always_flat }
 
 // The water is steady if it repeats itself each period to within this share of its waves' height.
@@ -35,8 +34,8 @@ pub type Outcome {
   pub readonly drift: F64,
   pub readonly patch: Size,  // Drift was judged in squares of this many cells a side.
   pub readonly early_snapshots: List<Snapshot>,
-  // This suits the wait's last exposure, if a timed one followed.
-  pub readonly early_scale: Scale?,
+  // This is the wait's last exposure's, if a timed one followed.
+  pub readonly early_spread: Spread?,
   pub readonly last_snapshot: Snapshot,
   history: ProofOnly<List<Field>>,  // These are the heights at the start and after each step.
   steady_exposures: ProofOnly<List<Exposure>>,
@@ -196,9 +195,9 @@ pub fn run(layout: Layout, take water: Water, plan: Schedule) -> Outcome {
     if not is_done and periods_run < plan.max_periods { continue }
 
     wait = Wait { last_step: water.steps, last_length: length, drift, steady_since }
-    var early_scale: Scale? = none
+    var early_spread: Spread? = none
     if plan.timed_periods is some(periods) {
-      early_scale = tones.scale_for(taken, water.mesh.grid)
+      early_spread = taken.spread(water.mesh.grid)
       _ = take taken  // This frees its memory for the next.
       taken = expose(edit water, periods, gauges, _ => {})
       drift = taken.drift(water.mesh.grid, patch)
@@ -217,7 +216,7 @@ pub fn run(layout: Layout, take water: Water, plan: Schedule) -> Outcome {
       drift,
       patch,
       early_snapshots: snapshots,
-      early_scale,
+      early_spread,
       last_snapshot: Snapshot { step: water.steps, heights: water.heights },
       history: water.history,
       steady_exposures,

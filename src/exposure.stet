@@ -201,6 +201,24 @@ proof fn flat_sums_to_zero(looks: [Field], column: Int, row: Int) {
   claim sum_of_squares(looks, column, row) == 0
 }
 
+// How high the tank's waves are, leaving out still water. Half a percent are above `near_highest`.
+pub type Spread = flat | waves(median: F64, near_highest: F64)
+
+pub fn Exposure.spread(self, grid: Grid) -> Spread {
+  still_height = still_share * @peak_energy(grid).sqrt()
+  var heights = List<F64>()
+  for row in border..grid.rows - border {
+    for column in border..grid.columns - border {
+      height = @energy(column, row).sqrt()
+      if height > still_height { heights.push(height) }
+    }
+  }
+
+  if heights.is_empty() { return :flat }
+  heights.sort()
+  :waves(heights[heights.size / 2], heights[heights.size * 995 / 1000])
+}
+
 // Columns or rows, from `start` up to just before `end`.
 data Span { start: Size, end: Int }
 

@@ -70,12 +70,13 @@ fn files_of(layout: Layout, outcome: Outcome, survey: Survey?) -> List<File> {
 
   // One scale serves all of a run's pictures, so that they can be compared. But a timed exposure
   // mustn't change the numbered snapshots, and its waves may be far higher than the wait's.
-  scale = tones.scale_for(outcome.exposure, outcome.mesh.grid)
+  scale = tones.scale_for(outcome.exposure.spread(outcome.mesh.grid))
+  early_scale = outcome.early_spread.map(spread => tones.scale_for(spread)) else scale
   var files = List<File>()
   for index, shot in outcome.early_snapshots {
     invariant every file in files { is_labeled(file.contents, outcome) }
 
-    contents = pictures.snapshot(layout, outcome, shot, outcome.early_scale else scale)
+    contents = pictures.snapshot(layout, outcome, shot, early_scale)
     files.push(File { name: "snapshot-{index + 1}.svg", contents })
   }
 

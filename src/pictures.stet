@@ -43,7 +43,8 @@ pub fn energy_map(layout: Layout, outcome: Outcome, survey: Survey?, scale: Scal
 
   view = view_of(layout.tank)
   labels = [0.0, 0.25, 0.5, 0.75, 1.0].map(level => two_figures(scale.height_at(level).powi(2)))
-  var parts = tank(view, tones.energy_png(outcome, scale), layout, outcome)
+  energies = tones.energy_png(outcome.exposure, outcome.mesh.grid, scale)
+  var parts = tank(view, energies, layout, outcome)
   parts.append(key(view, "Average wave energy", tones.energy_colors, labels))
   (noted, bottom) = notes(view, layout)
   parts.append(noted)

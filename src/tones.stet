@@ -1,6 +1,5 @@
 // Turns heights and energies into colors.
-import ./experiment { Outcome }
-import ./exposure { Exposure, still_share }
+import ./exposure { Exposure, Spread }
 import ./grid { Grid, border }
 import ./mesh { Field }
 import ./png { Color }
@@ -30,19 +29,11 @@ fn blend(stops: [Int]) -> List<Color> {
 pub data Scale { knee: F64, top: F64 }
 
 // The highest few waves are off the top, or the spike under a dripper would dim the rest.
-pub fn scale_for(exposure: Exposure, grid: Grid) -> Scale {
-  still_height = still_share * exposure.peak_energy(grid).sqrt()
-  var heights = List<F64>()
-  for row in border..grid.rows - border {
-    for column in border..grid.columns - border {
-      height = exposure.energy(column, row).sqrt()
-      if height > still_height { heights.push(height) }
-    }
+pub fn scale_for(spread: Spread) -> Scale {
+  match spread {
+    :flat => Scale { knee: 1, top: 1 }
+    :waves(median, near_highest) => Scale { knee: median / 2, top: near_highest }
   }
-
-  if heights.is_empty() { return Scale { knee: 1, top: 1 } }
-  heights.sort()
-  Scale { knee: heights[heights.size / 2] / 2, top: heights[heights.size * 995 / 1000] }
 }
 
 // Returns 0 for flat water, 1 for a crest at the top of the scale and -1 for such a trough.
@@ -57,12 +48,9 @@ pub fn snapshot_png(heights: Field, grid: Grid, scale: Scale) -> List<u8> {
   )
 }
 
-pub fn energy_png(outcome: Outcome, scale: Scale) -> List<u8> {
+pub fn energy_png(exposure: Exposure, grid: Grid, scale: Scale) -> List<u8> {
   png.encode(
-    pixels(
-      outcome.mesh.grid,
-      (column, row) => scale.level(outcome.exposure.energy(column, row).sqrt()),
-    ),
+    pixels(grid, (column, row) => scale.level(exposure.energy(column, row).sqrt())),
     energy_colors,
   )
 }

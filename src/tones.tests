@@ -18,7 +18,7 @@ test "a scale runs from flat water to its top, and can be read back" {
 
 test "still water behind a barrier doesn't change the scale" {
   outcome = outcome_of("tank 20 by 4\npaddle 0,0 0,4\nbarrier 4,0 4,4")
-  scale = scale_for(outcome.exposure, outcome.mesh.grid)
+  scale = scale_for(outcome.exposure.spread(outcome.mesh.grid))
   expect scale.top.is_near(2, 0.05) and scale.knee.is_near(0.7, 0.15)
 }
 
