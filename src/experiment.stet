@@ -162,6 +162,48 @@ pub fn run(layout: Layout, take water: Water, plan: Schedule) -> Outcome {
 
   patch = patch_size(layout, water.mesh)
   gauges: List<Gauge> = if layout.line is some(line) { gauge.along(line, water.mesh) } else { [] }
+  Waited { wait, exposure: untimed, snapshots, steady_exposures } =
+    wait_to_settle(edit water, plan, gauges, patch)
+  Ending { exposure: last, drift, early_spread } = if plan.timed_periods is some(periods) {
+    add_timed_exposure(edit water, untimed, periods, gauges, patch)
+  } else {
+    Ending { exposure: untimed, drift: wait.drift, early_spread: none }
+  }
+
+  prove every row: Int, column: Int {
+    if is_always_flat(water.history, column, row) { last.energy_at(column, row) == 0 }
+  } by {
+    last.flat_is_dark(water.history, water.mesh.time_step.steps_per_quarter, column, row)
+  }
+
+  Outcome {
+    mesh: water.mesh,
+    wait,
+    exposure: last,
+    drift,
+    patch,
+    early_snapshots: snapshots,
+    early_spread,
+    last_snapshot: Snapshot { step: water.steps, heights: water.heights },
+    history: water.history,
+    steady_exposures,
+  }
+}
+
+// What the wait gathered. `exposure` is its last one.
+data Waited {
+  wait: Wait,
+  exposure: Exposure,
+  snapshots: List<Snapshot>,
+  steady_exposures: ProofOnly<List<Exposure>>,
+}
+
+// Takes one exposure after another, until the water is steady and every snapshot has been taken, or
+// the limit is reached.
+fn wait_to_settle(edit water: Water, plan: Schedule, gauges: [Gauge], patch: Size) -> Waited {
+  claim identical(water.mesh, old water.mesh) and identical(water.pushes, old water.pushes)
+  claim every shot in result.snapshots { shot.is_from(water.history) }
+
   var periods_run = 0, steady_since: Int? = none, snapshots = List<Snapshot>()
   var steady_exposures: ProofOnly<List<Exposure>> = proof_only([])
   loop {
@@ -176,13 +218,13 @@ pub fn run(layout: Layout, take water: Water, plan: Schedule) -> Outcome {
     }
 
     length = next_length(periods_run, plan.max_periods)
-    var taken = expose(edit water, length, gauges, now => {
+    taken = expose(edit water, length, gauges, now => {
       if plan.snapshot_steps.get(snapshots.size) == now.steps {
         snapshots.push(Snapshot { step: now.steps, heights: now.heights })
       }
     })
 
-    var drift = taken.drift(water.mesh.grid, patch)
+    drift = taken.drift(water.mesh.grid, patch)
     steady_since = if is_steady(periods_run, length, drift) {
       steady_since else taken.first_step
     } else {
@@ -192,36 +234,31 @@ pub fn run(layout: Layout, take water: Water, plan: Schedule) -> Outcome {
     if steady_since is not none { steady_exposures = proof_only(steady_exposures + [taken]) }
     periods_run += length
     is_done = steady_since is not none and snapshots.size == plan.snapshot_steps.size
-    if not is_done and periods_run < plan.max_periods { continue }
-
-    wait = Wait { last_step: water.steps, last_length: length, drift, steady_since }
-    var early_spread: Spread? = none
-    if plan.timed_periods is some(periods) {
-      early_spread = taken.spread(water.mesh.grid)
-      _ = take taken  // This frees its memory for the next.
-      taken = expose(edit water, periods, gauges, _ => {})
-      drift = taken.drift(water.mesh.grid, patch)
-    }
-
-    prove every row: Int, column: Int {
-      if is_always_flat(water.history, column, row) { taken.energy_at(column, row) == 0 }
-    } by {
-      taken.flat_is_dark(water.history, water.mesh.time_step.steps_per_quarter, column, row)
-    }
-
-    return Outcome {
-      mesh: water.mesh,
-      wait,
-      exposure: taken,
-      drift,
-      patch,
-      early_snapshots: snapshots,
-      early_spread,
-      last_snapshot: Snapshot { step: water.steps, heights: water.heights },
-      history: water.history,
-      steady_exposures,
+    if is_done or periods_run >= plan.max_periods {
+      wait = Wait { last_step: water.steps, last_length: length, drift, steady_since }
+      return Waited { wait, exposure: taken, snapshots, steady_exposures }
     }
   }
+}
+
+// The exposure that ends the run. These are the Outcome's fields of the same names.
+data Ending { exposure: Exposure, drift: F64, early_spread: Spread? }
+
+// It takes the place of the wait's last exposure, of which only the spread is kept.
+fn add_timed_exposure(
+  edit water: Water,
+  take untimed: Exposure,
+  periods: Periods,
+  gauges: [Gauge],
+  patch: Size,
+) -> Ending {
+  claim (old water.history).is_prefix_of(water.history)
+
+  early_spread = untimed.spread(water.mesh.grid)
+  _ = take untimed  // This frees its memory for the next.
+  timed = expose(edit water, periods, gauges, _ => {})
+  drift = timed.drift(water.mesh.grid, patch)
+  Ending { exposure: timed, drift, early_spread }
 }
 
 pub fn Outcome.is_settled(self) -> Bool {
