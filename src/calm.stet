@@ -1,5 +1,6 @@
 // Finds the calm spots along the teacher's line.
 import ./barrier { Barrier, is_blocked }
+import ./dips { dips_of }
 import ./experiment { Outcome }
 import ./exposure { still_share }
 import ./gauge { Gauge }
@@ -7,11 +8,8 @@ import ./geometry { Point, Segment }
 import ./layout { Layout }
 import ./valley
 
-// A calm spot is a dip to half the energy of the crests on both sides, or less. Asking for more
-// would miss the first calm lines of a single slit, whose outer crests are faint.
-const contrast = 2.0
-
-// Its energy is also no more than this share of the line's highest, which leaves out mere ripples.
+// A calm spot is a dip to no more than this share of the line's highest energy, which leaves out
+// mere ripples.
 const calm_share = 0.25
 
 // `distance` is from the start of the line.
@@ -99,10 +97,6 @@ spec fn lowest_of(indexes: [Int], energies: [F64], peak_energy: F64) -> [Int] {
   indexes.filter(index => 0 <= index < energies.size and energies[index] <= 0.25 * peak_energy)
 }
 
-spec fn dips_of(energies: [F64], still_energy: F64) -> [Int] {
-  range_list(0, energies.size).filter(index => is_dip(energies, index, still_energy))
-}
-
 spec fn is_at(spot: Reading, stretch: [Reading], index: Int, line: Segment) -> Bool {
   0 < index < stretch.size - 1
     and identical(spot.energy, stretch[index].energy)
@@ -169,7 +163,7 @@ fn calm_indexes(stretch: [Reading], still_energy: F64, peak_energy: F64) -> List
   claim result == calm_readings(stretch, still_energy, peak_energy)
 
   energies = stretch.map(reading => reading.energy)
-  found = dips(energies, still_energy)
+  found = dips.among(energies, still_energy)
   var calm = List<Size>()
   for index in found {
     if energies[index] <= calm_share * peak_energy { calm.push(index) }
@@ -202,71 +196,6 @@ fn read_gauges(outcome: Outcome) -> List<List<Reading>> {
   }
 
   stretches
-}
-
-// Returns where the energy is lowest between two crests, each of which is `contrast` times as high
-// and above `still_energy`. Of equally low readings, the first is the dip.
-fn dips(energies: [F64], still_energy: F64) -> List<Size> {
-  // Nothing between a dip and its two crests is lower than it is.
-  claim every index in result { has_crests(energies, index) }
-
-  // Every dip is found, in order and once.
-  claim result == dips_of(energies, still_energy)
-
-  var found = List<Size>()
-  for index, low in energies {
-    invariant found
-      == range_list(0, index).filter(earlier => is_dip(energies, earlier, still_energy))
-
-    left = energies[..index].find_last_where(
-      energy => energy <= low or is_crest(energy, low, still_energy)
-    )
-    right = energies[index + 1..].find_where(
-      energy => energy < low or is_crest(energy, low, still_energy)
-    )
-    if left is some(before)
-        and right is some(after)
-        and is_crest(energies[before], low, still_energy)
-        and is_crest(energies[index + 1 + after], low, still_energy) {
-      found.push(index)
-    }
-  }
-
-  found
-}
-
-// There's a crest on each side, with nothing lower on the way to it, nor as low on the left.
-spec fn is_dip(energies: [F64], index: Int, still_energy: F64) -> Bool {
-  if not 0 <= index < energies.size { return false }
-  low = energies[index]
-  (any crest in 0..index {
-    towers_over(energies[crest], low, still_energy)
-      and every i in crest + 1..index { not energies[i] <= low }
-  })
-    and (any crest in index + 1..energies.size {
-      towers_over(energies[crest], low, still_energy)
-        and every i in index + 1..crest { not energies[i] < low }
-    })
-}
-
-spec fn towers_over(crest: F64, low: F64, still_energy: F64) -> Bool {
-  crest >= 2 * low and crest > low and crest > still_energy
-}
-
-spec fn has_crests(energies: [F64], index: Int) -> Bool {
-  0 < index < energies.size - 1
-    and (any crest in 0..index {
-      energies[crest] >= 2 * energies[index]
-        and every i in crest + 1..index { not energies[i] < energies[index] }
-    })
-    and (any crest in index + 1..energies.size {
-      energies[crest] >= 2 * energies[index]
-        and every i in index + 1..crest { not energies[i] < energies[index] }
-    })
-}
-
-fn is_crest(energy: F64, low: F64, still_energy: F64) -> Bool {
-  energy > low and energy >= contrast * low and energy > still_energy
 }
 
 // Near a calm spot the energy is a parabola, so three readings place it to a fraction of a cell.

@@ -10,47 +10,6 @@ fn survey_of(text: Str) -> Survey {
 
 fn Point.cm_from(self, x: F64, y: F64) -> F64 { (F64(@x) / 1000 - x).hypot(F64(@y) / 1000 - y) }
 
-test "a dip needs a crest twice as high on each side" {
-  expect dips([2, 1, 2], 0) == [1]
-  expect dips([4, 1, 1.9], 0) == []
-  expect dips([0, 9, 0], 0) == []
-  expect dips([], 0) == []
-  expect dips([0, 0, 0], 0) == []
-  expect dips([4, 1, 4], 4) == []
-}
-
-test "a flat or bumpy floor is one dip" {
-  expect dips([9, 0, 0, 0, 9], 0) == [1]
-  expect dips([9, 2, 3, 1, 1.5, 1, 9, 2, 9], 0) == [3, 7]
-}
-
-// Walks the readings once, remembering the lowest since the last crest.
-fn dips_in_one_pass(energies: [u8]) -> List<Size> {
-  var found = List<Size>(), crest = 0, lowest: Size? = none
-  for index, reading in energies {
-    energy = Int(reading)
-    if lowest is some(at) {
-      low = Int(energies[at])
-      if energy < low {
-        lowest = index
-      } else if energy > low and energy >= 2 * low {
-        found.push(at)
-        (crest, lowest) = (energy, none)
-      }
-    } else if energy < crest and 2 * energy <= crest {
-      lowest = index
-    } else {
-      crest = max(crest, energy)
-    }
-  }
-
-  found
-}
-
-test "dips match a walk along the line" (energies: List<u8>) {
-  expect dips(energies.map(energy => F64(energy)), 0) == dips_in_one_pass(energies)
-}
-
 test "two drippers cancel where their paths differ by an odd number of half wavelengths" {
   found = survey_of("tank 16 by 30\ndripper 1,12\ndripper 1,18\nline 13,0 13,30")
   expect found.spots.size == 4
@@ -84,7 +43,7 @@ test "a single slit's first calm lines are where the sine of the angle is wavele
 
 test "the ripple from a weak echo isn't calm" {
   found = survey_of("tank 9 by 4\npaddle 0,0 0,4\nshallow 6,0 9,0 9,4 6,4 speed 12\nline 1,2 5.9,2")
-  expect dips(found.stretches[0].map(reading => reading.energy), 0).size >= 4
+  expect dips.among(found.stretches[0].map(reading => reading.energy), 0).size >= 4
   expect found.spots.is_empty()
 }
 
