@@ -22,7 +22,7 @@ pub data Survey {
   stretches: List<List<Reading>>,
   spots: List<Reading>,
   peak_energy: F64,
-  has_waves: Bool,
+  is_still: Bool,  // The line may have faint waves all the same, if it follows a calm line.
 }
 
 // `line` is the layout's, which the run had its gauges along.
@@ -33,34 +33,34 @@ pub fn survey(line: Segment, layout: Layout, outcome: Outcome) -> Survey {
   claim every stretch in result.stretches { is_unbroken(stretch, outcome.mesh.barriers) }
 
   // The line is still just if each of its readings is faint enough, or on the floor of a valley.
-  claim result.has_waves == any stretch in result.stretches {
-    any reading in stretch {
-      reading.energy > still
-        and not valley.is_floor(reading.at, reading.energy, line, layout, outcome)
+  claim result.is_still == every stretch in result.stretches {
+    every reading in stretch {
+      not reading.energy > still
+        or valley.is_floor(reading.at, reading.energy, line, layout, outcome)
     }
   }
 
-  claim if result.has_waves {
-    are_spots_of(result.spots, result.stretches, line, still, result.peak_energy)
-  } else {
+  claim if result.is_still {
     result.spots.is_empty()
+  } else {
+    are_spots_of(result.spots, result.stretches, line, still, result.peak_energy)
   }
 
   still_energy = still_share * still_share * outcome.exposure.peak_energy(outcome.mesh.grid)
   stretches = read_gauges(outcome)
   peak_energy = highest_energy(stretches)
-  has_waves = stretches.any(stretch => stretch.any(reading => {
-    reading.energy > still_energy
-      and not valley.is_floor(reading.at, reading.energy, line, layout, outcome)
+  is_still = stretches.all(stretch => stretch.all(reading => {
+    not reading.energy > still_energy
+      or valley.is_floor(reading.at, reading.energy, line, layout, outcome)
   }))
 
-  spots: List<Reading> = if has_waves {
-    spots_along(stretches, line, still_energy, peak_energy)
-  } else {
+  spots: List<Reading> = if is_still {
     []
+  } else {
+    spots_along(stretches, line, still_energy, peak_energy)
   }
 
-  Survey { line, stretches, spots, peak_energy, has_waves }
+  Survey { line, stretches, spots, peak_energy, is_still }
 }
 
 // Each spot is at a calm reading, and each calm reading has one spot.

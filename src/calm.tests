@@ -49,12 +49,12 @@ test "the ripple from a weak echo isn't calm" {
 
 test "one dripper makes no calm spots" {
   found = survey_of("tank 12 by 12\ndripper 2,6\nline 0,0 12,12")
-  expect found.has_waves and found.spots.is_empty()
+  expect not found.is_still and found.spots.is_empty()
 }
 
 test "a line behind a barrier has no waves" {
   found = survey_of("tank 6 by 4\ndripper 1,2\nbarrier 3,0 3,4\nline 3.001,1 6,4")
-  expect not found.has_waves and found.spots.is_empty() and found.peak_energy == 0
+  expect found.is_still and found.spots.is_empty() and found.peak_energy == 0
 }
 
 test "a line just in front of a screen finds the calm spots on it" {
@@ -222,7 +222,7 @@ test "however a calm line lies on the grid, a line that crosses it has one spot,
 
 test "a line that follows a slanting calm line is still" {
   found = survey_of("tank 16 by 16\ndripper 5,4\ndripper 11,12 phase 180\nline 0,14 16,2")
-  expect found.spots.is_empty() and not found.has_waves
+  expect found.spots.is_empty() and found.is_still
 }
 
 type Apart = Int where 10 <= it <= 100
@@ -250,12 +250,12 @@ test "however a calm line lies on the grid, a line that follows it is still" (
     line {written(from)} {written(to)}
     """)
 
-  expect found.spots.is_empty() and not found.has_waves
+  expect found.spots.is_empty() and found.is_still
 }
 
 test "a line that follows a calm line from corner to corner is still" {
   found = survey_of("tank 24 by 10\ndripper 11,7.4\ndripper 13,2.6 phase 180\nline 0,0 24,10")
-  expect found.spots.is_empty() and not found.has_waves
+  expect found.spots.is_empty() and found.is_still
 }
 
 test "a short line that crosses a calm line far from the drippers keeps its spot" {
@@ -267,7 +267,7 @@ test "a short line that crosses a calm line far from the drippers keeps its spot
 test "a line that follows a calm line isn't still if the waves only partly cancel" {
   found =
     survey_of("tank 16 by 16\ndripper 5,4\ndripper 11,12 phase 180 strength 0.6\nline 0,14 16,2")
-  expect found.has_waves
+  expect not found.is_still
 }
 
 test "faint fringes keep their spots, even between barriers with rough water behind them" {

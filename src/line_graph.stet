@@ -28,7 +28,7 @@ pub fn below(survey: Survey, top: F64) -> List<Html> {
       """,
   ]
 
-  if not survey.has_waves { return parts }
+  if survey.is_still { return parts }
   base = top + 50 + plot_height
   zoom = max_width / survey.line.length()
   parts.push("""

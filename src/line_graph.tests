@@ -12,7 +12,7 @@ fn survey_with(spots: List<Reading>) -> Survey {
     stretches: [[reading(0, 2), reading(3000, 0), reading(6000, 1)], [reading(9000, 0)]],
     spots,
     peak_energy: 2,
-    has_waves: true,
+    is_still: false,
   }
 }
 
@@ -35,6 +35,6 @@ test "spots on the map are numbered, unless they're crowded" {
 }
 
 test "still water has no graph" {
-  drawn = text_of(below(Survey { ..survey_with([]), peak_energy: 0, has_waves: false }, 0))
+  drawn = text_of(below(Survey { ..survey_with([]), peak_energy: 0, is_still: true }, 0))
   expect drawn.contains("The water is still") and not drawn.contains("<polyline")
 }

@@ -99,7 +99,7 @@ pub fn summary(layout: Layout, outcome: Outcome, survey: Survey?) -> Text {
 
 pub fn spot_count(survey: Survey) -> Text {
   line = "the line from {position(survey.line.from)} to {position(survey.line.to)}"
-  if not survey.has_waves { return "The water is still all along {line}" }
+  if survey.is_still { return "The water is still all along {line}" }
   if survey.spots.is_empty() { return "No calm spots along {line}" }
   "{survey.spots.size.with_noun("calm spot", "calm spots")} along {line}"
 }

@@ -19,7 +19,7 @@ test "each spot's row has its distance along the line, its place, its energy and
       Reading { distance: 3500, at: Point { x: 3100, y: 3200 }, energy: 0.02 },
     ],
     peak_energy: 4,
-    has_waves: true,
+    is_still: false,
   }
 
   expect spots_csv(outcome_of(pond, 1), survey) == """
@@ -77,5 +77,5 @@ test "a gap of over 0.1 cm either lets waves through, or the report has the caut
   text = fence_with_gap(facing, gap, turn, nudge)
   (layout, outcome) = (layout_file.parse(text), outcome_of(text, 8, each(10, 20)))
   survey = calm.survey(layout.line else panic("it has a line"), layout, outcome)
-  expect survey.has_waves or summary(layout, outcome, survey).contains("\nCaution ")
+  expect not survey.is_still or summary(layout, outcome, survey).contains("\nCaution ")
 }
