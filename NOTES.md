@@ -51,7 +51,7 @@ These are the ones that neither SPEC.md nor README.md gives.
 - Sizes, speeds, frequencies and times are rounded to thousandths, and go from 0.001 to 10,000. The
   friction's range is checked before it's rounded, so 0.4999 and 0.0001 are both mistakes.
 - Cells are small enough for 4 to span each slit and 40 to span the tank. A grid with cells under
-  0.002 cm is refused, as one with too many is.
+  0.002 cm is refused.
 - Since barriers act to the nearest cell, a slit can be half a cell out of place, or up to a cell too
   wide or narrow. Close to a slanting barrier, a wave's height can be off by about 0.2, and more
   `--detail` makes that less.
