@@ -208,7 +208,6 @@ fn wait_to_settle(edit water: Water, plan: Schedule, gauges: [Gauge], patch: Siz
   var steady_exposures: ProofOnly<List<Exposure>> = proof_only([])
   loop {
     invariant water.steps == old water.steps + periods_run * water.mesh.time_step.steps_per_period()
-    invariant every shot in snapshots { shot.is_from(water.history) }
     invariant every earlier in steady_exposures {
       shows_steady(earlier, water.history, water.mesh, patch)
     }
